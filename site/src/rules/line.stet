@@ -1,0 +1,114 @@
+// A text, exactly as it was pasted, and where its words are.
+import unicode
+import ./span { Span }
+
+// `start` and `end` count bytes. Two words are taken to be the same if they're `folded` alike.
+pub data Word { start: Size, end: Size, folded: Text }
+
+pub type Line { pub readonly text: Text, pub readonly words: List<Word> }
+  claim are_words_of(@text, @words)
+
+// The words are in order, don't overlap, and never cut a character in two.
+spec fn are_words_of(text: Str, words: [Word]) -> Bool {
+  (every word in words {
+    word.start < word.end and text.is_boundary(word.start) and text.is_boundary(word.end)
+  })
+    and (every later in 0..words.size {
+      every earlier in 0..later { words[earlier].end <= words[later].start }
+    })
+}
+
+pub fn Line.new(text: Str) -> Line {
+  claim result.text == text
+
+  var words = List<Word>(), at = 0
+  while at < text.size {
+    word = if text.is_boundary(at) { first_word(text[at..]) } else { "" }
+    if not word.is_empty() {
+      words.push(Word { start: at, end: at + word.size, folded: fold(word) })
+    }
+
+    at += max(word.size, 1)
+  }
+
+  Line { text, words }
+}
+
+// The text of these words, with whatever spaces lie between them.
+pub fn Line.phrase(self, span: Span) -> Str {
+  require span.to <= @words.size
+
+  @text[@words[span.from].start..@words[span.to - 1].end]
+}
+
+pub fn Line.word(self, at: Size) -> Str {
+  require at < @words.size
+
+  @text[@words[at].start..@words[at].end]
+}
+
+pub fn Line.has_space_after(self, at: Size) -> Bool {
+  at + 1 < @words.size and @words[at].end < @words[at + 1].start
+}
+
+// Two phrases have the same key if they differ only in case, spacing or how an accent was typed.
+pub fn Line.key(self, span: Span) -> Text {
+  @words[span.from..span.to].map(word => word.folded).join(" ")
+}
+
+fn fold(word: Str) -> Text { unicode.name_key(word).replace("’", "'") }
+
+// The word that a text begins with, which is empty if it begins with a space. A punctuation mark
+// or an emoji is a word by itself, so that it can be left out of a phrase.
+fn first_word(text: Str) -> Str {
+  var size = first_glyph(text).size
+  if after_elision(text) is some(rest) { return text.first_bytes(text.size - rest.size) }
+  if starts_with_letter(text) or is_possessive(text) {
+    while continues_word(text[size..]) { size += first_glyph(text[size..]).size }
+  }
+
+  text.first_bytes(size)
+}
+
+// The first character as a person sees it, such as a letter with its accents, or a whole flag.
+fn first_glyph(text: Str) -> Str {
+  unicode.split_prefix_where(unicode.first_graphemes(text, 1), c => not is_gap(c)).0
+}
+
+// An apostrophe stays inside "O'Brien", but "Ada's" is two words, so that "Ada" can be labelled.
+fn continues_word(rest: Str) -> Bool {
+  if after_apostrophe(rest) is some(after) {
+    return starts_with_letter(after) and not is_possessive(rest)
+  }
+
+  starts_with_letter(rest)
+}
+
+fn is_possessive(text: Str) -> Bool {
+  after = after_apostrophe(text) else return false
+  first_glyph(after) is "s" | "S" and not starts_with_letter(after[1..])
+}
+
+// The "d'" of "d'Orsay" is a word too, so that "Orsay" can be labelled. "D'Arcy" stays whole.
+fn after_elision(text: Str) -> Str? {
+  after_apostrophe(try (text.strip_prefix("d") else text.strip_prefix("l")))
+}
+
+fn after_apostrophe(text: Str) -> Str? { text.strip_prefix("'") else text.strip_prefix("’") }
+
+fn starts_with_letter(text: Str) -> Bool {
+  var rest = text
+  c = rest.next_char() else return false
+  c == soft_hyphen or (unicode.is_word_char(c) and not is_written_without_spaces(c))
+}
+
+const soft_hyphen: Char = '\u{ad}'
+
+// Finding the words of these scripts takes a dictionary, so each character stands as a word.
+fn is_written_without_spaces(c: Char) -> Bool {
+  unicode.script(c) is :han | :hiragana | :katakana | :thai | :lao | :khmer | :myanmar
+}
+
+fn is_gap(c: Char) -> Bool {
+  c is '\u{200b}' | '\u{feff}' or unicode.category(c).label is "Zs" | "Zl" | "Zp" | "Cc"
+}

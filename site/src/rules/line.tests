@@ -1,0 +1,35 @@
+fn words_of(text: Str) -> List<Text> {
+  line = Line(text)
+  List.filled_by(line.words.size, at => "{line.word(at)}")
+}
+
+test "punctuation is apart from the words around it" {
+  expect words_of(" (New  York), Jean-Luc!")
+    == ["(", "New", "York", ")", ",", "Jean", "-", "Luc", "!"]
+  expect words_of(" \t\u{a0}\u{200b}").is_empty()
+}
+
+test "an apostrophe splits a word only where a name may end or begin" {
+  expect words_of("O'Shea's 'shop' didn’t") == ["O'Shea", "'s", "'", "shop", "'", "didn’t"]
+  expect words_of("d'Orsay D'Arcy James’") == ["d'", "Orsay", "D'Arcy", "James", "’"]
+}
+
+test "accents and emoji are never cut apart" {
+  expect words_of("Zoe\u{308}’s café") == ["Zoe\u{308}", "’s", "café"]
+  expect words_of("👩‍👩‍👧Rio🇧🇷🇵🇹👍🏽") == ["👩‍👩‍👧", "Rio", "🇧🇷", "🇵🇹", "👍🏽"]
+}
+
+test "a script without spaces can be labelled by the character" {
+  expect words_of("東京でiPhoneを") == ["東", "京", "で", "iPhone", "を"]
+}
+
+test "a key ignores case, spacing and how an accent was typed, but not the accent" {
+  both = Span { from: 0, to: 2 }
+  expect Line("São Paulo").key(both) == Line("SA\u{303}O \u{a0}paulo").key(both)
+  expect Line("São Paulo").key(both) != Line("Sao Paulo").key(both)
+  expect Line("Ada’s").key(both) == Line("Ada's").key(both)
+}
+
+test "the words hold everything but the spaces" (text: Text) {
+  expect words_of(text).join("").char_list() == text.char_list().filter(c => not is_gap(c))
+}

@@ -1,0 +1,27 @@
+// A run of whole words, counted by their places in a sentence. Selections, labelled phrases and
+// proposals are all spans, so none of them can begin or end in the middle of a word.
+
+// `to` is the place just after the last word.
+pub data Span { from: Size, to: Size } where from < to
+
+pub fn Span.length(self) -> Size { @to - @from }
+
+pub fn Span.has(self, word: Int) -> Bool { @from <= word < @to }
+
+pub fn Span.contains(self, other: Span) -> Bool { @from <= other.from and other.to <= @to }
+
+// Whether the other span is inside this one, and shorter.
+pub fn Span.surrounds(self, other: Span) -> Bool { @contains(other) and self != other }
+
+pub fn Span.overlaps(self, other: Span) -> Bool {
+  claim result == (max(@from, other.from) < min(@to, other.to))
+
+  @from < other.to and other.from < @to
+}
+
+// Whether the two partly overlap: one begins inside the other, and ends beyond it.
+pub fn Span.crosses(self, other: Span) -> Bool {
+  claim result == (@from < other.from < @to < other.to or other.from < @from < other.to < @to)
+
+  @overlaps(other) and not @contains(other) and not other.contains(self)
+}
