@@ -1,0 +1,66 @@
+// All of the analyst's work: her labels and her sentences.
+import ./labels { Label, LabelId, Labels }
+import ./sentence { Decision, Sentence }
+
+pub type Project {
+  pub readonly labels: Labels,
+  // These are Frozen so that the versions that Undo keeps can share them.
+  pub readonly sentences: List<Frozen<Sentence>>,
+}
+  // No phrase is left with a label that has been deleted.
+  claim every sentence in @sentences {
+    every mark in sentence.marks { @labels.has(mark.label) }
+  }
+
+pub fn Project.new() -> Project { Project { labels: Labels(), sentences: [] } }
+
+pub fn Project.add_sentence(edit self, text: Str) { @sentences.push(Frozen.of(Sentence(text))) }
+
+pub fn Project.remove_sentence(edit self, at: Size) { @sentences.remove(at) }
+
+pub fn Project.clear_sentences(edit self) { @sentences.clear() }
+
+// The lines of a paste that aren't blank or repeats. They aren't trimmed, so positions in the
+// export also fit the file that they came from.
+pub fn Project.new_lines(self, pasted: Str) -> List<Text> {
+  var seen = Set.of(@sentences.map(sentence => sentence.line.text))
+  var lines = List<Text>()
+  for line in pasted.lines() {
+    if not line.is_blank() and seen.add(line) { lines.push(line) }
+  }
+
+  lines
+}
+
+pub fn Project.decide(edit self, at: Size, decision: Decision) {
+  if decision is :mark(mark) and not @labels.has(mark.label) { return }
+  var changed = @sentences[at].value
+  changed.decide(decision)
+  @sentences[at] = Frozen.of(changed)
+}
+
+pub fn Project.put_label(edit self, label: Label) { @labels.put(label) }
+
+pub fn Project.remove_label(edit self, id: LabelId) {
+  @sentences = @sentences.map(sentence => Frozen.of(without_label(sentence.value, id)))
+  @labels.remove(id)
+}
+
+fn without_label(take sentence: Sentence, id: LabelId) -> Sentence {
+  sentence.decide(:drop_label(id))
+  sentence
+}
+
+pub fn Project.uses_of(self, id: LabelId) -> Int {
+  @sentences.sum(sentence => sentence.marks.count(mark => mark.label == id))
+}
+
+// The first unread sentence after this one, going round to the top if need be.
+pub fn Project.next_unread(self, after: Size) -> Size? {
+  for step in 1..=@sentences.size {
+    at = (after + step) % @sentences.size
+    if not @sentences[at].is_read { return at }
+  }
+
+  none
+}
