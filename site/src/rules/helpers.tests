@@ -25,3 +25,30 @@ pub fn project_of(texts: [Str]) -> Project {
   for text in texts { project.add_sentence(text) }
   project
 }
+
+// Generated projects have few words and short sentences, so that their phrases often meet.
+pub table SampleWord | text: Str {
+  plain              | "new "
+  capital            | "NEW\u{a0} "
+  accented           | "Zoe\u{308} "
+  emoji              | "👩‍🚀"
+  comma              | ","
+}
+
+pub type Small = Int where 0 <= it <= 2
+pub type WordPlace = Int where 0 <= it <= 5
+pub data SampleMark { from: WordPlace, extra_words: Small, label: Small }
+pub data SampleSentence { words: [SampleWord; 7], marks: [SampleMark?; 4], is_read: Bool }
+
+pub fn generated_project(samples: [SampleSentence]) -> Project {
+  var project = project_of([])
+  for at, sample in samples {
+    project.add_sentence(sample.words.map(word => word.text).join(""))
+    project.decide(at, :set_read(sample.is_read))
+    for made in sample.marks.filter_map(it => it) {
+      project.decide(at, :mark(mark(made.from, made.from + 1 + made.extra_words, made.label + 1)))
+    }
+  }
+
+  project
+}

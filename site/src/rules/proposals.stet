@@ -1,0 +1,66 @@
+// Which known phrases to propose in a sentence.
+import ./lexicon { Lexicon }
+import ./sentence { Mark, Sentence }
+import ./span { Span }
+
+// `matches` has the known phrases that the lexicon found in this sentence.
+pub fn propose(sentence: Sentence, matches: [Mark], lexicon: Lexicon) -> List<Mark> {
+  claim if sentence.is_read { result.is_empty() }
+
+  // A phrase that could be proposed only ever gives way to one that's at least as long.
+  claim every found in matches {
+    if is_open(sentence, found.span, lexicon) { is_accounted_for(found, result) }
+  }
+
+  // Accepting a proposal never undoes a decision, and is never refused.
+  claim every proposal in result {
+    matches.has(proposal)
+      and sentence.can_mark(proposal.span)
+      and sentence.label_of(proposal.span) is none
+      and not sentence.declined.has(proposal.span)
+  }
+
+  claim are_apart(result)
+
+  longest_first(matches.filter(found => is_open(sentence, found.span, lexicon)))
+}
+
+// Whether the analyst has yet to decide about these words.
+fn is_open(sentence: Sentence, span: Span, lexicon: Lexicon) -> Bool {
+  not sentence.is_read
+    and sentence.can_mark(span)
+    and sentence.label_of(span) is none
+    and not sentence.declined.has(span)
+    and not lexicon.is_mere_part(sentence, span)
+}
+
+// Length wins over position, so a short phrase can't block a longer one by beginning before it.
+fn longest_first(candidates: [Mark]) -> List<Mark> {
+  claim every chosen in result { candidates.has(chosen) }
+  claim every candidate in candidates { is_accounted_for(candidate, result) }
+  claim are_apart(result)
+
+  var chosen = List<Mark>()
+  queue = candidates.sorted_by(candidate => -candidate.span.length())
+  for at, candidate in queue {
+    invariant every earlier in chosen { queue[..at].has(earlier) }
+    invariant every seen in queue[..at] { is_accounted_for(seen, chosen) }
+
+    if not chosen.any(other => other.span.overlaps(candidate.span)) { chosen.push(candidate) }
+  }
+
+  chosen
+}
+
+// Whether the candidate, or a rival for its words that's no shorter, is among those chosen.
+spec fn is_accounted_for(candidate: Mark, chosen: [Mark]) -> Bool {
+  any rival in chosen {
+    rival.span.overlaps(candidate.span) and rival.span.length() >= candidate.span.length()
+  }
+}
+
+spec fn are_apart(marks: [Mark]) -> Bool {
+  every i, a in marks {
+    every j, b in marks { i == j or not a.span.overlaps(b.span) }
+  }
+}
