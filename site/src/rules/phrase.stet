@@ -1,0 +1,72 @@
+// One phrase, the places where it occurs, and whether it has been treated alike in all of them.
+import ./labels { LabelId }
+import ./project { Project }
+import ./sentence { Mark }
+import ./span { Span }
+
+pub type Treatment =
+  | labelled(LabelId)
+  // Some of its words have a label, which begins or ends in another place.
+  | other_edges
+  | unlabelled
+  | proposed(LabelId)
+
+// `sentence` is a place in the project's list.
+pub data Occurrence { sentence: Size, span: Span, treatment: Treatment, is_exception: Bool = false }
+
+// `text` is the phrase as it's first written.
+pub data Phrase { key id: Text, text: Text, occurrences: List<Occurrence> = [] }
+
+// The occurrences of a phrase that were treated alike.
+pub data Group { treatment: Treatment, is_exception: Bool, occurrences: List<Occurrence> }
+
+// A proposal hasn't been decided, and an exception is meant to differ.
+pub fn Occurrence.is_compared(self) -> Bool { not @is_exception and @treatment is not :proposed(_) }
+
+pub fn Phrase.is_inconsistent(self) -> Bool {
+  claim result == any a in @occurrences {
+    any b in @occurrences {
+      a.is_compared() and b.is_compared() and a.treatment != b.treatment
+    }
+  }
+
+  first = @occurrences.first_where(it => it.is_compared()) else return false
+  @occurrences.any(it => it.is_compared() and it.treatment != first.treatment)
+}
+
+// The groups that are compared come first, with the largest at the top.
+pub fn Phrase.groups(self) -> List<Group> {
+  alike = @occurrences.group_by(it => (it.treatment, it.is_exception))
+  groups =
+    alike.map((way, occurrences) => Group { treatment: way.0, is_exception: way.1, occurrences })
+  groups.sorted_by(group => (not group.is_compared(), -group.occurrences.size))
+}
+
+pub fn Group.is_compared(self) -> Bool { @occurrences.all(it => it.is_compared()) }
+
+// `blocked` counts the places where the label would have partly overlapped another.
+pub data Outcome { changed: Int = 0, blocked: Int = 0 }
+
+// Gives the phrase this label, or none, wherever it's compared. Exceptions stay as they are, and
+// proposals go on waiting to be accepted.
+pub fn Phrase.treat_alike(self, edit project: Project, label: LabelId?) -> Outcome {
+  var outcome = Outcome {}
+  for it in @occurrences {
+    if not it.is_compared() or project.sentences[it.sentence].label_of(it.span) == label {
+      continue
+    }
+
+    if not project.sentences[it.sentence].can_mark(it.span) {
+      outcome.blocked += 1
+      continue
+    }
+
+    outcome.changed += 1
+    match label {
+      some(id) => project.decide(it.sentence, :mark(Mark { span: it.span, label: id }))
+      none => project.decide(it.sentence, :decline(it.span))
+    }
+  }
+
+  outcome
+}

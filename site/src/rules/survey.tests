@@ -1,0 +1,69 @@
+import ./helpers {
+  SampleSentence, generated_project, mark, person, place, product, project_of, words,
+}
+import ./phrase { Outcome }
+
+fn phrase_in(project: Project, key: Str) -> Phrase {
+  Survey(project).phrases.get(key) else panic("the phrase isn't known")
+}
+
+fn treatments(project: Project, key: Str) -> List<Treatment> {
+  phrase_in(project, key).occurrences.map(it => it.treatment)
+}
+
+fn flagged(project: Project) -> List<Text> { Survey(project).inconsistent().map(it => it.text) }
+
+test "a missing label counts once the sentence is read, or the proposal is declined" {
+  var project = project_of(["Oslo", "to oslo"])
+  project.decide(0, :mark(mark(0, 1, place)))
+  expect treatments(project, "oslo") == [:labelled(place), :proposed(place)]
+  expect flagged(project).is_empty()
+  project.decide(1, each(:set_read(true), :decline(words(1, 2))))
+  expect treatments(project, "oslo") == [:labelled(place), :unlabelled]
+  expect flagged(project) == ["Oslo"]
+}
+
+test "two labels disagree even within a sentence, until one is made an exception" {
+  var project = project_of(["Jordan in Jordan"])
+  project.decide(0, :mark(mark(0, 1, person)))
+  project.decide(0, :mark(mark(2, 3, place)))
+  expect flagged(project) == ["Jordan"]
+  project.decide(0, :set_exception(words(0, 1), true))
+  expect flagged(project).is_empty()
+}
+
+test "a part of a longer phrase is compared only if it's sometimes labelled there" {
+  var project = project_of(["York", "New York", "to New York"])
+  for at, made in [mark(0, 1, place), mark(0, 2, place), mark(1, 3, place)] {
+    project.decide(at, :mark(made))
+    project.decide(at, :set_read(true))
+  }
+
+  expect flagged(project).is_empty()
+  project.decide(1, :mark(mark(1, 2, place)))
+  expect treatments(project, "york") == [:labelled(place), :labelled(place), :unlabelled]
+}
+
+test "treating a phrase alike spares exceptions, proposals and the labels that it would cross" {
+  var project = project_of(["Ada King", "Ada King.", "Ada King Street", "Ada King!", "Ada King?"])
+  for at, made in [mark(0, 2, person), mark(0, 2, place), mark(1, 3, place), mark(0, 2, product)] {
+    project.decide(at, :mark(made))
+    project.decide(at, :set_read(true))
+  }
+
+  project.decide(3, :set_exception(words(0, 2), true))
+  phrase = phrase_in(project, "ada king")
+  expect phrase.treat_alike(edit project, person) == Outcome { changed: 1, blocked: 1 }
+  expect treatments(project, "ada king")
+    == [:labelled(person), :labelled(person), :other_edges, :labelled(product), :proposed(person)]
+}
+
+test "every label and every proposal is listed once" (samples: [SampleSentence; 3]) {
+  project = generated_project(samples)
+  survey = Survey(project)
+  listed =
+    survey.phrases.values().flat_map(phrase => phrase.groups().flat_map(it => it.occurrences))
+  expect listed.count(it => it.treatment is :labelled(_))
+    == project.sentences.sum(it => it.marks.size)
+  expect listed.count(it => it.treatment is :proposed(_)) == survey.proposals.sum(it => it.size)
+}
