@@ -56,6 +56,8 @@ pub fn Line.key(self, span: Span) -> Text {
   @words[span.from..span.to].map(word => word.folded).join(" ")
 }
 
+pub fn has_words(text: Str) -> Bool { not unicode.trim_where(text, is_gap).is_empty() }
+
 fn fold(word: Str) -> Text { unicode.name_key(word).replace("’", "'") }
 
 // The word that a text begins with, which is empty if it begins with a space. A punctuation mark

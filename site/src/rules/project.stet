@@ -1,5 +1,6 @@
 // All of the analyst's work: her labels and her sentences.
 import ./labels { Label, LabelId, Labels }
+import ./line { has_words }
 import ./sentence { Decision, Sentence }
 
 pub type Project {
@@ -26,7 +27,7 @@ pub fn Project.new_lines(self, pasted: Str) -> List<Text> {
   var seen = Set.of(@sentences.map(sentence => sentence.line.text))
   var lines = List<Text>()
   for line in pasted.lines() {
-    if not line.is_blank() and seen.add(line) { lines.push(line) }
+    if has_words(line) and seen.add(line) { lines.push(line) }
   }
 
   lines

@@ -1,7 +1,7 @@
 import ./helpers { mark, person, place, project_of }
 
 test "a paste loses its blank lines and repeats, and nothing else" {
-  expect project_of(["old"]).new_lines(" one \r\n\n \nold\ntwo\ntwo") == [" one ", "two"]
+  expect project_of(["old"]).new_lines(" one \r\n\n \u{7}\nold\ntwo\ntwo") == [" one ", "two"]
 }
 
 test "deleting a label takes it off its phrases, and leaves the others" {

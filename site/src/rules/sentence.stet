@@ -51,10 +51,7 @@ pub fn Sentence.can_mark(self, span: Span) -> Bool {
   span.to <= @line.words.size and @crossed_by(span) is none
 }
 
-// From left to right, and a phrase before those inside it.
-pub fn in_reading_order(marks: [Mark]) -> List<Mark> {
-  marks.sorted_by(mark => (mark.span.from, -mark.span.to))
-}
+pub fn in_reading_order(marks: [Mark]) -> List<Mark> { marks.sorted_by(mark => mark.span.order()) }
 
 // A mark that can't be made changes nothing.
 pub fn Sentence.decide(edit self, decision: Decision) {

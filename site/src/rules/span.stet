@@ -25,3 +25,6 @@ pub fn Span.crosses(self, other: Span) -> Bool {
 
   @overlaps(other) and not @contains(other) and not other.contains(self)
 }
+
+// This sorts spans from left to right, and puts a phrase before those inside it.
+pub fn Span.order(self) -> (Int, Int) { (@from, -@to) }
