@@ -1,0 +1,48 @@
+// The sentence that's being labelled, with a bracket under each labelled or proposed phrase.
+import ../rules/brackets { Bracket }
+import ../rules/line { Line }
+import ../state/workspace
+
+pub view Words(line: Line, brackets: [Bracket]) {
+  live selected = workspace.cursor.selection.span()
+  live lane_count = (brackets.map(bracket => bracket.lane).max() else 0) + 1
+
+  <div class="words" dir="auto">
+    for at in 0..line.words.size {
+      <span
+        class="word"
+        class.spaced={line.has_space_after(at)}
+        class.selected={@selected.has(at)}
+        class.ends-selection={@selected.to == at + 1}
+      >
+        <span class="text">{line.word(at)}</span>
+        for lane in 0..@lane_count {
+          if brackets.first_where(it => it.lane == lane and it.mark.span.has(at)) is some(bracket) {
+            <BracketPiece bracket={bracket} word={at}/>
+          } else {
+            <span class="lane"></span>
+          }
+        }
+      </span>
+    }
+  </div>
+}
+
+// Each word draws its own piece of a bracket, so that a phrase can run on to the next line.
+view BracketPiece(bracket: Bracket, word: Int) {
+  span = bracket.mark.span
+  label = workspace.project.labels.get(bracket.mark.label)
+
+  <span
+    class="lane bracket ink-{label.color}"
+    class.proposed={bracket.is_proposal}
+    class.opens={span.from == word}
+    class.closes={span.to == word + 1}
+  >
+    if span.from == word {
+      <span class="name">
+        if bracket.is_proposal { "{label.name}?" } else { {label.name} }
+      </span>
+    }
+  </span>
+}
