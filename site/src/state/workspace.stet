@@ -1,11 +1,60 @@
-// The project that's open, and the analyst's place in it.
+// The project that's open, the analyst's place in it, and what she can undo.
+import extra/undo
+import ../rules/project { Project }
 import ../rules/sample { sample_project }
 import ../rules/selection { Selection }
 import ../rules/survey { Survey }
 
 pub data Cursor { sentence: Size = 0, selection: Selection = Selection {} }
 
-pub var project = sample_project()
-pub var cursor = Cursor { sentence: 6 }
+// Undo and Redo go back to where a change was made, so that she can see what they did.
+data Version { project: Project, made_at: Cursor = Cursor {} }
 
+var version = Version { project: sample_project() }
+var history = undo.History<Version>.new(max_steps: 200)
+var wanted_cursor = Cursor {}
+
+pub live project = @version.project
 pub live survey = Survey(@project)
+pub live cursor = @wanted_cursor.kept_within(@project)
+pub live can_undo = @history.can_undo()
+pub live can_redo = @history.can_redo()
+
+// The sentence that a cursor was in may since have been deleted or replaced.
+fn Cursor.kept_within(self, project: Project) -> Cursor {
+  if project.sentences.is_empty() { return Cursor {} }
+  sentence = min(@sentence, project.sentences.size - 1)
+  fits = @selection.span().to <= project.sentences[sentence].line.words.size
+  Cursor { sentence, selection: if fits { @selection } else { Selection {} } }
+}
+
+task start_at_first_unread { open_first_unread() }
+
+pub fn open_first_unread() {
+  open(@project.sentences.find_where(it => not it.is_read) else 0)
+}
+
+// Goes to a sentence, and selects its first proposal if it has one.
+pub fn open(sentence: Int) {
+  proposals = @survey.proposals.get(sentence) else return
+  selection = proposals.first().map(it => Selection.over(it.span)) else Selection {}
+  @wanted_cursor = Cursor { sentence, selection }
+}
+
+pub fn select(selection: Selection) { @wanted_cursor = Cursor { ..@cursor, selection } }
+
+// Every change to the project comes through here, and is one step for Undo.
+pub fn commit(take changed: Project) {
+  if changed == @project { return }
+  next = Version { project: changed, made_at: @cursor }
+  @history.record(replace(edit @version, next))
+}
+
+pub fn undo_change() {
+  made_at = @version.made_at
+  if @history.undo(edit @version) { @wanted_cursor = made_at }
+}
+
+pub fn redo_change() {
+  if @history.redo(edit @version) { @wanted_cursor = @version.made_at }
+}

@@ -1,0 +1,13 @@
+// What the page tests share.
+import test_tabs { BrowserTab, css }
+
+pub fn press_keys(tab: BrowserTab, keys: Str) {
+  for key in keys.words() { tab.press(key) }
+}
+
+pub fn selected(tab: BrowserTab) -> Text { tab.texts(css(".word.selected .text")).join(" ") }
+
+// The names on the open sentence's brackets, from left to right.
+pub fn brackets(tab: BrowserTab) -> Text { tab.texts(css(".words .name")).join(" ") }
+
+pub fn notice(tab: BrowserTab) -> Text { tab.texts(css(".guidance")).join("") }

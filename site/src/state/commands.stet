@@ -1,0 +1,96 @@
+// Everything that a key can do. The same list feeds the keys, the palette and the help sheet.
+import page
+import widgets/shortcuts { Command, Keys }
+import ../rules/labels { LabelId, LabelKey }
+import ../rules/selection { Step }
+import ./editor
+import ./workspace
+
+pub type Action =
+  | label(LabelId)
+  | move(Step)
+  | extend(Step)
+  | next_phrase
+  | previous_phrase
+  | next_sentence
+  | previous_sentence
+  | accept
+  | accept_all
+  | remove
+  | finish
+  | undo
+  | redo
+
+const editing = [
+  command(:move(:forward), "Next word", "right"),
+  command(:move(:back), "Previous word", "left"),
+  command(:extend(:forward), "Select forwards", "shift+right"),
+  command(:extend(:back), "Select backwards", "shift+left"),
+  command(:move(:first), "First word", "home"),
+  command(:move(:last), "Last word", "end"),
+  command(:extend(:first), "Select to the start", "shift+home"),
+  command(:extend(:last), "Select to the end", "shift+end"),
+  command(:next_phrase, "Next phrase", "."),
+  command(:previous_phrase, "Previous phrase", ","),
+  command(:accept, "Accept the proposal", "space"),
+  command(:accept_all, "Accept all in this sentence", "shift+space"),
+  command(:remove, "Remove or decline", "backspace"),
+  command(:finish, "Mark as read, and go on", "enter"),
+  command(:next_sentence, "Next sentence", "down"),
+  command(:previous_sentence, "Previous sentence", "up"),
+]
+
+const anywhere = [
+  command(:undo, "Undo", "mod+z"),
+  command(:redo, "Redo", "mod+shift+z"),
+]
+
+fn command(id: Action, label: Str, keys: Keys) -> Command<Action> { Command { id, label, keys } }
+
+var listener = shortcuts.Listener()
+
+live labelling = workspace.project.labels.all.map(
+  label => command(:label(label.id), "Label as {label.name}", label.shortcut)
+)
+
+pub live all: List<Command<Action>> = @labelling + editing + anywhere
+
+pub fn hear(event: KeyEvent) {
+  if is_for_focused_control(event) { return }
+  wanted = @listener.press(without_capital(event), @all) else return
+
+  // A key that's held down would otherwise decide about things that nobody has looked at.
+  if event.repeat and wanted is :accept | :accept_all | :remove | :finish { return }
+  run(wanted)
+}
+
+fn is_for_focused_control(event: KeyEvent) -> Bool {
+  event.key is "Enter" | " " and page.rect("button:focus, input:focus, summary:focus") is not none
+}
+
+// Shift is often still down from selecting when a label's key is pressed.
+fn without_capital(event: KeyEvent) -> KeyEvent {
+  if event.ctrl or event.meta or event.alt { return event }
+  key = LabelKey.of(event.key.lower_ascii()) else return event
+  KeyEvent { ..event, key, shift: false }
+}
+
+pub fn run(wanted: Action) {
+  // After a click on a button, Space and Enter should go back to working on the sentence.
+  Window.focus("sentence")
+  match wanted {
+    :label(id) => editor.label_selection(id)
+    :move(step) => editor.move(step)
+    :extend(step) => editor.extend(step)
+    :next_phrase => editor.select_next_phrase()
+    :previous_phrase => editor.select_previous_phrase()
+    :next_sentence => workspace.open(editor.place + 1)
+    :previous_sentence => workspace.open(editor.place - 1)
+    :accept => editor.accept_proposal()
+    :accept_all => editor.accept_all_proposals()
+    :remove => editor.remove_phrase()
+    :finish => editor.finish_sentence()
+    :undo => workspace.undo_change()
+    :redo => workspace.redo_change()
+  }
+}

@@ -1,0 +1,125 @@
+// What the keys do to the sentence that's open.
+import ../rules/brackets { Bracket, lay_out }
+import ../rules/labels { LabelId }
+import ../rules/selection { Selection, Step }
+import ../rules/sentence { Decision, Mark, Sentence }
+import ../rules/span { Span }
+import ./workspace { Cursor }
+
+pub data Notice { text: Text, is_refusal: Bool }
+
+// The latest notice, with the cursor and the sentence as they were when it was given.
+var said: (Notice, Cursor, Sentence)? = none
+
+pub live place = workspace.cursor.sentence
+pub live selected = workspace.cursor.selection.span()
+
+// Nothing draws or edits the blank sentence, which stands in while the project is empty.
+pub live sentence = workspace.project.sentences.get(@place)?.value else Sentence("")
+pub live proposals: List<Mark> = workspace.survey.proposals.get(@place) else []
+pub live brackets = lay_out(@sentence.marks, @proposals)
+
+// The shortest labelled or proposed phrase that holds the selection.
+pub live enclosing: Bracket? =
+  @brackets.filter(it => it.mark.span.contains(@selected)).min_by(it => it.mark.span.length())
+
+// A notice goes as soon as anything moves or changes, since it may no longer be true.
+pub live notice: Notice? = match @said {
+  some((given, cursor, sentence)) if cursor == workspace.cursor and sentence == @sentence => given
+  else => none
+}
+
+pub fn move(step: Step) {
+  workspace.select(workspace.cursor.selection.moved(step, @sentence.line.words.size))
+}
+
+pub fn extend(step: Step) {
+  workspace.select(workspace.cursor.selection.extended(step, @sentence.line.words.size))
+}
+
+pub fn select_next_phrase() {
+  workspace.select(workspace.cursor.selection.next_of(@brackets.map(it => it.mark.span)))
+}
+
+pub fn select_previous_phrase() {
+  workspace.select(workspace.cursor.selection.previous_of(@brackets.map(it => it.mark.span)))
+}
+
+fn select_next_proposal() {
+  workspace.select(workspace.cursor.selection.next_of(@proposals.map(it => it.span)))
+}
+
+pub fn label_selection(label: LabelId) {
+  if @sentence.crossed_by(@selected) is some(other) {
+    return refuse(
+      "{quoted(@selected)} would partly overlap {quoted(other.span)}. Select all of that, or stay inside it."
+    )
+  }
+
+  mark = Mark { span: @selected, label }
+  decide([:mark(mark)])
+  say("Labelled {described(mark)}.")
+}
+
+// With no proposal selected, this only moves to one, so that none is accepted unseen.
+pub fn accept_proposal() {
+  if @proposals.is_empty() { return refuse("Nothing is proposed in this sentence.") }
+  proposal =
+    @proposals.first_where(it => it.span.contains(@selected)) else return select_next_proposal()
+  decide([:mark(proposal)])
+  select_next_proposal()
+  say("Accepted {described(proposal)}.")
+}
+
+pub fn accept_all_proposals() {
+  count = @proposals.size
+  if count == 0 { return refuse("Nothing is proposed in this sentence.") }
+  decide(@proposals.map(proposal => Decision.mark(proposal)))
+  select_next_proposal()
+  say("Accepted {count.with_noun("proposal", "proposals")}.")
+}
+
+pub fn remove_phrase() {
+  bracket = @enclosing else return refuse("Select a labelled or proposed phrase first.")
+  decide([:decline(bracket.mark.span)])
+  if bracket.is_proposal {
+    select_next_proposal()
+    say("Declined {described(bracket.mark)}.")
+  } else {
+    say("Took the label off {quoted(bracket.mark.span)}.")
+  }
+}
+
+pub fn finish_sentence() {
+  (number, passed_over) = (@place + 1, @proposals.size)
+  set_read(true)
+  next = workspace.project.next_unread(@place)
+    else return say("Every sentence has been read. Check Consistency, and then export.")
+
+  workspace.open(next)
+  if passed_over > 0 {
+    say(
+      "Sentence {number} is read, with {passed_over.with_noun("proposal", "proposals")} not accepted."
+    )
+  }
+}
+
+pub fn set_read(is_read: Bool) { decide([:set_read(is_read)]) }
+
+fn decide(decisions: [Decision]) {
+  var project = workspace.project
+  for decision in decisions { project.decide(@place, decision) }
+  workspace.commit(project)
+}
+
+fn say(text: Str, is_refusal: Bool = false) {
+  @said = (Notice { text, is_refusal }, workspace.cursor, @sentence)
+}
+
+fn refuse(text: Str) { say(text, is_refusal: true) }
+
+fn quoted(span: Span) -> Text { "“{@sentence.line.phrase(span)}”" }
+
+fn described(mark: Mark) -> Text {
+  "{quoted(mark.span)} as {workspace.project.labels.get(mark.label).name}"
+}

@@ -1,0 +1,95 @@
+// The card that holds the open sentence, with a button for each of the main keys.
+import widgets/shortcuts { KeyCaps, Keys }
+import ../state/commands { Action }
+import ../state/editor
+import ../state/workspace
+import ./words { Words }
+
+pub view Stage() {
+  <section class="sheet stage" aria-label="Open sentence">
+    <header class="row">
+      <h2>"Sentence {editor.place + 1} of {workspace.project.sentences.size}"</h2>
+      <label class="end">
+        <input
+          type="checkbox"
+          checked={editor.sentence.is_read}
+          on.change={
+            editor.set_read(checked)
+            Window.focus("sentence")
+          }
+        />
+        "Read"
+      </label>
+    </header>
+    <div id="sentence" tabindex="0" role="application" aria-label={editor.sentence.line.text}>
+      <Words line={editor.sentence.line} brackets={editor.brackets}/>
+    </div>
+    <p class="sr-only" aria-live="polite">
+      "Selected: {editor.sentence.line.phrase(editor.selected)}"
+    </p>
+    <Guidance/>
+    <div class="row label-keys">
+      for label in workspace.project.labels.all {
+        <button
+          class="label-key ink-{label.color}"
+          aria-label="Label as {label.name}"
+          aria-pressed={editor.sentence.label_of(editor.selected) == label.id}
+          on.click={commands.run(:label(label.id))}
+        >
+          <kbd>{label.shortcut}</kbd>
+          {label.name}
+        </button>
+      }
+    </div>
+    <Decisions/>
+  </section>
+}
+
+view Guidance() {
+  <p class="guidance" class.danger={editor.notice?.is_refusal == true} role="status">
+    if editor.notice is some(notice) {
+      {notice.text}
+    } else {
+      <KeyCaps keys="left"/>
+      <KeyCaps keys="right"/>
+      " move by word. Hold Shift to select several, and then press a label’s key."
+    }
+  </p>
+}
+
+view Decisions() {
+  has_proposals = not editor.proposals.is_empty()
+  removal = if editor.enclosing?.is_proposal == true { "Decline" } else { "Remove" }
+
+  <footer class="row">
+    <KeyButton
+      title="Accept"
+      does={:accept}
+      keys="space"
+      class="ghost"
+      disabled={not has_proposals}
+    />
+    <KeyButton
+      title="Accept all"
+      does={:accept_all}
+      keys="shift+space"
+      class="ghost"
+      disabled={not has_proposals}
+    />
+    <KeyButton
+      title={removal}
+      does={:remove}
+      keys="backspace"
+      class="ghost"
+      disabled={editor.enclosing is none}
+    />
+    <KeyButton title="Done, next" does={:finish} keys="enter" class="primary end"/>
+  </footer>
+}
+
+view KeyButton(title: Str, does: Action, keys: Keys, ...button) {
+  <button aria-label={title} on.click={commands.run(does)} ...>
+    {title}
+    <span class="wide-only"><KeyCaps keys={keys}/></span>
+  </button>
+}

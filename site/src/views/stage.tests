@@ -1,0 +1,72 @@
+import test_tabs { open_tab }
+import ../driving { brackets, notice, press_keys, selected }
+
+with test_tabs
+
+test "a phrase is selected by words, and labelled with one key" {
+  tab = open_tab("/")
+  press_keys(tab, "down home shift+right 1 1")
+  expect notice(tab) == "Labelled “Chloé Dubois” as Person."
+  expect brackets(tab) == "Person Product? Place?"
+  press_keys(tab, "down down")
+  expect selected(tab) == "Chloé Dubois" and brackets(tab) == "Person?"
+}
+
+test "Space accepts one proposal at a time, including one that nests" {
+  tab = open_tab("/")
+  press_keys(tab, "space space")
+  expect selected(tab) == "New York"
+  tab.press("space")
+  expect brackets(tab) == "Person Place Product Product? Place?"
+  tab.press("backspace")
+  expect notice(tab) == "Declined “Pixel 9 Pro” as Product." and selected(tab) == "Pixel 9"
+}
+
+test "Space away from a proposal only moves to one" {
+  tab = open_tab("/")
+  press_keys(tab, "right space")
+  expect selected(tab) == "New York Times" and brackets(tab) == "Person? Product? Product? Place?"
+}
+
+test "a partial overlap is refused, with the reason" {
+  tab = open_tab("/")
+  press_keys(tab, "space home right shift+right 2")
+  expect notice(tab).starts_with("“Martín told” would partly overlap “Zoë Martín”.")
+  expect brackets(tab) == "Person Product? Product? Place?"
+}
+
+test "Backspace takes off the innermost label" {
+  tab = open_tab("/")
+  press_keys(tab, "up up up up up . . backspace")
+  expect notice(tab) == "Took the label off “New York”." and brackets(tab) == "Product Product"
+}
+
+test "Enter accepts nothing, and holding it down finishes only one sentence" {
+  tab = open_tab("/")
+  tab.key_down("enter")
+  tab.key_repeat("enter")
+  tab.key_up("enter")
+  expect tab.is_visible("Sentence 8 of 14")
+  expect notice(tab) == "Sentence 7 is read, with 4 proposals not accepted."
+  tab.press("up")
+  expect brackets(tab) == ""
+  tab.click("Read")
+  expect brackets(tab) == "Person? Product? Product? Place?"
+}
+
+test "Undo and Redo go back to the sentence that changed" {
+  tab = open_tab("/")
+  press_keys(tab, "shift+space down down ctrl+z")
+  expect tab.is_visible("Sentence 7 of 14") and brackets(tab) == "Person? Product? Product? Place?"
+  press_keys(tab, "up ctrl+shift+z")
+  expect brackets(tab) == "Person Place? Product Product Place"
+}
+
+test "Enter presses a button that was tabbed to, but not one that was clicked" {
+  tab = open_tab("/")
+  tab.press_in("Label as Place", "enter")
+  expect notice(tab) == "Labelled “Zoë Martín” as Place."
+  tab.click("Label as Person")
+  tab.press("enter")
+  expect tab.is_visible("Sentence 8 of 14")
+}
