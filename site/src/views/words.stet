@@ -1,11 +1,48 @@
 // The sentence that's being labelled, with a bracket under each labelled or proposed phrase.
 import ../rules/brackets { Bracket }
 import ../rules/line { Line }
-import ../state/workspace
+import ../rules/selection { Selection }
+import ../state/workspace { Cursor }
 
 pub view Words(line: Line, brackets: [Bracket]) {
   live selected = workspace.cursor.selection.span()
   live lane_count = (brackets.map(bracket => bracket.lane).max() else 0) + 1
+
+  var is_dragging = false
+
+  // Where a first tap left the cursor, while a second may still finish its phrase.
+  var first_tap: Cursor? = none
+
+  fn choose(word: Size, extends: Bool) {
+    anchor = if extends { workspace.cursor.selection.anchor } else { word }
+    workspace.select(Selection { anchor, head: word })
+  }
+
+  fn press(word: Size, event: PointerEvent) {
+    if event.touch or event.button != 0 { return }
+    choose(word, event.shift)
+    @is_dragging = true
+  }
+
+  // Dragging a finger scrolls the page, so a phrase is chosen by tapping each of its ends.
+  fn tap(word: Size) {
+    extends = @first_tap == workspace.cursor
+    choose(word, extends)
+    @first_tap = if extends { none } else { workspace.cursor }
+  }
+
+  task end_drag {
+    run while @is_dragging
+
+    await Window.wait_for(["pointerup", "pointercancel", "blur"])
+    @is_dragging = false
+  }
+
+  task start_afresh {
+    restart on line, brackets
+
+    (@is_dragging, @first_tap) = (false, none)
+  }
 
   <div class="words" dir="auto">
     for at in 0..line.words.size {
@@ -14,6 +51,9 @@ pub view Words(line: Line, brackets: [Bracket]) {
         class.spaced={line.has_space_after(at)}
         class.selected={@selected.has(at)}
         class.ends-selection={@selected.to == at + 1}
+        on.pointerdown={press(at, event)}
+        on.pointerenter={if @is_dragging { choose(at, true) }}
+        on.pointerup={if event.touch { tap(at) }}
       >
         <span class="text">{line.word(at)}</span>
         for lane in 0..@lane_count {
