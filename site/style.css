@@ -10,6 +10,7 @@
 }
 
 body { background: var(--desk) }
+h1, h2, h3, p { margin: 0 }
 
 /* A label's color is dark enough for text on paper, and is thinned to tint a background. */
 .ink-1 { --ink: light-dark(#6a3fc8, #bda4ff) }

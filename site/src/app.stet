@@ -1,6 +1,12 @@
+import widgets/tooltips
 import ./state/commands
-import ./views/stage { Stage }
+import ./views/labelling { LabelScreen }
+import ./views/top_bar { TopBar }
 
 view Page() {
-  <main on.keydown={commands.hear(event)}><Stage/></main>
+  <div class="app" on.keydown={commands.hear(event)}>
+    <TopBar/>
+    <div class="screen"><LabelScreen/></div>
+    <tooltips.Tooltips/>
+  </div>
 }

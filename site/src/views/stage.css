@@ -1,8 +1,16 @@
-.stage { display: grid; grid-template-columns: minmax(0, 1fr); gap: 0.6rem; padding-block: 0.9rem; box-shadow: 0 8px 24px -16px #0005 }
+.stage {
+  display: grid;
+  grid-template-columns: minmax(0, 1fr);
+  gap: 0.6rem;
+  padding-block: 0.9rem;
+  box-shadow: 0 8px 24px -16px #0005;
+}
+
 h2 { font-size: 0.85rem; font-weight: 600; color: var(--muted-foreground) }
 
-#sentence { border-radius: 6px; outline-offset: 6px }
-#sentence:focus-visible { outline: 1px dotted var(--muted-foreground) }
+/* The sentence nearly always has the focus, so the card's edge shows that in place of a ring. */
+#sentence { outline: none }
+.stage:has(#sentence:focus-visible) { border-color: var(--muted-foreground) }
 
 .guidance { min-height: 1.6rem; font-size: 0.85rem; color: var(--muted-foreground) }
 .guidance.danger { color: light-dark(#b82424, #ff9790); font-weight: 550 }

@@ -1,0 +1,1 @@
+.tinted { color: var(--ink); background: color-mix(in srgb, var(--ink) 11%, transparent) }

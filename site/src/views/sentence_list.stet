@@ -1,0 +1,73 @@
+// All the sentences, with how far the analyst has got through them.
+import icons { Icon }
+import text_search
+import ../state/editor
+import ../state/workspace
+import ./excerpt { Excerpt }
+
+pub view SentenceList() {
+  var search = ""
+
+  live total = workspace.project.sentences.size
+  live read_count = workspace.project.sentences.count(it => it.is_read)
+  live found = List
+    .filled_by(@total, at => at)
+    .filter(
+      at => @search.is_blank()
+        or text_search.contains(workspace.project.sentences[at].line.text, @search.trim())
+    )
+
+  task follow_open_sentence {
+    restart on editor.place
+
+    Window.reveal_row("sentences", "{editor.place}")
+  }
+
+  <aside aria-label="Sentences">
+    <header class="row">
+      <h2>"{@read_count.with_commas()} of {@total.with_commas()} read"</h2>
+    </header>
+    <progress aria-label="Sentences read" max={@total} value={@read_count}></progress>
+    <input
+      id="search"
+      type="search"
+      aria-label="Find a sentence"
+      placeholder="Find a sentence"
+      value={edit @search}
+      on.keydown.enter={if @found.first() is some(at) { open(at) }}
+      on.keydown.escape={
+        @search = ""
+        Window.focus("sentence")
+      }
+    />
+    if @found.is_empty() { <p class="muted">"No sentence has those words."</p> }
+    <ol id="sentences">
+      for at in @found row_height 60 { <Row at={at}/> }
+    </ol>
+  </aside>
+}
+
+fn open(at: Int) {
+  workspace.open(at)
+  Window.focus("sentence")
+}
+
+// The up and down arrows reach every row, so Tab doesn't have to go through hundreds of them.
+view Row(at: Int) {
+  sentence = workspace.project.sentences.get(at) else return
+  waiting = workspace.survey.proposals[at].size
+
+  <li>
+    <button class="plain" tabindex="-1" aria-current={at == editor.place} on.click={open(at)}>
+      <span class="place">"{at + 1}"</span>
+      <span class="sentence" dir="auto">
+        <Excerpt sentence={sentence.value} from={0} to={sentence.line.words.size}/>
+      </span>
+      if sentence.is_read {
+        <span class="tick" role="img" aria-label="Has been read"><Icon name={icons.check}/></span>
+      } else if waiting > 0 {
+        <span class="waiting" title={waiting.with_noun("proposal", "proposals")}>"{waiting}"</span>
+      }
+    </button>
+  </li>
+}
