@@ -1,4 +1,5 @@
 import test_tabs { css, open_tab }
+import ./driving { brackets }
 
 with test_tabs
 
@@ -6,4 +7,44 @@ test "a first visit opens on a sample sentence, with its proposals" {
   tab = open_tab("/")
   expect tab.texts(css(".words .name")) == ["Person?", "Product?", "Product?", "Place?"]
   expect tab.texts(css(".word:has(.closes) .text")) == ["Martín", "Times", "Pro", "Paulo"]
+}
+
+test "what's accepted and declined outlasts a reload" {
+  tab = open_tab("/")
+  tab.press("space")
+  tab.press("backspace")
+  tab.reload()
+  expect brackets(tab) == "Person Place? Product? Place?"
+}
+
+test "two tabs keep each other's work, and neither can undo it" {
+  (first, second) = (open_tab("/"), open_tab("/"))
+  first.press("space")
+  second.press(",")
+  second.press("space")
+  expect brackets(first) == "Person Product? Product? Place" and brackets(second) == brackets(first)
+  expect first.is_disabled("Undo")
+  second.click("Undo")
+  expect brackets(first) == "Person Product? Product? Place?" and second.is_disabled("Undo")
+}
+
+test "a failed save is reported, and the next one catches up" {
+  tab = open_tab("/")
+  tab.set_storage_full(true)
+  tab.press("space")
+  expect tab.has_text(css(".alert"), "couldn’t save")
+  tab.set_storage_full(false)
+  tab.press("backspace")
+  expect tab.count(css(".alert.danger")) == 0
+  tab.reload()
+  expect brackets(tab) == "Person Place? Product? Place?"
+}
+
+test "a damaged save is reported, and set aside" {
+  tab = open_tab("/")
+  tab.store(:unsent, "project", "garbled")
+  tab.reload()
+  expect tab.has_text(css(".alert"), "couldn’t be read")
+  tab.press("space")
+  expect tab.stored(:unsent, "project.unread") == "garbled"
 }

@@ -1,7 +1,10 @@
 // The project that's open, the analyst's place in it, and what she can undo.
+import json
+import storage
 import extra/undo
 import ../rules/project { Project }
 import ../rules/sample { sample_project }
+import ../rules/saved { Saved }
 import ../rules/selection { Selection }
 import ../rules/survey { Survey }
 
@@ -10,7 +13,17 @@ pub data Cursor { sentence: Size = 0, selection: Selection = Selection {} }
 // Undo and Redo go back to where a change was made, so that she can see what they did.
 data Version { project: Project, made_at: Cursor = Cursor {} }
 
-var version = Version { project: sample_project() }
+// Unlike the usual area, :unsent keeps the last minute's work if the browser crashes.
+live store = storage.slot(
+  "project",
+  Saved.of(sample_project()),
+  from_text: read_saved,
+  area: :unsent,
+  shows_notice: false,
+  on.outside_change: take_outside_change(),
+)
+
+var version = stored_version()
 var history = undo.History<Version>.new(max_steps: 200)
 var wanted_cursor = Cursor {}
 
@@ -19,6 +32,26 @@ pub live survey = Survey(@project)
 pub live cursor = @wanted_cursor.kept_within(@project)
 pub live can_undo = @history.can_undo()
 pub live can_redo = @history.can_redo()
+pub live has_save_failed = @store.has_failed
+pub live is_save_unreadable = @store.is_unreadable
+
+// The slot keeps a copy of any text that this refuses, so a damaged save isn't written over.
+fn read_saved(text: Str) -> Saved? {
+  saved = try json.try_decode<Saved>(text)
+  if saved.restored() is none { none } else { saved }
+}
+
+fn stored_version() -> Version {
+  Version { project: @store.value.restored() else panic("read_saved let a damaged save through") }
+}
+
+// Undo starts over, or it would erase what the other tab did.
+fn take_outside_change() {
+  @version = stored_version()
+  @history.clear()
+}
+
+fn save() { @store.set(Saved.of(@project)) }
 
 // The sentence that a cursor was in may since have been deleted or replaced.
 fn Cursor.kept_within(self, project: Project) -> Cursor {
@@ -48,13 +81,18 @@ pub fn commit(take changed: Project) {
   if changed == @project { return }
   next = Version { project: changed, made_at: @cursor }
   @history.record(replace(edit @version, next))
+  save()
 }
 
 pub fn undo_change() {
   made_at = @version.made_at
-  if @history.undo(edit @version) { @wanted_cursor = made_at }
+  if not @history.undo(edit @version) { return }
+  @wanted_cursor = made_at
+  save()
 }
 
 pub fn redo_change() {
-  if @history.redo(edit @version) { @wanted_cursor = @version.made_at }
+  if not @history.redo(edit @version) { return }
+  @wanted_cursor = @version.made_at
+  save()
 }

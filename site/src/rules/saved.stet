@@ -1,0 +1,79 @@
+// The form in which a project is kept, in the browser or in a backup. It places phrases by their
+// bytes and not by their words, so that a change to how words are split could never shift a label.
+import json { Json }
+import ./labels { Label, LabelId }
+import ./line { Line, has_words }
+import ./project { Project }
+import ./sentence { Decision, Mark, Sentence }
+import ./span { Span }
+
+pub data Saved { labels: List<Label>, sentences: List<SavedSentence> }
+pub Saved is Json
+
+pub data SavedSentence {
+  text: Text,
+  marks: List<(ByteRange, LabelId)> = [],
+  declined: List<ByteRange> = [],
+  exceptions: List<ByteRange> = [],
+  is_read: Bool = false,
+}
+
+SavedSentence is Json { omits_defaults = true }
+
+// Where a phrase starts and ends.
+pub type ByteRange = (Int, Int)
+
+pub fn Saved.of(project: Project) -> Saved {
+  Saved { labels: project.labels.all, sentences: project.sentences.map(it => saved_form(it.value)) }
+}
+
+fn saved_form(sentence: Sentence) -> SavedSentence {
+  line = sentence.line
+  SavedSentence {
+    text: line.text,
+    marks: sentence.marks.map(mark => (bytes_of(mark.span, line), mark.label)),
+    declined: sentence.declined.map(span => bytes_of(span, line)),
+    exceptions: sentence.exceptions.map(span => bytes_of(span, line)),
+    is_read: sentence.is_read,
+  }
+}
+
+// Makes each decision again, so that a file can't get round the rules. It's none if one is broken.
+pub fn Saved.restored(self) -> Project? {
+  var project = Project()
+  for label in @labels {
+    if project.labels.has(label.id) { return none }
+    project.put_label(label) catch _ { return none }
+  }
+
+  for at, saved in @sentences {
+    if not has_words(saved.text) { return none }
+    project.add_sentence(saved.text)
+    decisions = try saved.decisions(project.sentences[at].line)
+    for decision in decisions { project.decide(at, decision) }
+    if project.sentences[at].marks.size != saved.marks.size { return none }
+  }
+
+  project
+}
+
+fn SavedSentence.decisions(self, line: Line) -> List<Decision>? {
+  var made: List<Decision> = [:set_read(@is_read)]
+  for bytes in @declined { made.push(:decline(try span_of(bytes, line))) }
+  for (bytes, label) in @marks {
+    made.push(:mark(Mark { span: try span_of(bytes, line), label }))
+  }
+
+  for bytes in @exceptions { made.push(:set_exception(try span_of(bytes, line), true)) }
+  made
+}
+
+fn bytes_of(span: Span, line: Line) -> ByteRange {
+  (line.words[span.from].start, line.words[span.to - 1].end)
+}
+
+fn span_of(bytes: ByteRange, line: Line) -> Span? {
+  first = try line.words.find_where(word => word.start == bytes.0)
+  last = try line.words.find_where(word => word.end == bytes.1)
+  if first <= last { Span { from: first, to: last + 1 } } else { none }
+}
