@@ -29,3 +29,17 @@ h1, h2, h3, p { margin: 0 }
   padding: clamp(1rem, 2.5vw, 1.5rem);
   min-width: 0;
 }
+
+/* A screen that's read from top to bottom. */
+.column {
+  display: grid;
+  grid-template-columns: minmax(0, 1fr);
+  gap: 1rem;
+  max-width: 66rem;
+  margin: auto;
+  padding: 1.5rem var(--margin) 4rem;
+  outline: none;
+}
+
+.column h2 { font-size: 1.25rem }
+.phrase { font: 700 1.3rem / 1.2 var(--font-text); overflow-wrap: anywhere }

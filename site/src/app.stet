@@ -1,6 +1,10 @@
+import widgets/tabs
+import widgets/toasts
 import widgets/tooltips
 import ./state/commands
+import ./state/screens
 import ./state/workspace
+import ./views/consistency { ConsistencyScreen }
 import ./views/labelling { LabelScreen }
 import ./views/top_bar { TopBar }
 
@@ -8,7 +12,13 @@ view Page() {
   <div class="app" on.keydown={commands.hear(event)}>
     <TopBar/>
     <SaveWarning/>
-    <div class="screen"><LabelScreen/></div>
+    <tabs.Panel id="screens" class="screen" key={screens.current}>
+      match screens.current {
+        :label => <LabelScreen/>
+        :consistency => <ConsistencyScreen/>
+      }
+    </tabs.Panel>
+    <toasts.ToastList/>
     <tooltips.Tooltips/>
   </div>
 }

@@ -11,3 +11,5 @@ pub fn selected(tab: BrowserTab) -> Text { tab.texts(css(".word.selected .text")
 pub fn brackets(tab: BrowserTab) -> Text { tab.texts(css(".words .name")).join(" ") }
 
 pub fn notice(tab: BrowserTab) -> Text { tab.texts(css(".guidance")).join("") }
+
+pub fn open_consistency(tab: BrowserTab) { tab.click(css("[role=tab]:nth-child(2)")) }

@@ -4,6 +4,7 @@ import widgets/shortcuts { Command, Keys }
 import ../rules/labels { LabelId, LabelKey }
 import ../rules/selection { Step }
 import ./editor
+import ./screens
 import ./workspace
 
 pub type Action =
@@ -53,11 +54,14 @@ live labelling = workspace.project.labels.all.map(
   label => command(:label(label.id), "Label as {label.name}", label.shortcut)
 )
 
+live is_editing = screens.current == :label and not workspace.project.sentences.is_empty()
+
 pub live all: List<Command<Action>> = @labelling + editing + anywhere
+pub live available: List<Command<Action>> = if @is_editing { @all } else { anywhere }
 
 pub fn hear(event: KeyEvent) {
   if is_for_focused_control(event) { return }
-  wanted = @listener.press(without_capital(event), @all) else return
+  wanted = @listener.press(without_capital(event), @available) else return
 
   // A key that's held down would otherwise decide about things that nobody has looked at.
   if event.repeat and wanted is :accept | :accept_all | :remove | :finish { return }
@@ -65,7 +69,11 @@ pub fn hear(event: KeyEvent) {
 }
 
 fn is_for_focused_control(event: KeyEvent) -> Bool {
-  event.key is "Enter" | " " and page.rect("button:focus, input:focus, summary:focus") is not none
+  match event.key {
+    "Enter" | " " => page.rect("button:focus, input:focus") is not none
+    "ArrowLeft" | "ArrowRight" | "Home" | "End" => page.rect("[role=tab]:focus") is not none
+    else => false
+  }
 }
 
 // Shift is often still down from selecting when a label's key is pressed.

@@ -29,6 +29,7 @@ var wanted_cursor = Cursor {}
 
 pub live project = @version.project
 pub live survey = Survey(@project)
+pub live inconsistent = @survey.inconsistent()
 pub live cursor = @wanted_cursor.kept_within(@project)
 pub live can_undo = @history.can_undo()
 pub live can_redo = @history.can_redo()

@@ -1,11 +1,32 @@
 // The bar along the top of every screen.
 import icons { Icon }
+import widgets/tabs
 import ../state/commands
+import ../state/screens { Screen }
 import ../state/workspace
 
 pub view TopBar() {
   <header>
     <h1><img src="/icon.svg" alt="" width="26" height="26"/>"Consistent Entity Labeller"</h1>
+    <tabs.Tabs
+      id="screens"
+      aria-label="Screens"
+      items={Screen.all}
+      selected={screens.current}
+      on.select={screens.show(value)}
+      on.pointerup={
+        // A clicked tab would keep the arrow keys. A frame from now, its screen has been drawn.
+        _ = await Window.next_frame()
+        Window.focus("sentence")
+      }
+    >
+      view label(screen) {
+        {screen.title}
+        if screen == :consistency and not workspace.inconsistent.is_empty() {
+          " " <span class="badge warning">"{workspace.inconsistent.size}"</span>
+        }
+      }
+    </tabs.Tabs>
     <div class="tools">
       <button
         class="ghost icon"

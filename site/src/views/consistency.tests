@@ -1,0 +1,61 @@
+import test_tabs { css, open_tab, wait }
+import ../driving { brackets, open_consistency, press_keys, selected }
+
+with test_tabs
+
+test "each phrase is listed by how it was treated, in its contexts" {
+  tab = open_tab("/")
+  open_consistency(tab)
+  expect tab.texts(css("[role=tab] .badge")) == ["3"]
+  expect tab.texts(css("h3")) == ["São Paulo", "Kindle", "Jordan"]
+
+  card = "article:first-of-type"
+  expect tab.texts(css("{card} .treatment")) == ["Place", "Person", "Proposed as Place"]
+  expect tab.texts(css("{card} .count")) == ["2 times", "1 time", "1 time"]
+  expect tab.texts(css("{card} .place")) == ["1", "4", "6", "7"]
+  expect tab.texts(css("{card} .before"))[1] == "Does the Pixel 9 Pro ship to"
+  expect tab.texts(css("{card} .after")) == [".", "?", "🇧🇷", "."]
+}
+
+test "the list can be cleared, and no proposal is accepted on the way" {
+  tab = open_tab("/")
+  open_consistency(tab)
+  tab.click("Use everywhere: São Paulo, Place")
+  expect tab.is_visible("Changed “São Paulo” in 1 place.")
+  tab.click("Remove everywhere: Kindle, No label")
+  tab.click("On purpose: Jordan, Person")
+  expect tab.is_visible("Nothing disagrees")
+  tab.click("Label")
+  expect brackets(tab) == "Person? Product? Product? Place?"
+  tab.press("up")
+  expect brackets(tab) == "Product Place"
+  press_keys(tab, "up up up up")
+  expect brackets(tab) == "Place Product"
+}
+
+test "a context opens its sentence, with the phrase selected" {
+  tab = open_tab("/")
+  open_consistency(tab)
+  tab.click(css(".before", text: "Jordan left his"))
+  expect tab.is_visible("Sentence 5 of 14") and selected(tab) == "Kindle"
+  tab.press("3")
+  expect tab.texts(css("[role=tab] .badge")) == ["2"]
+}
+
+test "keys don't label a sentence that's out of sight, and work again once it's back" {
+  tab = open_tab("/")
+  open_consistency(tab)
+  press_keys(tab, "1 backspace")
+  expect tab.is_disabled("Undo")
+  tab.click("Label")
+  wait(50ms)
+  tab.press("right")
+  expect selected(tab) == "told"
+}
+
+test "a double click settles one phrase" {
+  tab = open_tab("/")
+  open_consistency(tab)
+  tab.double_click("Use everywhere: São Paulo, Place")
+  expect tab.texts(css("h3")) == ["Kindle", "Jordan"]
+}
