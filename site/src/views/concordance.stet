@@ -8,7 +8,7 @@ import ./excerpt { Excerpt }
 
 const rows_at_first = 5
 
-pub view Concordance(phrase: Phrase, on.decide) {
+pub view Concordance(phrase: Phrase) {
   for group in phrase.groups() key (group.treatment, group.is_exception) {
     <section class="group">
       <header class="row">
@@ -17,7 +17,7 @@ pub view Concordance(phrase: Phrase, on.decide) {
           {group.occurrences.size.with_noun("time", "times")}
           if group.is_exception { ", on purpose" }
         </span>
-        <Choices phrase={phrase} group={group} on.decide={on.decide()}/>
+        <Choices phrase={phrase} group={group}/>
       </header>
       <Contexts occurrences={group.occurrences}/>
     </section>
@@ -45,10 +45,10 @@ view TreatmentBadge(treatment: Treatment) {
   </span>
 }
 
-view Choices(phrase: Phrase, group: Group, on.decide) {
+view Choices(phrase: Phrase, group: Group) {
   about = "{phrase.text}, {describe(group.treatment)}"
 
-  <span class="row end choices" on.click={on.decide()}>
+  <span class="row end choices">
     if group.treatment is :proposed(_) {
       <Choice
         title="Accept {group.occurrences.size}"
@@ -73,7 +73,7 @@ view Choices(phrase: Phrase, group: Group, on.decide) {
 }
 
 view Choice(title: Str, about: Str, on.choose) {
-  <button class="small" aria-label="{title}: {about}" on.click={on.choose()}>{title}</button>
+  <button class="small" aria-label="{title}: {about}" on.click={Window.focus("sentence"); on.choose()}>{title}</button>
 }
 
 view Contexts(occurrences: [Occurrence]) {
