@@ -5,6 +5,7 @@ import ./state/commands
 import ./state/screens
 import ./state/workspace
 import ./views/consistency { ConsistencyScreen }
+import ./views/exporting { ExportScreen }
 import ./views/labelling { LabelScreen }
 import ./views/top_bar { TopBar }
 
@@ -16,6 +17,7 @@ view Page() {
       match screens.current {
         :label => <LabelScreen/>
         :consistency => <ConsistencyScreen/>
+        :export => <ExportScreen/>
       }
     </tabs.Panel>
     <toasts.ToastList/>

@@ -13,3 +13,9 @@ pub fn brackets(tab: BrowserTab) -> Text { tab.texts(css(".words .name")).join("
 pub fn notice(tab: BrowserTab) -> Text { tab.texts(css(".guidance")).join("") }
 
 pub fn open_consistency(tab: BrowserTab) { tab.click(css("[role=tab]:nth-child(2)")) }
+
+// Downloads the export that's showing.
+pub fn downloaded(tab: BrowserTab) -> Text {
+  tab.click("Download")
+  tab.downloads().last()?.text() else panic("nothing was downloaded")
+}

@@ -54,10 +54,8 @@ live labelling = workspace.project.labels.all.map(
   label => command(:label(label.id), "Label as {label.name}", label.shortcut)
 )
 
-live is_editing = screens.current == :label and not workspace.project.sentences.is_empty()
-
 pub live all: List<Command<Action>> = @labelling + editing + anywhere
-pub live available: List<Command<Action>> = if @is_editing { @all } else { anywhere }
+pub live available: List<Command<Action>> = if screens.is_editing { @all } else { anywhere }
 
 pub fn hear(event: KeyEvent) {
   if is_for_focused_control(event) { return }
@@ -84,8 +82,7 @@ fn without_capital(event: KeyEvent) -> KeyEvent {
 }
 
 pub fn run(wanted: Action) {
-  // After a click on a button, Space and Enter should go back to working on the sentence.
-  Window.focus("sentence")
+  screens.focus_sentence()
   match wanted {
     :label(id) => editor.label_selection(id)
     :move(step) => editor.move(step)

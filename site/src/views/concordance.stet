@@ -73,7 +73,16 @@ view Choices(phrase: Phrase, group: Group) {
 }
 
 view Choice(title: Str, about: Str, on.choose) {
-  <button class="small" aria-label="{title}: {about}" on.click={Window.focus("sentence"); on.choose()}>{title}</button>
+  <button
+    class="small"
+    aria-label="{title}: {about}"
+    on.click={
+      screens.focus_sentence()
+      on.choose()
+    }
+  >
+    {title}
+  </button>
 }
 
 view Contexts(occurrences: [Occurrence]) {

@@ -2,6 +2,7 @@
 import icons { Icon }
 import text_search
 import ../state/editor
+import ../state/screens
 import ../state/workspace
 import ./excerpt { Excerpt }
 
@@ -37,7 +38,7 @@ pub view SentenceList() {
       on.keydown.enter={if @found.first() is some(at) { open(at) }}
       on.keydown.escape={
         @search = ""
-        Window.focus("sentence")
+        screens.focus_sentence()
       }
     />
     if @found.is_empty() { <p class="muted">"No sentence has those words."</p> }
@@ -49,7 +50,7 @@ pub view SentenceList() {
 
 fn open(at: Int) {
   workspace.open(at)
-  Window.focus("sentence")
+  screens.focus_sentence()
 }
 
 // The up and down arrows reach every row, so Tab doesn't have to go through hundreds of them.

@@ -2,6 +2,7 @@
 import widgets/shortcuts { KeyCaps, Keys }
 import ../state/commands { Action }
 import ../state/editor
+import ../state/screens
 import ../state/workspace
 import ./words { Words }
 
@@ -15,7 +16,7 @@ pub view Stage() {
           checked={editor.sentence.is_read}
           on.change={
             editor.set_read(checked)
-            Window.focus("sentence")
+            screens.focus_sentence()
           }
         />
         "Read"

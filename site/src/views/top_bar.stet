@@ -17,7 +17,7 @@ pub view TopBar() {
       on.pointerup={
         // A clicked tab would keep the arrow keys. A frame from now, its screen has been drawn.
         _ = await Window.next_frame()
-        Window.focus("sentence")
+        screens.focus_sentence()
       }
     >
       view label(screen) {
