@@ -4,13 +4,14 @@ import widgets/tooltips
 import ./state/commands
 import ./state/screens
 import ./state/workspace
+import ./views/add_sentences { AddSentences }
 import ./views/consistency { ConsistencyScreen }
 import ./views/exporting { ExportScreen }
 import ./views/labelling { LabelScreen }
 import ./views/top_bar { TopBar }
 
 view Page() {
-  <div class="app" on.keydown={commands.hear(event)}>
+  <div class="app" on.keydown={commands.hear(event)} on.paste={commands.hear_paste(event)}>
     <TopBar/>
     <SaveWarning/>
     <tabs.Panel id="screens" class="screen" key={screens.current}>
@@ -20,6 +21,10 @@ view Page() {
         :export => <ExportScreen/>
       }
     </tabs.Panel>
+    match screens.dialog {
+      some(:add_sentences) => <AddSentences/>
+      none => {}
+    }
     <toasts.ToastList/>
     <tooltips.Tooltips/>
   </div>

@@ -19,7 +19,7 @@ pub fn Project.add_sentence(edit self, text: Str) { @sentences.push(Frozen.of(Se
 
 pub fn Project.remove_sentence(edit self, at: Size) { @sentences.remove(at) }
 
-pub fn Project.clear_sentences(edit self) { @sentences.clear() }
+pub fn Project.without_sentences(self) -> Project { Project { labels: @labels, sentences: [] } }
 
 // The lines of a paste that aren't blank or repeats. They aren't trimmed, so positions in the
 // export also fit the file that they came from.

@@ -60,6 +60,11 @@ pub fn sample_project() -> Project {
   project
 }
 
+// Whether a project has just the sample's sentences, however they've been labelled since.
+pub fn has_sample_sentences(project: Project) -> Bool {
+  project.sentences.map(it => it.line.text) == labelled.map(it => it.0) + unread
+}
+
 fn span_of(phrase: Str, line: Line) -> Span {
   length = Line(phrase).words.size
   for from in 0..=(line.words.size - length) {

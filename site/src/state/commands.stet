@@ -4,6 +4,7 @@ import widgets/shortcuts { Command, Keys }
 import ../rules/labels { LabelId, LabelKey }
 import ../rules/selection { Step }
 import ./editor
+import ./importing
 import ./screens
 import ./workspace
 
@@ -19,6 +20,7 @@ pub type Action =
   | accept_all
   | remove
   | finish
+  | delete_sentence
   | undo
   | redo
 
@@ -39,6 +41,7 @@ const editing = [
   command(:finish, "Mark as read, and go on", "enter"),
   command(:next_sentence, "Next sentence", "down"),
   command(:previous_sentence, "Previous sentence", "up"),
+  command(:delete_sentence, "Delete this sentence", ""),
 ]
 
 const anywhere = [
@@ -66,10 +69,20 @@ pub fn hear(event: KeyEvent) {
   run(wanted)
 }
 
+// Text that's pasted outside a field is taken to be new sentences.
+pub fn hear_paste(event: TextEvent) {
+  if screens.dialog is not none or event.text.is_blank() or event.in_text_field { return }
+  event.prevent_default()
+  importing.add_to_draft(event.text)
+  importing.begin()
+}
+
+fn has_focus(selector: Str) -> Bool { page.rect(":is({selector}):focus") is not none }
+
 fn is_for_focused_control(event: KeyEvent) -> Bool {
   match event.key {
-    "Enter" | " " => page.rect("button:focus, input:focus") is not none
-    "ArrowLeft" | "ArrowRight" | "Home" | "End" => page.rect("[role=tab]:focus") is not none
+    "Enter" | " " => has_focus("button, input")
+    "ArrowLeft" | "ArrowRight" | "Home" | "End" => has_focus("[role=tab]")
     else => false
   }
 }
@@ -95,6 +108,7 @@ pub fn run(wanted: Action) {
     :accept_all => editor.accept_all_proposals()
     :remove => editor.remove_phrase()
     :finish => editor.finish_sentence()
+    :delete_sentence => editor.delete_sentence()
     :undo => workspace.undo_change()
     :redo => workspace.redo_change()
   }

@@ -104,6 +104,15 @@ pub fn finish_sentence() {
   }
 }
 
+pub fn delete_sentence() {
+  deleted = @place
+  var project = workspace.project
+  project.remove_sentence(deleted)
+  workspace.commit(project)
+  workspace.open(@place)
+  say("Deleted sentence {deleted + 1}. Undo brings it back.")
+}
+
 pub fn set_read(is_read: Bool) { decide([:set_read(is_read)]) }
 
 fn decide(decisions: [Decision]) {

@@ -1,4 +1,4 @@
-// Which screen is showing.
+// Which screen is showing, and which dialog is over it.
 import ../rules/phrase { Occurrence }
 import ../rules/selection { Selection }
 import ./workspace
@@ -9,7 +9,10 @@ pub table Screen | title: Str {
   export         | "Export"
 }
 
+pub type Dialog = | add_sentences
+
 pub var current = Screen.label
+pub var dialog: Dialog? = none
 
 pub live is_editing = @current == :label and not workspace.project.sentences.is_empty()
 
@@ -24,5 +27,12 @@ pub fn show_occurrence(occurrence: Occurrence) {
   @current = :label
   workspace.open(occurrence.sentence)
   workspace.select(Selection.over(occurrence.span))
+  focus_sentence()
+}
+
+pub fn open_dialog(wanted: Dialog) { @dialog = wanted }
+
+pub fn close_dialog() {
+  @dialog = none
   focus_sentence()
 }

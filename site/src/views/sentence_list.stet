@@ -2,6 +2,7 @@
 import icons { Icon }
 import text_search
 import ../state/editor
+import ../state/importing
 import ../state/screens
 import ../state/workspace
 import ./excerpt { Excerpt }
@@ -27,6 +28,9 @@ pub view SentenceList() {
   <aside aria-label="Sentences">
     <header class="row">
       <h2>"{@read_count.with_commas()} of {@total.with_commas()} read"</h2>
+      <button class="small end" on.click={importing.begin()}>
+        <Icon name={icons.plus}/>"Add sentences"
+      </button>
     </header>
     <progress aria-label="Sentences read" max={@total} value={@read_count}></progress>
     <input

@@ -1,4 +1,5 @@
 // The card that holds the open sentence, with a button for each of the main keys.
+import icons { Icon }
 import widgets/shortcuts { KeyCaps, Keys }
 import ../state/commands { Action }
 import ../state/editor
@@ -21,6 +22,14 @@ pub view Stage() {
         />
         "Read"
       </label>
+      <button
+        class="ghost icon small"
+        aria-label="Delete this sentence"
+        data-tip="Delete this sentence"
+        on.click={commands.run(:delete_sentence)}
+      >
+        <Icon name={icons.trash}/>
+      </button>
     </header>
     <div id="sentence" tabindex="0" role="application" aria-label={editor.sentence.line.text}>
       <Words line={editor.sentence.line} brackets={editor.brackets}/>

@@ -1,0 +1,51 @@
+// Sentences on their way into the project.
+import widgets/toasts
+import ../rules/sample { has_sample_sentences }
+import ./screens
+import ./workspace
+
+// This outlasts the dialog, so that a stray Escape doesn't lose a long paste.
+pub var draft = ""
+pub var replaces = false
+
+// The project that the draft would be added to.
+live base = if @replaces { workspace.project.without_sentences() } else { workspace.project }
+
+pub live new_lines = @base.new_lines(@draft)
+pub live is_sample = has_sample_sentences(workspace.project)
+
+pub fn begin() {
+  @replaces = @is_sample
+  screens.open_dialog(:add_sentences)
+}
+
+pub fn set_draft(text: Str) { @draft = text }
+
+pub fn set_replaces(is_wanted: Bool) { @replaces = is_wanted }
+
+pub fn add_to_draft(text: Str) {
+  lines = text.trim_prefix("\u{feff}")
+  @draft = if @draft.is_empty() { lines } else { "{@draft}\n{lines}" }
+}
+
+pub action read_file(file: File) {
+  queue if running
+
+  if await Files.read_text(file) is some(text) {
+    add_to_draft(text)
+  } else {
+    toasts.show("That file couldn’t be read as UTF-8 text.", kind: :error)
+  }
+}
+
+pub fn finish() {
+  if @new_lines.is_empty() { return }
+  var project = @base
+  first_new = project.sentences.size
+  for line in @new_lines { project.add_sentence(line) }
+  workspace.commit(project)
+  workspace.open(first_new)
+  @draft = ""
+  screens.show(:label)
+  screens.close_dialog()
+}

@@ -1,0 +1,69 @@
+import test_tabs { css, open_tab }
+import ../driving { brackets, downloaded, notice, press_keys }
+
+with test_tabs
+
+const field = "One sentence on each line"
+
+test "a first paste replaces the sample, and can be labelled and exported" {
+  tab = open_tab("/")
+  tab.paste(css("#sentence"), "🇫🇷 Le Mans\n\nto le mans\n🇫🇷 Le Mans")
+  expect tab.is_visible("1 repeat will be skipped.")
+  tab.click("Add 2 sentences")
+  press_keys(tab, "right shift+end 2 enter space enter")
+  expect notice(tab).starts_with("Every sentence has been read.")
+  tab.click("Export")
+  expect downloaded(tab).lines() == [
+    `{"text":"🇫🇷 Le Mans","entities":[{"start":3,"end":10,"label":"Place","text":"Le Mans"}]}`,
+    `{"text":"to le mans","entities":[{"start":3,"end":10,"label":"Place","text":"le mans"}]}`,
+  ]
+}
+
+test "a second paste adds to the first" {
+  tab = open_tab("/")
+  for text in ["one", "one\ntwo"] {
+    tab.click("Add sentences")
+    tab.type(field, text)
+    tab.click("Add 1 sentence")
+  }
+
+  expect tab.texts(css("#sentences .sentence")) == ["one", "two"]
+  expect tab.is_visible("Sentence 2 of 2")
+  press_keys(tab, "ctrl+z ctrl+z")
+  expect tab.is_visible("Sentence 7 of 14")
+}
+
+test "a draft outlasts Escape, and a dropped file joins it" {
+  tab = open_tab("/")
+  tab.click("Add sentences")
+  expect tab.is_disabled("Add 0 sentences")
+  tab.type(field, "typed")
+  tab.press("escape")
+  tab.click("Add sentences")
+  tab.add_file("more.txt", "text/plain", "\u{feff}dropped".bytes)
+  tab.drop_files(field, ["more.txt"])
+  expect tab.value(field) == "typed\ndropped"
+}
+
+test "a paste into the search is only a search" {
+  tab = open_tab("/")
+  tab.paste("Find a sentence", "Kindle")
+  expect tab.count(css("dialog")) == 0 and tab.count(css("#sentences .place")) == 4
+}
+
+test "every screen copes once the last sentence is deleted, and Undo brings it back" {
+  tab = open_tab("/")
+  tab.paste(css("#sentence"), "Oslo")
+  tab.click("Add 1 sentence")
+  tab.press("2")
+  tab.click("Delete this sentence")
+  press_keys(tab, "1 right space enter")
+  expect tab.is_visible("No sentences yet")
+  tab.click("Consistency")
+  expect tab.is_visible("Nothing disagrees")
+  tab.click("Export")
+  expect tab.is_disabled("Download")
+  tab.click("Undo")
+  tab.click("Label")
+  expect brackets(tab) == "Place"
+}
