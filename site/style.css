@@ -45,3 +45,13 @@ h1, h2, h3, p { margin: 0 }
 .phrase { font: 700 1.3rem / 1.2 var(--font-text); overflow-wrap: anywhere }
 
 dialog.roomy { width: min(42rem, 100vw - 1.5rem); max-width: none }
+
+/* A label's key. */
+kbd.inked {
+  min-width: 1.4rem;
+  border: none;
+  color: var(--paper);
+  background: var(--ink);
+  font-weight: 700;
+  text-transform: uppercase;
+}

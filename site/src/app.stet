@@ -1,3 +1,4 @@
+import widgets/dialog
 import widgets/tabs
 import widgets/toasts
 import widgets/tooltips
@@ -6,6 +7,7 @@ import ./state/screens
 import ./state/workspace
 import ./views/add_sentences { AddSentences }
 import ./views/consistency { ConsistencyScreen }
+import ./views/edit_labels { EditLabels }
 import ./views/exporting { ExportScreen }
 import ./views/labelling { LabelScreen }
 import ./views/top_bar { TopBar }
@@ -23,8 +25,10 @@ view Page() {
     </tabs.Panel>
     match screens.dialog {
       some(:add_sentences) => <AddSentences/>
+      some(:labels) => <EditLabels/>
       none => {}
     }
+    <dialog.ConfirmDialog/>
     <toasts.ToastList/>
     <tooltips.Tooltips/>
   </div>

@@ -46,6 +46,16 @@ pub fn Labels.rarest_color(self) -> Color {
   colors.min_by(color => @all.count(label => label.color == color)) else 1
 }
 
+// The first letter of the name that no label has as its key, or else any key that's free.
+pub fn Labels.free_key_for(self, name: Str) -> LabelKey? {
+  for c in "{name.lower_ascii()}1234567890abcdefghijklmnopqrstuvwxyz".char_list() {
+    key = LabelKey.of("{c}") else continue
+    if not @all.any(label => label.shortcut == key) { return key }
+  }
+
+  none
+}
+
 // Adds a label, or replaces the one that has its id.
 pub fn Labels.put(edit self, label: Label) {
   claim if fails { identical(self, old self) } else { @all.has(label) }

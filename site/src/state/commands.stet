@@ -95,7 +95,6 @@ fn without_capital(event: KeyEvent) -> KeyEvent {
 }
 
 pub fn run(wanted: Action) {
-  screens.focus_sentence()
   match wanted {
     :label(id) => editor.label_selection(id)
     :move(step) => editor.move(step)
@@ -112,4 +111,6 @@ pub fn run(wanted: Action) {
     :undo => workspace.undo_change()
     :redo => workspace.redo_change()
   }
+
+  screens.focus_sentence()
 }

@@ -27,12 +27,3 @@ footer { border-top: 1px solid var(--border); padding-top: 0.75rem; margin-top: 
 }
 
 .label-key:hover, .label-key[aria-pressed="true"] { border-color: var(--ink); box-shadow: 0 0 0 1px var(--ink) }
-
-.label-key kbd {
-  min-width: 1.4rem;
-  border: none;
-  color: var(--paper);
-  background: var(--ink);
-  font-weight: 700;
-  text-transform: uppercase;
-}

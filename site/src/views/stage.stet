@@ -46,10 +46,14 @@ pub view Stage() {
           aria-pressed={editor.sentence.label_of(editor.selected) == label.id}
           on.click={commands.run(:label(label.id))}
         >
-          <kbd>{label.shortcut}</kbd>
+          <kbd class="inked">{label.shortcut}</kbd>
           {label.name}
         </button>
       }
+      <button class="ghost" on.click={screens.open_dialog(:labels)}>
+        <Icon name={icons.tags}/>
+        if workspace.project.labels.all.is_empty() { "Add a label" } else { "Edit labels" }
+      </button>
     </div>
     <Decisions/>
   </section>
