@@ -38,6 +38,8 @@ fn saved_form(sentence: Sentence) -> SavedSentence {
   }
 }
 
+pub fn restored_from(text: Str) -> Project? { (try json.try_decode<Saved>(text)).restored() }
+
 // Makes each decision again, so that a file can't get round the rules. It's none if one is broken.
 pub fn Saved.restored(self) -> Project? {
   var project = Project()

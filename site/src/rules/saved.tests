@@ -1,7 +1,5 @@
 import ./helpers { SampleSentence, generated_project, words }
 
-fn restored_from(text: Str) -> Project? { (try json.try_decode<Saved>(text)).restored() }
-
 test "a project comes back as it was saved" (samples: [SampleSentence; 2]) {
   var project = generated_project(samples)
   project.decide(0, :decline(words(1, 3)))

@@ -1,6 +1,7 @@
 main.column { max-width: 78rem; align-items: start }
 .options, .result { display: grid; grid-template-columns: minmax(0, 1fr); gap: 1rem }
 .options { gap: 1.5rem }
+.whole-row { grid-column: 1 / -1 }
 header { --gap: 0.5rem }
 
 fieldset { display: grid; gap: 0.5rem; margin: 0 }

@@ -7,6 +7,7 @@ import ../rules/export_file { ExportFile, Format }
 import ../rules/positions { Unit }
 import ../rules/tags { Nesting }
 import ../state/workspace
+import ./backup { Backup }
 
 var format = Format.positions(:code_points)
 var only_read = false
@@ -51,6 +52,7 @@ pub view ExportScreen() {
         </div>
       }
     </section>
+    <div class="whole-row"><Backup/></div>
   </main>
 }
 

@@ -1,0 +1,43 @@
+// Takes the whole project out of the browser as a file, and brings it back.
+import browser
+import json
+import uploads
+import widgets/dialog
+import widgets/toasts
+import ../rules/saved { Saved, restored_from }
+import ../state/workspace
+
+pub view Backup() {
+  <section class="sheet row">
+    <hgroup>
+      <h3>"Backup"</h3>
+      <p>"Your work is saved only in this browser. A backup has all of it, to keep or to move."</p>
+    </hgroup>
+    <button class="end" on.click={download()}>"Download a backup"</button>
+    <uploads.FileButton
+      accept=".json"
+      multiple={false}
+      on.files={for file in value { restore(file) }}
+    >
+      "Restore a backup"
+    </uploads.FileButton>
+  </section>
+}
+
+fn download() {
+  Files.download(File([json.encode(Saved.of(workspace.project))], "labeller-backup.json"))
+}
+
+action restore(file: File) {
+  skip if running
+
+  text = await Files.read_text(file)
+  project = restored_from(text else "")
+    else return toasts.show("That isn’t a backup from this page, or it’s damaged.", kind: :error)
+
+  detail = "It has {project.sentences.size.with_noun("sentence", "sentences")}, and replaces the sentences and labels here."
+  if await dialog.confirm("Restore this backup?", detail: detail, accept: "Restore") {
+    workspace.commit(project)
+    workspace.open_first_unread()
+  }
+}
