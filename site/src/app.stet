@@ -10,6 +10,7 @@ import ./views/consistency { ConsistencyScreen }
 import ./views/edit_labels { EditLabels }
 import ./views/exporting { ExportScreen }
 import ./views/labelling { LabelScreen }
+import ./views/phrases { PhrasesScreen }
 import ./views/top_bar { TopBar }
 
 view Page() {
@@ -20,6 +21,7 @@ view Page() {
       match screens.current {
         :label => <LabelScreen/>
         :consistency => <ConsistencyScreen/>
+        :phrases => <PhrasesScreen/>
         :export => <ExportScreen/>
       }
     </tabs.Panel>
