@@ -1,4 +1,5 @@
 import widgets/dialog
+import widgets/shortcuts
 import widgets/tabs
 import widgets/toasts
 import widgets/tooltips
@@ -9,6 +10,7 @@ import ./views/add_sentences { AddSentences }
 import ./views/consistency { ConsistencyScreen }
 import ./views/edit_labels { EditLabels }
 import ./views/exporting { ExportScreen }
+import ./views/help { Help }
 import ./views/labelling { LabelScreen }
 import ./views/phrases { PhrasesScreen }
 import ./views/top_bar { TopBar }
@@ -28,6 +30,8 @@ view Page() {
     match screens.dialog {
       some(:add_sentences) => <AddSentences/>
       some(:labels) => <EditLabels/>
+      some(:help) => <Help/>
+      some(:palette) => <shortcuts.Palette commands={commands.available} on.run={commands.run(value)} on.close={screens.close_dialog()}/>
       none => {}
     }
     <dialog.ConfirmDialog/>

@@ -5,7 +5,7 @@ import ../rules/labels { LabelId, LabelKey }
 import ../rules/selection { Step }
 import ./editor
 import ./importing
-import ./screens
+import ./screens { Dialog, Screen }
 import ./workspace
 
 pub type Action =
@@ -23,6 +23,10 @@ pub type Action =
   | delete_sentence
   | undo
   | redo
+  | search
+  | add_sentences
+  | open(Dialog)
+  | show(Screen)
 
 const editing = [
   command(:move(:forward), "Next word", "right"),
@@ -47,7 +51,12 @@ const editing = [
 const anywhere = [
   command(:undo, "Undo", "mod+z"),
   command(:redo, "Redo", "mod+shift+z"),
-]
+  command(:search, "Find a sentence", "/"),
+  command(:add_sentences, "Add sentences", "plus"),
+  command(:open(:labels), "Edit labels", "#"),
+  command(:open(:palette), "Find a command", "mod+k"),
+  command(:open(:help), "Show the keys", "?"),
+] + Screen.all.map(screen => command(:show(screen), "Go to {screen.title}", ""))
 
 fn command(id: Action, label: Str, keys: Keys) -> Command<Action> { Command { id, label, keys } }
 
@@ -110,6 +119,10 @@ pub fn run(wanted: Action) {
     :delete_sentence => editor.delete_sentence()
     :undo => workspace.undo_change()
     :redo => workspace.redo_change()
+    :search => return screens.focus_search()
+    :add_sentences => importing.begin()
+    :open(dialog) => screens.open_dialog(dialog)
+    :show(screen) => screens.show(screen)
   }
 
   screens.focus_sentence()

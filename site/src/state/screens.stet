@@ -10,7 +10,7 @@ pub table Screen | title: Str {
   export         | "Export"
 }
 
-pub type Dialog = add_sentences | labels
+pub type Dialog = add_sentences | labels | help | palette
 
 pub var current = Screen.label
 pub var dialog: Dialog? = none
@@ -20,6 +20,11 @@ pub live is_editing = @current == :label and not workspace.project.sentences.is_
 // After a click on a control, Space, Enter and the arrows should go back to the sentence.
 pub fn focus_sentence() {
   if @is_editing and @dialog is none { Window.focus("sentence") }
+}
+
+pub fn focus_search() {
+  @current = :label
+  Window.focus("search")
 }
 
 pub fn show(screen: Screen) { @current = screen }

@@ -28,24 +28,15 @@ pub view TopBar() {
       }
     </tabs.Tabs>
     <div class="tools">
-      <button
-        class="ghost icon"
-        aria-label="Undo"
-        data-tip="Undo"
-        disabled={not workspace.can_undo}
-        on.click={commands.run(:undo)}
-      >
-        <Icon name={icons.undo_2}/>
-      </button>
-      <button
-        class="ghost icon"
-        aria-label="Redo"
-        data-tip="Redo"
-        disabled={not workspace.can_redo}
-        on.click={commands.run(:redo)}
-      >
-        <Icon name={icons.redo_2}/>
-      </button>
+      <Tool title="Undo" does={:undo} disabled={not workspace.can_undo}><Icon name={icons.undo_2}/></Tool>
+      <Tool title="Redo" does={:redo} disabled={not workspace.can_redo}><Icon name={icons.redo_2}/></Tool>
+      <Tool title="Show the keys" does={:open(:help)}><Icon name={icons.keyboard}/></Tool>
     </div>
   </header>
+}
+
+view Tool(title: Str, does: commands.Action, children: view(), ...button) {
+  <button class="ghost icon" aria-label={title} data-tip={title} on.click={commands.run(does)} ...>
+    children()
+  </button>
 }
