@@ -31,7 +31,11 @@ view Page() {
       some(:add_sentences) => <AddSentences/>
       some(:labels) => <EditLabels/>
       some(:help) => <Help/>
-      some(:palette) => <shortcuts.Palette commands={commands.available} on.run={commands.run(value)} on.close={screens.close_dialog()}/>
+      some(:palette) => <shortcuts.Palette
+        commands={commands.available}
+        on.run={commands.run(value)}
+        on.close={screens.close_dialog()}
+      />
       none => {}
     }
     <dialog.ConfirmDialog/>

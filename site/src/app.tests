@@ -48,3 +48,13 @@ test "a damaged save is reported, and set aside" {
   tab.press("space")
   expect tab.stored(:unsent, "project.unread") == "garbled"
 }
+
+test "every screen fits a phone" {
+  tab = open_tab("/")
+  tab.resize(390, 800)
+  for place in 1..=4 {
+    tab.click(css("[role=tab]:nth-child({place})"))
+    expect not tab.overflows_horizontally(css(".screen"))
+    expect not tab.overflows_horizontally(css("html"))
+  }
+}

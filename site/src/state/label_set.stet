@@ -14,7 +14,15 @@ pub action delete(label: Label) {
 
   count = workspace.project.uses_of(label.id)
   detail = "{count.with_noun("phrase", "phrases")} will lose this label."
-  if count > 0 and not await dialog.confirm("Delete {label.name}?", detail: detail, accept: "Delete", is_destructive: true) { return }
+  if count > 0
+      and not await dialog.confirm(
+        "Delete {label.name}?",
+        detail: detail,
+        accept: "Delete",
+        is_destructive: true,
+      ) {
+    return
+  }
 
   var project = workspace.project
   project.remove_label(label.id)

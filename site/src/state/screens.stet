@@ -6,7 +6,7 @@ import ./workspace
 pub table Screen | title: Str {
   label          | "Label"
   consistency    | "Consistency"
-  phrases | "Phrases"
+  phrases        | "Phrases"
   export         | "Export"
 }
 

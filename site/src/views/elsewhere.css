@@ -6,6 +6,7 @@
 .disagreement {
   display: flex;
   align-items: center;
+  justify-content: start;
   gap: 0.6rem;
   padding: 0.55rem 1rem;
   border-radius: 10px;

@@ -1,6 +1,6 @@
 // Under the open sentence: how its phrases have been treated in other places.
 import icons { Icon }
-import ../rules/phrase { Occurrence, Phrase }
+import ../rules/phrase { Occurrence, Phrase, Treatment }
 import ../state/editor
 import ../state/screens
 import ../state/workspace
@@ -32,13 +32,30 @@ fn selected_phrase() -> Phrase? {
 
 view Warning(phrase: Phrase, here: Occurrence) {
   others = phrase.groups().filter(it => it.is_compared() and it.treatment != here.treatment)
-  tallies = others.map(it => "{describe(it.treatment)} ×{it.occurrences.size}").join(", ")
+  tallies =
+    others.map(it => "{in_words(it.treatment)} {how_often(it.occurrences.size)}").join(" and ")
 
   <button class="plain disagreement" on.click={screens.show_occurrence(here)}>
     <Icon name={icons.triangle_alert}/>
     <span>
       <strong>{editor.sentence.line.phrase(here.span)}</strong>
-      " differs. Here: {describe(here.treatment)}. Elsewhere: {tallies}."
+      " is {in_words(here.treatment)} here. Elsewhere it’s {tallies}."
     </span>
   </button>
+}
+
+fn in_words(treatment: Treatment) -> Text {
+  match treatment {
+    :unlabelled => "left unlabelled"
+    :other_edges => "partly labelled"
+    else => "labelled {describe(treatment)}"
+  }
+}
+
+fn how_often(count: Int) -> Text {
+  match count {
+    1 => "once"
+    2 => "twice"
+    else => "{count} times"
+  }
 }

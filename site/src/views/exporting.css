@@ -16,3 +16,7 @@ small { display: block }
 @media (width >= 52rem) {
   main.column { grid-template-columns: 20rem minmax(0, 1fr) }
 }
+
+@media (width < 36rem) {
+  h2 { width: 100% }
+}

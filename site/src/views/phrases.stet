@@ -40,7 +40,6 @@ pub view PhrasesScreen() {
       <data_table.Table
         table={@table}
         label="Known phrases"
-        cards={false}
         empty="The phrases that you label will be listed here."
       >
         view cell(entry, field) {

@@ -27,3 +27,8 @@ footer { border-top: 1px solid var(--border); padding-top: 0.75rem; margin-top: 
 }
 
 .label-key:hover, .label-key[aria-pressed="true"] { border-color: var(--ink); box-shadow: 0 0 0 1px var(--ink) }
+
+@media (width < 36rem) {
+  footer { --gap: 0 }
+  footer .ghost { padding-inline: 0.5rem }
+}

@@ -28,8 +28,12 @@ pub view TopBar() {
       }
     </tabs.Tabs>
     <div class="tools">
-      <Tool title="Undo" does={:undo} disabled={not workspace.can_undo}><Icon name={icons.undo_2}/></Tool>
-      <Tool title="Redo" does={:redo} disabled={not workspace.can_redo}><Icon name={icons.redo_2}/></Tool>
+      <Tool title="Undo" does={:undo} disabled={not workspace.can_undo}>
+        <Icon name={icons.undo_2}/>
+      </Tool>
+      <Tool title="Redo" does={:redo} disabled={not workspace.can_redo}>
+        <Icon name={icons.redo_2}/>
+      </Tool>
       <Tool title="Show the keys" does={:open(:help)}><Icon name={icons.keyboard}/></Tool>
     </div>
   </header>

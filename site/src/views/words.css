@@ -1,7 +1,8 @@
 .words {
   display: flex;
   flex-wrap: wrap;
-  align-content: center;
+  align-content: start;
+  padding-top: 0.75rem;
   row-gap: 0.3rem;
   min-height: 10.5rem;
   font: clamp(1.35rem, 2.4vw, 1.9rem) / 1.35 var(--font-text);
