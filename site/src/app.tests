@@ -1,5 +1,5 @@
 import test_tabs { css, open_tab }
-import ./driving { brackets }
+import ./driving { brackets, downloaded, press_keys }
 
 with test_tabs
 
@@ -57,4 +57,24 @@ test "every screen fits a phone" {
     expect not tab.overflows_horizontally(css(".screen"))
     expect not tab.overflows_horizontally(css("html"))
   }
+}
+
+test "a thousand sentences are proposed in, accepted and exported" {
+  set_time_limit(120s)
+  lines = List.filled_by(1000, n => "Order {n} for Zoë left the São Paulo depot 🚚 late on Friday.")
+  tab = open_tab("/")
+  tab.paste(css("#sentence"), lines.join("\n"))
+  tab.click(css("dialog .primary"))
+  press_keys(tab, "right right right 1 right right right shift+right 2 enter")
+  for _ in 0..5 { press_keys(tab, "space space enter") }
+  tab.click("Accept 994: Zoë, Proposed as Person")
+  tab.click("Export")
+  expect tab.is_visible("994 proposals are left out until accepted.")
+  file = downloaded(tab)
+  expect (file.count(`"text":"Zoë"`), file.count(`"text":"São Paulo"`)) == (1000, 6)
+}
+
+test "clicking and typing at random breaks nothing" {
+  set_time_limit(120s)
+  open_tab("/").run_random_steps(120)
 }
