@@ -71,11 +71,20 @@ pub live available: List<Command<Action>> = if screens.is_editing { @all } else 
 
 pub fn hear(event: KeyEvent) {
   if is_for_focused_control(event) { return }
-  wanted = @listener.press(without_capital(event), @available) else return
+  wanted = @listener.press(as_meant(event), @available) else return
 
   // A key that's held down would otherwise decide about things that nobody has looked at.
   if event.repeat and wanted is :accept | :accept_all | :remove | :finish { return }
   run(wanted)
+}
+
+// The second half of a double click mustn't finish or delete the sentence that comes next.
+pub fn hear_click(wanted: Action, event: PointerEvent) {
+  if event.click_count > 1 and wanted is :finish | :delete_sentence {
+    screens.focus_sentence()
+  } else {
+    run(wanted)
+  }
 }
 
 // Text that's pasted outside a field is taken to be new sentences.
@@ -96,12 +105,21 @@ fn is_for_focused_control(event: KeyEvent) -> Bool {
   }
 }
 
-// Shift is often still down from selecting when a label's key is pressed.
-fn without_capital(event: KeyEvent) -> KeyEvent {
+fn as_meant(event: KeyEvent) -> KeyEvent {
   if event.ctrl or event.meta or event.alt { return event }
-  key = LabelKey.of(event.key.lower_ascii()) else return event
-  KeyEvent { ..event, key, shift: false }
+
+  // Shift is often still down from selecting when a label's key is pressed.
+  if LabelKey.of(event.key.lower_ascii()) is some(key) { return KeyEvent { ..event, key, shift: false } }
+
+  match event.key {
+    "Delete" => KeyEvent { ..event, key: "Backspace" }
+    "ArrowLeft" if is_right_to_left() => KeyEvent { ..event, key: "ArrowRight" }
+    "ArrowRight" if is_right_to_left() => KeyEvent { ..event, key: "ArrowLeft" }
+    else => event
+  }
 }
+
+fn is_right_to_left() -> Bool { page.rect(".words:dir(rtl)") is not none }
 
 pub fn run(wanted: Action) {
   match wanted {

@@ -26,7 +26,7 @@ pub view Stage() {
         class="ghost icon small"
         aria-label="Delete this sentence"
         data-tip="Delete this sentence"
-        on.click={commands.run(:delete_sentence)}
+        on.click={commands.hear_click(:delete_sentence, event)}
       >
         <Icon name={icons.trash}/>
       </button>
@@ -102,7 +102,7 @@ view Decisions() {
 }
 
 view KeyButton(title: Str, does: Action, keys: Keys, ...button) {
-  <button aria-label={title} on.click={commands.run(does)} ...>
+  <button aria-label={title} on.click={commands.hear_click(does, event)} ...>
     {title}
     <span class="wide-only"><KeyCaps keys={keys}/></span>
   </button>

@@ -1,4 +1,4 @@
-import test_tabs { open_tab }
+import test_tabs { css, open_tab }
 import ../driving { brackets, notice, press_keys, selected }
 
 with test_tabs
@@ -35,9 +35,10 @@ test "a partial overlap is refused, with the reason" {
   expect brackets(tab) == "Person Product? Product? Place?"
 }
 
-test "Backspace takes off the innermost label" {
+test "Backspace or Delete takes off the innermost label" {
   tab = open_tab("/")
-  press_keys(tab, "up up up up up . . backspace")
+  press_keys(tab, "up up up up up . .")
+  tab.press(each("backspace", "delete"))
   expect notice(tab) == "Took the label off “New York”." and brackets(tab) == "Product Product"
 }
 
@@ -69,4 +70,18 @@ test "Enter presses a button that was tabbed to, but not one that was clicked" {
   tab.click("Label as Person")
   tab.press("enter")
   expect tab.is_visible("Sentence 8 of 14")
+}
+
+test "a double click finishes only one sentence" {
+  tab = open_tab("/")
+  tab.double_click("Done, next")
+  expect tab.is_visible("7 of 14 read")
+}
+
+test "the left arrow goes forwards in a sentence that's written from right to left" {
+  tab = open_tab("/")
+  tab.paste(css("#sentence"), "زار محمد دبي")
+  tab.click("Add 1 sentence")
+  tab.press("left")
+  expect selected(tab) == "محمد"
 }
