@@ -33,3 +33,8 @@ test "a key ignores case, spacing and how an accent was typed, but not the accen
 test "the words hold everything but the spaces" (text: Text) {
   expect words_of(text).join("").char_list() == text.char_list().filter(c => not is_gap(c))
 }
+
+test "a run holds a word together with its punctuation" {
+  line = Line("to (Oslo),  now.")
+  expect line.unspaced_runs().map(run => "{line.phrase(run)}") == ["to", "(Oslo),", "now."]
+}

@@ -109,7 +109,9 @@ fn as_meant(event: KeyEvent) -> KeyEvent {
   if event.ctrl or event.meta or event.alt { return event }
 
   // Shift is often still down from selecting when a label's key is pressed.
-  if LabelKey.of(event.key.lower_ascii()) is some(key) { return KeyEvent { ..event, key, shift: false } }
+  if LabelKey.of(event.key.lower_ascii()) is some(key) {
+    return KeyEvent { ..event, key, shift: false }
+  }
 
   match event.key {
     "Delete" => KeyEvent { ..event, key: "Backspace" }

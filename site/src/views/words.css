@@ -9,6 +9,7 @@
   user-select: none;
 }
 
+.run { display: flex; flex-wrap: wrap; max-width: 100% }
 .word { --space: 0rem; display: flex; flex-direction: column; max-width: 100%; cursor: text }
 .word.spaced { --space: 0.5rem }
 

@@ -5,9 +5,6 @@ import ../rules/selection { Selection }
 import ../state/workspace { Cursor }
 
 pub view Words(line: Line, brackets: [Bracket]) {
-  live selected = workspace.cursor.selection.span()
-  live lane_count = (brackets.map(bracket => bracket.lane).max() else 0) + 1
-
   var is_dragging = false
 
   // Where a first tap left the cursor, while a second may still finish its phrase.
@@ -45,27 +42,42 @@ pub view Words(line: Line, brackets: [Bracket]) {
   }
 
   <div class="words" dir="auto">
-    for at in 0..line.words.size {
-      <span
-        class="word"
-        class.spaced={line.has_space_after(at)}
-        class.selected={@selected.has(at)}
-        class.ends-selection={@selected.to == at + 1}
-        on.pointerdown={press(at, event)}
-        on.pointerenter={if @is_dragging { choose(at, true) }}
-        on.pointerup={if event.touch { tap(at) }}
-      >
-        <span class="text">{line.word(at)}</span>
-        for lane in 0..@lane_count {
-          if brackets.first_where(it => it.lane == lane and it.mark.span.has(at)) is some(bracket) {
-            <BracketPiece bracket={bracket} word={at}/>
-          } else {
-            <span class="lane"></span>
-          }
+    for run in line.unspaced_runs() key run.from {
+      <span class="run">
+        for at in run.from..run.to {
+          <Word
+            line={line}
+            at={at}
+            brackets={brackets}
+            on.pointerdown={press(at, event)}
+            on.pointerenter={if @is_dragging { choose(at, true) }}
+            on.pointerup={if event.touch { tap(at) }}
+          />
         }
       </span>
     }
   </div>
+}
+
+view Word(line: Line, at: Size, brackets: [Bracket], ...span) {
+  selected = workspace.cursor.selection.span()
+  lane_count = (brackets.map(bracket => bracket.lane).max() else 0) + 1
+  <span
+    class="word"
+    class.spaced={line.has_space_after(at)}
+    class.selected={selected.has(at)}
+    class.ends-selection={selected.to == at + 1}
+    ...
+  >
+    <span class="text">{line.word(at)}</span>
+    for lane in 0..lane_count {
+      if brackets.first_where(it => it.lane == lane and it.mark.span.has(at)) is some(bracket) {
+        <BracketPiece bracket={bracket} word={at}/>
+      } else {
+        <span class="lane"></span>
+      }
+    }
+  </span>
 }
 
 // Each word draws its own piece of a bracket, so that a phrase can run on to the next line.
