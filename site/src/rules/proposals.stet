@@ -9,7 +9,12 @@ pub fn propose(sentence: Sentence, matches: [Mark], lexicon: Lexicon) -> List<Ma
 
   // A phrase that could be proposed only ever gives way to one that's at least as long.
   claim every found in matches {
-    if is_open(sentence, found.span, lexicon) { is_accounted_for(found, result) }
+    sentence.is_read
+      or not sentence.can_mark(found.span)
+      or sentence.declined.has(found.span)
+      or sentence.label_of(found.span) is not none
+      or lexicon.is_mere_part(sentence, found.span)
+      or is_accounted_for(found, result)
   }
 
   // Accepting a proposal never undoes a decision, and is never refused.

@@ -36,6 +36,8 @@ pub type Decision =
 pub fn Sentence.new(text: Str) -> Sentence { Sentence { line: Line(text) } }
 
 pub fn Sentence.label_of(self, span: Span) -> LabelId? {
+  claim (result is none) == every mark in @marks { mark.span != span }
+
   @marks.first_where(mark => mark.span == span)?.label
 }
 
