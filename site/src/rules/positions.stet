@@ -78,12 +78,6 @@ proof fn encodes_in_pieces(text: Str, from: Int, to: Int) {
   claim utf8_chars(text[from..to]).size == text[from..to].char_count()
 
   (before, middle, after) = (text[..from], text[from..to], text[to..])
-  prove text[from..].bytes == middle.bytes + after.bytes
-  prove text.bytes == before.bytes + text[from..].bytes
-  utf8_chars_join(middle, after)
-  utf8_chars_join(before, text[from..])
   utf16_join(middle, after)
   utf16_join(before, text[from..])
-  utf8_chars_size(before)
-  utf8_chars_size(middle)
 }

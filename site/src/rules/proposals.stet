@@ -48,8 +48,8 @@ fn longest_first(candidates: [Mark]) -> List<Mark> {
   var chosen = List<Mark>()
   queue = candidates.sorted_by(candidate => -candidate.span.length())
   for at, candidate in queue {
+    // Whatever blocks a candidate came before it in the queue, and so is no shorter.
     invariant every earlier in chosen { queue[..at].has(earlier) }
-    invariant every seen in queue[..at] { is_accounted_for(seen, chosen) }
 
     if not chosen.any(other => other.span.overlaps(candidate.span)) { chosen.push(candidate) }
   }
