@@ -20,8 +20,19 @@ header, .choices { --gap: 0.5rem }
 ul { list-style: none; margin: 0.25rem 0 0; padding: 0 }
 li { margin: 0 }
 
-.context { display: flex; align-items: center; gap: 0.5rem; width: 100%; padding: 0.2rem 0.4rem; border-radius: 6px }
-.context[aria-current="true"] { background: color-mix(in srgb, var(--highlighter) 35%, transparent) }
+.context {
+  display: flex;
+  align-items: center;
+  gap: 0.5rem;
+  width: 100%;
+  padding: 0.2rem 0.4rem;
+  border-radius: 6px;
+}
+
+.context[aria-current="true"] {
+  background: color-mix(in srgb, var(--highlighter) 35%, transparent);
+}
+
 .place { width: 1.8rem; font-size: 0.72rem; color: var(--muted-foreground); text-align: start }
 
 .line {
@@ -34,7 +45,12 @@ li { margin: 0 }
 }
 
 /* A context that doesn't fit fades out at the end that's further from the phrase. */
-.before, .after { overflow: hidden; white-space: nowrap; mask-image: linear-gradient(to var(--outer), #000 calc(100% - 1.5rem), #0000) }
+.before, .after {
+  overflow: hidden;
+  white-space: nowrap;
+  mask-image: linear-gradient(to var(--outer), #000 calc(100% - 1.5rem), #0000);
+}
+
 .before { display: flex; justify-content: flex-end }
 .after { text-align: start }
 .before, .after:dir(rtl) { --outer: left }

@@ -20,7 +20,14 @@ li button {
 li button[aria-current="true"] { background: var(--paper); border-color: var(--muted-foreground) }
 
 .sentence { font: 0.95rem / 1.4 var(--font-text); overflow-wrap: anywhere }
-.place, .waiting { font-size: 0.72rem; line-height: 1.3rem; color: var(--muted-foreground); text-align: center }
+
+.place, .waiting {
+  font-size: 0.72rem;
+  line-height: 1.3rem;
+  color: var(--muted-foreground);
+  text-align: center;
+}
+
 .waiting { border: 1px dashed; border-radius: 1rem; line-height: 1.2rem }
 .tick { color: var(--muted-foreground) }
 

@@ -26,7 +26,10 @@ footer { border-top: 1px solid var(--border); padding-top: 0.75rem; margin-top: 
   font-weight: 600;
 }
 
-.label-key:hover, .label-key[aria-pressed="true"] { border-color: var(--ink); box-shadow: 0 0 0 1px var(--ink) }
+.label-key:hover, .label-key[aria-pressed="true"] {
+  border-color: var(--ink);
+  box-shadow: 0 0 0 1px var(--ink);
+}
 
 @media (width < 36rem) {
   footer { --gap: 0 }

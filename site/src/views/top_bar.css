@@ -8,7 +8,14 @@ header {
   border-bottom: 1px solid var(--border);
 }
 
-h1 { display: flex; align-items: center; gap: 0.6rem; min-height: 3.25rem; font: 700 1.1rem / 1.1 var(--font-text) }
+h1 {
+  display: flex;
+  align-items: center;
+  gap: 0.6rem;
+  min-height: 3.25rem;
+  font: 700 1.1rem / 1.1 var(--font-text);
+}
+
 .tools { display: flex; margin-inline-start: auto }
 
 header :global([role="tablist"]) { align-self: stretch; margin: 0; border: none; box-shadow: none }
