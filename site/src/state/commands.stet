@@ -52,7 +52,7 @@ const anywhere = [
   command(:undo, "Undo", "mod+z"),
   command(:redo, "Redo", "mod+shift+z"),
   command(:search, "Find a sentence", "/"),
-  command(:add_sentences, "Add sentences", "plus"),
+  command(:add_sentences, "Add sentences", "="),
   command(:open(:labels), "Edit labels", "#"),
   command(:open(:palette), "Find a command", "mod+k"),
   command(:open(:help), "Show the keys", "?"),

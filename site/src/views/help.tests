@@ -22,3 +22,10 @@ test "the palette, the search and the dialogs are all in reach of the keyboard" 
   tab.press("enter")
   expect tab.is_focused("Name")
 }
+
+test "a key opens each form, and isn't typed into it" {
+  tab = open_tab("/")
+  (key, field) = each(("=", "One sentence on each line"), ("#", "Name"))
+  tab.press(key)
+  expect tab.is_focused(field) and tab.value(field) == ""
+}
