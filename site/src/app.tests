@@ -17,6 +17,14 @@ test "what's accepted and declined outlasts a reload" {
   expect brackets(tab) == "Person Place? Product? Place?"
 }
 
+test "what's undone or redone is saved too" {
+  tab = open_tab("/")
+  (keys, first) = each(("space ctrl+z", "Person? "), ("space ctrl+z ctrl+shift+z", "Person "))
+  press_keys(tab, keys)
+  tab.reload()
+  expect brackets(tab).starts_with(first)
+}
+
 test "two tabs keep each other's work, and neither can undo it" {
   (first, second) = (open_tab("/"), open_tab("/"))
   first.press("space")

@@ -59,3 +59,25 @@ test "a double click settles one phrase" {
   tab.double_click("Use everywhere: São Paulo, Place")
   expect tab.texts(css("h3")) == ["Kindle", "Jordan"]
 }
+
+test "a place that would partly overlap is left as it is, and reported" {
+  tab = open_tab("/")
+  tab.paste(css("#sentence"), "Ada King\nAda King Street")
+  tab.click("Add 2 sentences")
+  press_keys(tab, "shift+right 1 enter end shift+left 2 enter")
+  open_consistency(tab)
+  tab.click("Use everywhere: Ada King, Person")
+  expect tab.has_text(css(".toast"), "in 0 places. Left 1 that would partly overlap")
+  expect tab.texts(css(".treatment")) == ["Person", "Partly labelled"]
+}
+
+test "a long group shows its first contexts, and the rest on request" {
+  tab = open_tab("/")
+  tab.paste(css("#sentence"), List.filled_by(7, n => "Oslo {n}").join("\n"))
+  tab.click("Add 7 sentences")
+  press_keys(tab, "2" + " enter".repeat(7))
+  open_consistency(tab)
+  expect tab.texts(css(".context .place")) == ["2", "3", "4", "5", "6", "1"]
+  tab.click("Show all 6")
+  expect tab.texts(css(".context .place")) == ["2", "3", "4", "5", "6", "7", "1"]
+}

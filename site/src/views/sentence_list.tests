@@ -22,3 +22,10 @@ test "typing a search labels nothing, and Enter opens the first sentence found" 
   tab.press("enter")
   expect tab.is_visible("Sentence 10 of 14") and tab.is_visible("6 of 14 read")
 }
+
+test "a word is tinted by its innermost label" {
+  tab = open_tab("/")
+  tab.type("Find a sentence", "I read the")
+  expect tab.texts(css("#sentences [title=Place]")) == ["New", "York"]
+  expect tab.texts(css("#sentences [title=Product]")) == ["Times", "Kindle"]
+}
