@@ -39,7 +39,7 @@ view Warning(phrase: Phrase, here: Occurrence) {
     <Icon name={icons.triangle_alert}/>
     <span>
       <strong>{editor.sentence.line.phrase(here.span)}</strong>
-      " is {in_words(here.treatment)} here. Elsewhere it’s {tallies}."
+      " is {in_words(here.treatment)} here, but {tallies} elsewhere."
     </span>
   </button>
 }

@@ -6,8 +6,8 @@ with test_tabs
 test "a different label is pointed out at once, until it's said to be on purpose" {
   tab = open_tab("/")
   press_keys(tab, ", 3")
-  warning = "São Paulo is labelled Product here. "
-    + "Elsewhere it’s labelled Place twice and labelled Person once."
+  warning = "São Paulo is labelled Product here, "
+    + "but labelled Place twice and labelled Person once elsewhere."
   expect tab.texts(css(".disagreement")) == [warning]
   tab.click("On purpose: São Paulo, Product")
   expect tab.count(css(".disagreement")) == 0
