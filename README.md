@@ -54,8 +54,11 @@ that panics.
   labelled inside that phrase somewhere.
 - A missing label counts as a different treatment once its sentence is read, or it's declined.
 - "On purpose" covers the places that were listed, so a later difference is pointed out again.
-- Punctuation, emoji, a final "'s" and a leading "d'" or "l'" are words of their own. So is each
-  character of a script that has no spaces, such as Chinese, Japanese or Thai.
+- Punctuation, emoji, a final "'s" and a "d'" or "l'" that leads a word are words of their own, in
+  either case, so "L'Oréal" is two. So is each character of a script that has no spaces, such as
+  Chinese, Japanese or Thai.
+- "d's" and "l's" were once split after the apostrophe. A saved phrase with an edge there now has it
+  before the apostrophe, so "vitamin d'" comes back as "vitamin d". No other saved phrase moves.
 - Blank and repeated lines are skipped. Other lines are kept exactly as they were pasted.
 - Undo goes back 200 steps, and starts over after a reload or a change in another tab.
 

@@ -52,3 +52,9 @@ pub fn generated_project(samples: [SampleSentence]) -> Project {
 
   project
 }
+
+// Every text that's made of this many pieces.
+pub fn texts_of(pieces: [Str], count: Int) -> List<Text> {
+  if count == 0 { return [""] }
+  texts_of(pieces, count - 1).flat_map(start => pieces.map(piece => "{start}{piece}"))
+}

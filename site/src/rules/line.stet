@@ -104,9 +104,13 @@ fn is_possessive(text: Str) -> Bool {
   first_glyph(after) is "s" | "S" and not starts_with_letter(after[1..])
 }
 
-// The "d'" of "d'Orsay" is a word too, so that "Orsay" can be labelled. "D'Arcy" stays whole.
+// The "d'" of "d'Orsay" is a word too, so that "Orsay" can be labelled. Phrases are matched word by
+// word, so "L'Oréal" has to be split just as "l'oréal" is, and "d's" just as "Vitamin D's" is.
 fn after_elision(text: Str) -> Str? {
-  after_apostrophe(try (text.strip_prefix("d") else text.strip_prefix("l")))
+  var rest = text
+  if rest.next_char() is not some('d' | 'D' | 'l' | 'L') { return none }
+  after = try after_apostrophe(rest)
+  if continues_word(rest) { after } else { none }
 }
 
 fn after_apostrophe(text: Str) -> Str? { text.strip_prefix("'") else text.strip_prefix("’") }

@@ -1,3 +1,5 @@
+import ./helpers { texts_of }
+
 fn words_of(text: Str) -> List<Text> {
   line = Line(text)
   List.filled_by(line.words.size, at => "{line.word(at)}")
@@ -11,7 +13,8 @@ test "punctuation is apart from the words around it" {
 
 test "an apostrophe splits a word only where a name may end or begin" {
   expect words_of("O'Shea's 'shop' didn’t") == ["O'Shea", "'s", "'", "shop", "'", "didn’t"]
-  expect words_of("d'Orsay D'Arcy James’") == ["d'", "Orsay", "D'Arcy", "James", "’"]
+  expect words_of("d'Orsay D'Arcy James’") == ["d'", "Orsay", "D'", "Arcy", "James", "’"]
+  expect words_of("Vitamin D's 'plan D'") == ["Vitamin", "D", "'s", "'", "plan", "D", "'"]
 }
 
 test "accents and emoji are never cut apart" {
@@ -37,4 +40,12 @@ test "the words hold everything but the spaces" (text: Text) {
 test "a run holds a word together with its punctuation" {
   line = Line("to (Oslo),  now.")
   expect line.unspaced_runs().map(run => "{line.phrase(run)}") == ["to", "(Oslo),", "now."]
+}
+
+fn folded_words(text: Str) -> List<Text> { Line(text).words.map(word => word.folded) }
+
+test "case never changes where words end, or what they match" {
+  for text in texts_of(["d", "l", "s", "é", "'", "’", " "], 4) {
+    expect (text, folded_words(unicode.upper(text))) == (text, folded_words(text))
+  }
 }

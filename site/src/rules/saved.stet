@@ -1,5 +1,5 @@
 // The form in which a project is kept, in the browser or in a backup. It places phrases by their
-// bytes and not by their words, so that a change to how words are split could never shift a label.
+// bytes and not by their words, so that a label stays on its text when words are split another way.
 import json { Json }
 import ./labels { Label, LabelId }
 import ./line { Line, has_words }
@@ -75,7 +75,19 @@ fn bytes_of(span: Span, line: Line) -> ByteRange {
 }
 
 fn span_of(bytes: ByteRange, line: Line) -> Span? {
-  first = try line.words.find_where(word => word.start == bytes.0)
-  last = try line.words.find_where(word => word.end == bytes.1)
+  (start, end) = (current_edge(bytes.0, line), current_edge(bytes.1, line))
+  first = try line.words.find_where(word => word.start == start)
+  last = try line.words.find_where(word => word.end == end)
   if first <= last { Span { from: first, to: last + 1 } } else { none }
+}
+
+// The first version split "d's" after its apostrophe, and it's now split before. A saved phrase
+// that begins or ends there follows suit, or the whole project would be refused.
+fn current_edge(saved: Int, line: Line) -> Int {
+  word = line.words.first_where(it => it.start < saved < it.end) else return saved
+  is_old_edge = word.start > 0
+    and ["d'", "l'", "d’", "l’"].any(
+      elision => line.text.bytes[word.start - 1..saved] == elision.bytes
+    )
+  if is_old_edge { word.start } else { saved }
 }

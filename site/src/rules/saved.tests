@@ -1,4 +1,5 @@
-import ./helpers { SampleSentence, generated_project, words }
+import unicode
+import ./helpers { SampleSentence, generated_project, person, project_of, texts_of, words }
 
 test "a project comes back as it was saved" (samples: [SampleSentence; 2]) {
   var project = generated_project(samples)
@@ -18,4 +19,60 @@ test "a file is refused if its phrases cross, split a word, run backwards or hav
   expect restored_from(file_with("[[0,5],1],[[3,5],1]")) is not none
   broken = each("[[0,5],1],[[3,8],1]", "[[0,4],1]", "[[6,2],1]", "[[0,2],7]")
   expect restored_from(file_with(broken)) is none
+}
+
+// The labelled phrases that come back from a save with these marks.
+fn restored_phrases(text: Str, ranges: [ByteRange]) -> List<Text>? {
+  saved = SavedSentence { text, marks: ranges.map(range => (range, person)) }
+  project = try Saved { labels: project_of([]).labels.all, sentences: [saved] }.restored()
+  sentence = project.sentences[0]
+  sentence.marks.map(it => "{sentence.line.phrase(it.span)}")
+}
+
+test "phrases that were saved before words were split alike in every case come back" {
+  expect restored_phrases("L'Oréal's lab", [(0, 8), (11, 14)]) == some(["L'Oréal", "lab"])
+  expect restored_phrases("Vitamin D's uses", [(0, 9)]) == some(["Vitamin D"])
+  expect restored_phrases("vitamin d’s uses", [(0, 12), (12, 18)]) == some(["vitamin d", "’s uses"])
+  expect restored_phrases("O'Brien", [(0, 2)]) is none
+}
+
+// Where the first version put the words of a text in Latin letters. Saves from then are still in
+// browsers and backups, so this must never follow a change to line.stet.
+fn first_version_words(text: Str) -> List<ByteRange> {
+  var ranges = List<ByteRange>(), start = 0
+  while start < text.size {
+    var end = start + glyph_size(text[start..])
+    if ["d'", "l'", "d’", "l’"].first_where(it => text[start..].starts_with(it)) is some(elision) {
+      end = start + elision.size
+    } else if is_letter_next(text[start..]) or is_final_s_next(text[start..]) {
+      while is_letter_next(past_apostrophe(text[end..])) and not is_final_s_next(text[end..]) {
+        end += glyph_size(text[end..])
+      }
+    }
+
+    if text[start..end] != " " { ranges.push((start, end)) }
+    start = end
+  }
+
+  ranges
+}
+
+fn glyph_size(text: Str) -> Int { unicode.first_graphemes(text, 1).size }
+
+fn past_apostrophe(text: Str) -> Str {
+  text.strip_prefix("'") else text.strip_prefix("’") else text
+}
+
+fn is_letter_next(text: Str) -> Bool { text.char_list().first_items(1).any(unicode.is_word_char) }
+
+fn is_final_s_next(text: Str) -> Bool {
+  rest = past_apostrophe(text)
+  rest != text and unicode.first_graphemes(rest, 1) is "s" | "S" and not is_letter_next(rest[1..])
+}
+
+test "any word that the first version could have saved is still restored" {
+  for text in texts_of(["d", "D", "l", "s", "'", "’", " "], 4).filter(it => has_words(it)) {
+    ranges = first_version_words(text)
+    expect (text, restored_phrases(text, ranges)?.join("")) == (text, some(text.replace(" ", "")))
+  }
 }

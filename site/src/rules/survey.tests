@@ -67,3 +67,16 @@ test "every label and every proposal is listed once" (samples: [SampleSentence; 
     == project.sentences.sum(it => it.marks.size)
   expect listed.count(it => it.treatment is :proposed(_)) == survey.proposals.sum(it => it.size)
 }
+
+test "a phrase with an apostrophe disagrees with itself in another case" {
+  (first, second, listed) = each(
+    ("D'Angelo", "d’angelo", "D'Angelo"),
+    ("Vitamin D's uses", "vitamin d's uses", "Vitamin D"),
+    ("Model L", "model l' review", "Model L"),
+  )
+
+  var project = project_of([first, second])
+  project.decide(0, :mark(mark(0, 2, person)))
+  project.decide(1, :mark(mark(0, 2, product)))
+  expect flagged(project) == [listed]
+}

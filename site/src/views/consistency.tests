@@ -81,3 +81,15 @@ test "a long group shows its first contexts, and the rest on request" {
   tab.click("Show all 6")
   expect tab.texts(css(".context .place")) == ["2", "3", "4", "5", "6", "7", "1"]
 }
+
+test "a name with an apostrophe is proposed and compared, whatever its case" {
+  tab = open_tab("/")
+  tab.paste(css("#sentence"), "L'Oréal opened a lab\nbest l'oréal shampoo")
+  tab.click("Add 2 sentences")
+  press_keys(tab, "shift+right 3 enter")
+  expect brackets(tab) == "Product?" and selected(tab) == "l' oréal"
+  tab.press("enter")
+  open_consistency(tab)
+  expect tab.texts(css("h3")) == ["L'Oréal"]
+  expect tab.texts(css(".treatment")) == ["Product", "No label"]
+}
