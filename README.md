@@ -48,6 +48,7 @@ that panics.
 ## What was decided where the brief is silent
 
 - Phrases match whatever their case or spacing, so "US" matches "us". "São" doesn't match "Sao".
+  Turkish İ and ı both count as i.
 - A proposal takes the label that its phrase has most often. Of two rivals of one length, the
   leftmost is proposed.
 - "York" inside a labelled "New York" is neither proposed nor counted as a miss, until it has been

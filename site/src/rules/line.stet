@@ -71,7 +71,10 @@ pub fn Line.key(self, span: Span) -> Text {
 
 pub fn has_words(text: Str) -> Bool { not unicode.trim_where(text, is_gap).is_empty() }
 
-fn fold(word: Str) -> Text { unicode.name_key(word).replace("’", "'") }
+// English pairs I with i, while Turkish pairs I with ı and İ with i, so all four have to be alike.
+fn fold(word: Str) -> Text {
+  unicode.name_key(word).replace("’", "'").replace("ı", "i").replace("i\u{307}", "i")
+}
 
 // The word that a text begins with, which is empty if it begins with a space. A punctuation mark
 // or an emoji is a word by itself, so that it can be left out of a phrase.

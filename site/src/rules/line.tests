@@ -49,3 +49,16 @@ test "case never changes where words end, or what they match" {
     expect (text, folded_words(unicode.upper(text))) == (text, folded_words(text))
   }
 }
+
+test "every letter matches its other cases" {
+  for code in Set.of(unicode.case_pairs() + [0x130, 0x131]) {
+    text = "a{Char(code)}a"
+    expect (text, folded_words(unicode.upper(text))) == (text, folded_words(text))
+    expect (text, folded_words(unicode.lower(text))) == (text, folded_words(text))
+  }
+}
+
+test "a Turkish name matches in Turkish capitals and in English ones" {
+  expect folded_words(each("İstanbul", "İSTANBUL", "ISTANBUL")) == folded_words("istanbul")
+  expect folded_words(each("DİYARBAKIR", "DIYARBAKIR")) == folded_words("Diyarbakır")
+}
