@@ -102,9 +102,12 @@ fn continues_word(rest: Str) -> Bool {
   starts_with_letter(rest)
 }
 
+// Before a keycap, "'s" has never been a word, so a saved phrase may have an edge inside it.
 fn is_possessive(text: Str) -> Bool {
   after = after_apostrophe(text) else return false
-  first_glyph(after) is "s" | "S" and not starts_with_letter(after[1..])
+  first_glyph(after) is "s" | "S"
+    and not starts_with_letter(after[1..])
+    and not starts_with_lettered_emoji(after[1..])
 }
 
 // The "d'" of "d'Orsay" is a word too, so that "Orsay" can be labelled. Phrases are matched word by
@@ -116,12 +119,24 @@ fn after_elision(text: Str) -> Str? {
   if continues_word(rest) { after } else { none }
 }
 
-fn after_apostrophe(text: Str) -> Str? { text.strip_prefix("'") else text.strip_prefix("’") }
+// An apostrophe doesn't count if it carries an accent, from which it would be cut.
+fn after_apostrophe(text: Str) -> Str? {
+  after = try (text.strip_prefix("'") else text.strip_prefix("’"))
+  if first_glyph(text) is "'" | "’" { after } else { none }
+}
 
 fn starts_with_letter(text: Str) -> Bool {
   var rest = text
   c = rest.next_char() else return false
+  if starts_with_lettered_emoji(text) { return false }
   c == soft_hyphen or (unicode.is_word_char(c) and not is_written_without_spaces(c))
+}
+
+// A few emoji begin with a digit or a letter, such as 1️⃣ and ℹ️.
+fn starts_with_lettered_emoji(text: Str) -> Bool {
+  var rest = text
+  rest.next_char() is some('0'..='9' | 'ℹ')
+    and (rest.starts_with("\u{fe0f}") or rest.starts_with("\u{20e3}"))
 }
 
 const soft_hyphen: Char = '\u{ad}'

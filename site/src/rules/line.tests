@@ -1,4 +1,4 @@
-import ./helpers { texts_of }
+import ./helpers { Small, texts_of }
 
 fn words_of(text: Str) -> List<Text> {
   line = Line(text)
@@ -61,4 +61,80 @@ test "every letter matches its other cases" {
 test "a Turkish name matches in Turkish capitals and in English ones" {
   expect folded_words(each("İstanbul", "İSTANBUL", "ISTANBUL")) == folded_words("istanbul")
   expect folded_words(each("DİYARBAKIR", "DIYARBAKIR")) == folded_words("Diyarbakır")
+}
+
+table Letter      | text: Str {
+  d               | "d"
+  capital_l       | "L"
+  s               | "s"
+  composed        | "é"
+  hangul_in_parts | "\u{1112}\u{1161}\u{11ab}"
+  conjunct        | "क्षि"
+  thai            | "น้ำ"
+  kana            | "か\u{3099}"
+}
+
+table Figure     | text: Str {
+  woman          | "👩"
+  with_skin_tone | "🧑🏽"
+  heart          | "❤\u{fe0f}"
+}
+
+table Sign    | text: Str {
+  flag        | "🇧🇷"
+  tagged_flag | "🏴\u{e0067}\u{e0062}\u{e0073}\u{e0063}\u{e0074}\u{e007f}"
+  keycap      | "1\u{fe0f}\u{20e3}"
+  bare_keycap | "2\u{20e3}"
+  information | "ℹ\u{fe0f}"
+}
+
+table Separator    | text: Str {
+  space            | " "
+  apostrophe       | "'"
+  curly_apostrophe | "’"
+  hyphen           | "-"
+}
+
+// What a person sees as one character. A text that's built from these has known edges, so the test
+// needn't ask the library that the code asks.
+type Glyph =
+  | letter(Letter, accents: Small)
+  | joined(Figure, [Figure?; 3])
+  | sign(Sign)
+  | separator(Separator)
+
+fn Glyph.text(self) -> Text {
+  match self {
+    :letter(letter, accents) => letter.text + "\u{308}".repeat(accents)
+    :joined(first, others) =>
+      first.text + others.filter_map(it => it).map(it => "\u{200d}{it.text}").join("")
+    :sign(sign) => sign.text
+    :separator(separator) => separator.text
+  }
+}
+
+test "no word cuts a letter from its accents, and each emoji is one word" (glyphs: List<Glyph>) {
+  line = Line(glyphs.map(glyph => glyph.text()).join(""))
+  var start = 0
+  for glyph in glyphs {
+    end = start + glyph.text().size
+    if glyph != :separator(:space) {
+      expect line.words.any(word => word.start <= start and end <= word.end)
+    }
+
+    if glyph is :joined(_, _) | :sign(_) {
+      expect line.words.any(word => word.start == start and word.end == end)
+    }
+
+    start = end
+  }
+}
+
+test "even stray accents and joiners are only cut from a space" {
+  for text in texts_of(["d", "s", "'", " ", "\u{301}", "\u{200d}", "👩", "🇧"], 4) {
+    for word in Line(text).words {
+      expect (text, unicode.grapheme_start(text, word.end)) == (text, word.end)
+      expect unicode.grapheme_start(text, word.start) == word.start or text[word.start - 1] == ' '
+    }
+  }
 }

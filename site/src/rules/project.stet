@@ -1,7 +1,7 @@
 // All of the analyst's work: her labels and her sentences.
 import ./labels { Label, LabelId, Labels }
 import ./line { has_words }
-import ./sentence { Decision, Sentence }
+import ./sentence { Decision, Sentence, declined_follow, labels_follow }
 
 pub type Project {
   pub readonly labels: Labels,
@@ -34,6 +34,21 @@ pub fn Project.new_lines(self, pasted: Str) -> List<Text> {
 }
 
 pub fn Project.decide(edit self, at: Size, decision: Decision) {
+  require at < @sentences.size
+  claim identical(@labels, old @labels) and @sentences.size == old @sentences.size
+  claim every other, sentence in old @sentences {
+    other == at or identical(@sentences[other], sentence)
+  }
+
+  spec before = (old @sentences)[at].value
+  claim identical(@sentences[at].line, before.line)
+  claim if decision is :mark(mark) and not @labels.has(mark.label) {
+    identical(self, old self)
+  } else {
+    labels_follow(before, decision, @sentences[at].value)
+      and declined_follow(before, decision, @sentences[at].value)
+  }
+
   if decision is :mark(mark) and not @labels.has(mark.label) { return }
   var changed = @sentences[at].value
   changed.decide(decision)

@@ -71,7 +71,8 @@ fn is_final_s_next(text: Str) -> Bool {
 }
 
 test "any word that the first version could have saved is still restored" {
-  for text in texts_of(["d", "D", "l", "s", "'", "’", " "], 4).filter(it => has_words(it)) {
+  pieces: List<Str> = ["d", "D", "l", "s", "'", "’", "'\u{301}", "1️⃣", " "]
+  for text in texts_of(pieces, 4).filter(it => has_words(it)) {
     ranges = first_version_words(text)
     expect (text, restored_phrases(text, ranges)?.join("")) == (text, some(text.replace(" ", "")))
   }

@@ -21,10 +21,11 @@ pub type Sentence {
   claim every a in @marks {
     every b in @marks { not a.span.crosses(b.span) }
   }
-  // A phrase has one label at most.
-  claim every a in @marks {
-    every b in @marks { a.span != b.span or a.label == b.label }
+  // A phrase is marked once at most, so it has one label, and is exported once.
+  claim every i, a in @marks {
+    every j, b in @marks { i == j or a.span != b.span }
   }
+  claim every mark in @marks { not @declined.has(mark.span) }
 
 pub type Decision =
   | mark(Mark)
@@ -33,10 +34,15 @@ pub type Decision =
   | set_read(Bool)
   | drop_label(LabelId)
 
-pub fn Sentence.new(text: Str) -> Sentence { Sentence { line: Line(text) } }
+pub fn Sentence.new(text: Str) -> Sentence {
+  claim result.line.text == text and result.marks.is_empty() and not result.is_read
+
+  Sentence { line: Line(text) }
+}
 
 pub fn Sentence.label_of(self, span: Span) -> LabelId? {
   claim (result is none) == every mark in @marks { mark.span != span }
+  claim if result is some(label) { @marks.has(Mark { span, label }) }
 
   @marks.first_where(mark => mark.span == span)?.label
 }
@@ -55,12 +61,41 @@ pub fn Sentence.can_mark(self, span: Span) -> Bool {
 
 pub fn in_reading_order(marks: [Mark]) -> List<Mark> { marks.sorted_by(mark => mark.span.order()) }
 
-// A mark that can't be made changes nothing.
+// What a decision does to a sentence's labels, and all that it does to them.
+pub spec fn labels_follow(before: Sentence, decision: Decision, after: Sentence) -> Bool {
+  // Any phrase that crosses no other is taken, and one that does changes nothing.
+  (if decision is :mark(mark) {
+    if before.can_mark(mark.span) { after.marks.has(mark) } else { identical(after, before) }
+  })
+    // Nothing gets a label unless it was asked for.
+    and (every mark in after.marks { before.marks.has(mark) or decision == :mark(mark) })
+    // The rest keep theirs.
+    and (every mark in before.marks { after.marks.has(mark) == not takes_off(decision, mark) })
+}
+
+pub spec fn takes_off(decision: Decision, mark: Mark) -> Bool {
+  match decision {
+    :mark(other) => other.span == mark.span and other.label != mark.label
+    :decline(span) => span == mark.span
+    :drop_label(label) => label == mark.label
+    :set_exception(_, _) | :set_read(_) => false
+  }
+}
+
+// A phrase is declined from when she declines it until she labels it.
+pub spec fn declined_follow(before: Sentence, decision: Decision, after: Sentence) -> Bool {
+  (if decision is :decline(span) { after.declined.has(span) })
+    and (every span in after.declined { before.declined.has(span) or decision == :decline(span) })
+    and (every span in before.declined {
+      after.declined.has(span) or after.label_of(span) is not none
+    })
+}
+
 pub fn Sentence.decide(edit self, decision: Decision) {
   claim identical(@line, old @line)
-
-  // Nothing gets a label unless it was asked for.
-  claim every mark in @marks { (old @marks).has(mark) or decision == :mark(mark) }
+  claim labels_follow(old self, decision, self)
+  claim declined_follow(old self, decision, self)
+  claim @is_read == if decision is :set_read(is_read) { is_read } else { old @is_read }
 
   match decision {
     :mark(mark) => @add(mark)
