@@ -97,13 +97,16 @@ pub fn Sentence.decide(edit self, decision: Decision) {
   claim declined_follow(old self, decision, self)
   claim @is_read == if decision is :set_read(is_read) { is_read } else { old @is_read }
 
+  // A phrase that differs on purpose is compared again once it loses that label.
+  claim every mark in old @marks { @marks.has(mark) or not @exceptions.has(mark.span) }
+
   match decision {
     :mark(mark) => @add(mark)
     :decline(span) => @decline(span)
     :set_exception(span, true) => @exceptions.push_unique(span)
     :set_exception(span, false) => @exceptions.retain(other => other != span)
     :set_read(is_read) => @is_read = is_read
-    :drop_label(label) => @marks.retain(mark => mark.label != label)
+    :drop_label(label) => @drop_label(label)
   }
 }
 
@@ -123,6 +126,11 @@ fn Sentence.decline(edit self, span: Span) {
 
   @forget(span)
   @declined.push(span)
+}
+
+fn Sentence.drop_label(edit self, label: LabelId) {
+  @exceptions = @exceptions.filter(span => @label_of(span) != label)
+  @marks.retain(mark => mark.label != label)
 }
 
 // An exception was made for the way that a phrase was treated, so it goes when that changes.

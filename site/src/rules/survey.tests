@@ -80,3 +80,15 @@ test "a phrase with an apostrophe disagrees with itself in another case" {
   project.decide(1, :mark(mark(0, 2, product)))
   expect flagged(project) == [listed]
 }
+
+test "an exception goes with its label, so the phrase is pointed out again" {
+  var project = project_of(["Jordan in Jordan", "Ada"])
+  project.decide(0, :set_read(true))
+  project.decide(0, :mark(mark(0, 1, person)))
+  project.decide(0, :mark(mark(2, 3, place)))
+  project.decide(1, :mark(mark(0, 1, product)))
+  for at in 0..2 { project.decide(at, :set_exception(words(0, 1), true)) }
+  project.remove_label(person)
+  expect flagged(project) == ["Jordan"]
+  expect project.sentences[1].exceptions == [words(0, 1)]
+}
