@@ -36,6 +36,8 @@ pub fn Labels.new() -> Labels { Labels { all: [] } }
 pub fn Labels.has(self, id: LabelId) -> Bool { @all.any(label => label.id == id) }
 
 pub fn Labels.get(self, id: LabelId) -> Label {
+  claim result.id == id and @all.has(result)
+
   @all.first_where(label => label.id == id) else panic("no label has this id")
 }
 
@@ -60,6 +62,10 @@ pub fn Labels.free_key_for(self, name: Str) -> LabelKey? {
 pub fn Labels.put(edit self, label: Label) {
   claim if fails { identical(self, old self) } else { @all.has(label) }
   claim every kept in old @all { @has(kept.id) }
+  claim every kept in old @all { kept.id == label.id or @all.has(kept) }
+  claim fails == any other in old @all {
+    other.id != label.id and (other.tag() == label.tag() or other.shortcut == label.shortcut)
+  }
 
   if @all.first_where(other => other.id != label.id and other.tag() == label.tag()) is some(other) {
     fail Clash.name_taken(other.name)

@@ -50,8 +50,12 @@ pub data Outcome { changed: Int = 0, blocked: Int = 0 }
 // Gives the phrase this label, or none, wherever it's compared. Exceptions stay as they are, and
 // proposals go on waiting to be accepted.
 pub fn Phrase.treat_alike(self, edit project: Project, label: LabelId?) -> Outcome {
+  claim @spares_the_rest(old project, project, label)
+
   var outcome = Outcome {}
   for it in @occurrences {
+    invariant @spares_the_rest(old project, project, label)
+
     if not it.is_compared() or project.sentences[it.sentence].label_of(it.span) == label {
       continue
     }
@@ -69,4 +73,23 @@ pub fn Phrase.treat_alike(self, edit project: Project, label: LabelId?) -> Outco
   }
 
   outcome
+}
+
+// A label is only gained or lost where the phrase is compared, and the one gained is the one
+// chosen.
+spec fn Phrase.spares_the_rest(self, before: Project, after: Project, label: LabelId?) -> Bool {
+  after.sentences.size == before.sentences.size and every at, sentence in before.sentences {
+    (every mark in sentence.marks {
+      after.sentences[at].marks.has(mark) or @is_compared_at(at, mark.span)
+    })
+      and (every mark in after.sentences[at].marks {
+        sentence.marks.has(mark) or (label == mark.label and @is_compared_at(at, mark.span))
+      })
+  }
+}
+
+spec fn Phrase.is_compared_at(self, sentence: Int, span: Span) -> Bool {
+  any it in @occurrences {
+    it.sentence == sentence and it.span == span and it.is_compared()
+  }
 }

@@ -1,7 +1,7 @@
 // All of the analyst's work: her labels and her sentences.
 import ./labels { Label, LabelId, Labels }
 import ./line { has_words }
-import ./sentence { Decision, Sentence, declined_follow, labels_follow }
+import ./sentence { Decision, Sentence, follows }
 
 pub type Project {
   pub readonly labels: Labels,
@@ -15,9 +15,19 @@ pub type Project {
 
 pub fn Project.new() -> Project { Project { labels: Labels(), sentences: [] } }
 
-pub fn Project.add_sentence(edit self, text: Str) { @sentences.push(Frozen.of(Sentence(text))) }
+pub fn Project.add_sentence(edit self, text: Str) {
+  claim identical(@labels, old @labels)
+  claim identical(@sentences, old @sentences + [Frozen.of(Sentence(text))])
 
-pub fn Project.remove_sentence(edit self, at: Size) { @sentences.remove(at) }
+  @sentences.push(Frozen.of(Sentence(text)))
+}
+
+pub fn Project.remove_sentence(edit self, at: Size) {
+  require at < @sentences.size
+  claim identical(@labels, old @labels) and identical(@sentences, (old @sentences).without(at))
+
+  @sentences.remove(at)
+}
 
 pub fn Project.without_sentences(self) -> Project { Project { labels: @labels, sentences: [] } }
 
@@ -40,13 +50,10 @@ pub fn Project.decide(edit self, at: Size, decision: Decision) {
     other == at or identical(@sentences[other], sentence)
   }
 
-  spec before = (old @sentences)[at].value
-  claim identical(@sentences[at].line, before.line)
   claim if decision is :mark(mark) and not @labels.has(mark.label) {
     identical(self, old self)
   } else {
-    labels_follow(before, decision, @sentences[at].value)
-      and declined_follow(before, decision, @sentences[at].value)
+    follows((old @sentences)[at].value, decision, @sentences[at].value)
   }
 
   if decision is :mark(mark) and not @labels.has(mark.label) { return }
@@ -55,9 +62,18 @@ pub fn Project.decide(edit self, at: Size, decision: Decision) {
   @sentences[at] = Frozen.of(changed)
 }
 
-pub fn Project.put_label(edit self, label: Label) { @labels.put(label) }
+pub fn Project.put_label(edit self, label: Label) {
+  claim identical(@sentences, old @sentences)
+
+  @labels.put(label)
+}
 
 pub fn Project.remove_label(edit self, id: LabelId) {
+  claim not @labels.has(id) and @sentences.size == old @sentences.size
+  claim every at, sentence in old @sentences {
+    follows(sentence.value, :drop_label(id), @sentences[at].value)
+  }
+
   @sentences = @sentences.map(sentence => Frozen.of(without_label(sentence.value, id)))
   @labels.remove(id)
 }

@@ -61,8 +61,15 @@ pub fn Sentence.can_mark(self, span: Span) -> Bool {
 
 pub fn in_reading_order(marks: [Mark]) -> List<Mark> { marks.sorted_by(mark => mark.span.order()) }
 
-// What a decision does to a sentence's labels, and all that it does to them.
-pub spec fn labels_follow(before: Sentence, decision: Decision, after: Sentence) -> Bool {
+// What a decision does to a sentence, and what it leaves alone.
+pub spec fn follows(before: Sentence, decision: Decision, after: Sentence) -> Bool {
+  identical(after.line, before.line)
+    and labels_follow(before, decision, after)
+    and declined_follow(before, decision, after)
+    and after.is_read == if decision is :set_read(is_read) { is_read } else { before.is_read }
+}
+
+spec fn labels_follow(before: Sentence, decision: Decision, after: Sentence) -> Bool {
   // Any phrase that crosses no other is taken, and one that does changes nothing.
   (if decision is :mark(mark) {
     if before.can_mark(mark.span) { after.marks.has(mark) } else { identical(after, before) }
@@ -73,7 +80,7 @@ pub spec fn labels_follow(before: Sentence, decision: Decision, after: Sentence)
     and (every mark in before.marks { after.marks.has(mark) == not takes_off(decision, mark) })
 }
 
-pub spec fn takes_off(decision: Decision, mark: Mark) -> Bool {
+spec fn takes_off(decision: Decision, mark: Mark) -> Bool {
   match decision {
     :mark(other) => other.span == mark.span and other.label != mark.label
     :decline(span) => span == mark.span
@@ -83,7 +90,7 @@ pub spec fn takes_off(decision: Decision, mark: Mark) -> Bool {
 }
 
 // A phrase is declined from when she declines it until she labels it.
-pub spec fn declined_follow(before: Sentence, decision: Decision, after: Sentence) -> Bool {
+spec fn declined_follow(before: Sentence, decision: Decision, after: Sentence) -> Bool {
   (if decision is :decline(span) { after.declined.has(span) })
     and (every span in after.declined { before.declined.has(span) or decision == :decline(span) })
     and (every span in before.declined {
@@ -92,10 +99,7 @@ pub spec fn declined_follow(before: Sentence, decision: Decision, after: Sentenc
 }
 
 pub fn Sentence.decide(edit self, decision: Decision) {
-  claim identical(@line, old @line)
-  claim labels_follow(old self, decision, self)
-  claim declined_follow(old self, decision, self)
-  claim @is_read == if decision is :set_read(is_read) { is_read } else { old @is_read }
+  claim follows(old self, decision, self)
 
   // A phrase that differs on purpose is compared again once it loses that label.
   claim every mark in old @marks { @marks.has(mark) or not @exceptions.has(mark.span) }
