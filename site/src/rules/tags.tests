@@ -37,3 +37,14 @@ test "joined tags read back as exactly the labelled phrases" (sample: SampleSent
   )
   expect read_back(tag_lines(sentence, project.labels, :joined)).sorted() == expected.sorted()
 }
+
+test "outermost tags read back as the phrases that are inside no other" (sample: SampleSentence) {
+  project = generated_project([sample])
+  sentence = project.sentences[0].value
+  all: List<(Int, Int, Text)> = sentence.marks.map(
+    it => (Int(it.span.from), Int(it.span.to), "{project.labels.get(it.label).name}")
+  )
+  expected = all.filter(it => all.count(other => other.0 <= it.0 and it.1 <= other.1) == 1)
+  lines = tag_lines(sentence, project.labels, :outermost)
+  expect read_back(lines) == expected.sorted() and not lines.has('|')
+}
