@@ -33,6 +33,12 @@ fn example_of(sentence: Sentence, labels: Labels, unit: Unit) -> Example {
     result.entities.has(entity_of(sentence.line, mark.span, labels.get(mark.label).name, unit))
   }
 
+  claim every entity in result.entities {
+    any mark in sentence.marks {
+      entity == entity_of(sentence.line, mark.span, labels.get(mark.label).name, unit)
+    }
+  }
+
   entities = in_reading_order(sentence.marks)
     .map(mark => entity_of(sentence.line, mark.span, labels.get(mark.label).name, unit))
   Example { text: sentence.line.text, entities }
