@@ -37,16 +37,31 @@ pub table SampleWord | text: Str {
 
 pub type Small = Int where 0 <= it <= 2
 pub type WordPlace = Int where 0 <= it <= 5
-pub data SampleMark { from: WordPlace, extra_words: Small, label: Small }
-pub data SampleSentence { words: [SampleWord; 7], marks: [SampleMark?; 4], is_read: Bool }
+
+// A run of words is labelled, or else declined or passed over, and may be made an exception.
+pub data SampleDecision {
+  from: WordPlace,
+  extra_words: Small,
+  label: Small?,
+  is_declined: Bool,
+  is_exception: Bool,
+}
+
+pub data SampleSentence { words: [SampleWord; 7], decisions: [SampleDecision?; 6], is_read: Bool }
 
 pub fn generated_project(samples: [SampleSentence]) -> Project {
   var project = project_of([])
   for at, sample in samples {
     project.add_sentence(sample.words.map(word => word.text).join(""))
     project.decide(at, :set_read(sample.is_read))
-    for made in sample.marks.filter_map(it => it) {
-      project.decide(at, :mark(mark(made.from, made.from + 1 + made.extra_words, made.label + 1)))
+    for made in sample.decisions.filter_map(it => it) {
+      span = words(made.from, made.from + 1 + made.extra_words)
+      if made.label is some(label) { project.decide(at, :mark(Mark { span, label: label + 1 })) }
+
+      // Neither the page nor a backup can name words beyond the end for these.
+      if span.to > sample.words.size { continue }
+      if made.label is none and made.is_declined { project.decide(at, :decline(span)) }
+      if made.is_exception { project.decide(at, :set_exception(span, true)) }
     }
   }
 
