@@ -14,17 +14,41 @@ pub type Lexicon {
   // The keys of an outer phrase, and of one that has been labelled inside it.
   nestings: Set<(Text, Text)> = Set(),
 }
+  claim every _, labels in @votes { labels.size > 0 }
 
 pub fn Lexicon.new(project: Project) -> Lexicon {
+  claim result.describes(project)
+
   var lexicon = Lexicon {}
-  for sentence in project.sentences {
-    for mark in sentence.marks { lexicon.learn(sentence.value, mark) }
+  for at, sentence in project.sentences {
+    invariant lexicon.has_only(project)
+    invariant every done in project.sentences[..at] {
+      every mark in done.marks { lexicon.has_learned(done.value, mark) }
+    }
+
+    for count, mark in sentence.marks {
+      invariant lexicon.has_only(project)
+      invariant every done in project.sentences[..at] {
+        every it in done.marks { lexicon.has_learned(done.value, it) }
+      }
+
+      invariant every it in sentence.marks[..count] { lexicon.has_learned(sentence.value, it) }
+
+      lexicon.learn(sentence.value, mark)
+    }
   }
 
   lexicon
 }
 
 fn Lexicon.learn(edit self, sentence: Sentence, mark: Mark) {
+  proved require sentence.marks.has(mark)
+  claim @has_learned(sentence, mark) and @includes(old self)
+  claim every key, _ in @votes { (old @votes).has(key) or key == sentence.line.key(mark.span) }
+  claim every keys in @nestings {
+    (old @nestings).has(keys) or has_nesting(sentence, keys.0, keys.1)
+  }
+
   key = sentence.line.key(mark.span)
 
   // An exception says nothing about how the phrase is usually meant.
@@ -39,10 +63,29 @@ fn Lexicon.learn(edit self, sentence: Sentence, mark: Mark) {
 
 // Every known phrase in the line, with the label that it's most often given. They may overlap.
 pub fn Lexicon.matches(self, line: Line) -> List<Mark> {
+  claim every it in result {
+    it.span.to <= line.words.size and @votes.has(line.key(it.span))
+  }
+
+  claim every span: Span {
+    if @knows(line, span) { has_span(result, span) }
+  }
+
   var found = List<Mark>()
   for from, word in line.words {
+    invariant every it: Span {
+      if @knows(line, it) and it.from < from { has_span(found, it) }
+    }
+
     lengths = @lengths.get(word.folded) else continue
-    for length in lengths {
+    for tried, length in lengths {
+      invariant every it: Span {
+        if @knows(line, it)
+            and (it.from < from or (it.from == from and lengths[..tried].has(it.length()))) {
+          has_span(found, it)
+        }
+      }
+
       span = Span { from, to: from + length }
       if span.to <= line.words.size and @usual_label(line.key(span)) is some(label) {
         found.push(Mark { span, label })
@@ -66,4 +109,66 @@ pub fn Lexicon.is_mere_part(self, sentence: Sentence, span: Span) -> Bool {
     outer => outer.span.surrounds(span)
       and not @nestings.has((sentence.line.key(outer.span), sentence.line.key(span)))
   )
+}
+
+// Whether this has all of the project's labelled phrases and nestings, and no others.
+pub spec fn Lexicon.describes(self, project: Project) -> Bool {
+  @has_only(project) and every sentence in project.sentences {
+    every mark in sentence.marks { @has_learned(sentence.value, mark) }
+  }
+}
+
+spec fn Lexicon.has_only(self, project: Project) -> Bool {
+  (every key, _ in @votes { is_labelled(project, key) })
+    and every keys in @nestings { is_nested(project, keys.0, keys.1) }
+}
+
+spec fn Lexicon.has_learned(self, sentence: Sentence, mark: Mark) -> Bool {
+  @knows(sentence.line, mark.span) and every outer in sentence.marks {
+    if outer.span.surrounds(mark.span) {
+      @nestings.has((sentence.line.key(outer.span), sentence.line.key(mark.span)))
+    }
+  }
+}
+
+spec fn Lexicon.knows(self, line: Line, span: Span) -> Bool {
+  span.to <= line.words.size
+    and @votes.has(line.key(span))
+    and @has_length(line.words[span.from].folded, span.length())
+}
+
+spec fn Lexicon.has_length(self, word: Text, length: Size) -> Bool {
+  @lengths.get(word) is some(lengths) and lengths.has(length)
+}
+
+spec fn Lexicon.includes(self, other: Lexicon) -> Bool {
+  (every key, _ in other.votes { @votes.has(key) })
+    and (every word, lengths in other.lengths {
+      every length in lengths { @has_length(word, length) }
+    })
+    and (every keys in other.nestings { @nestings.has(keys) })
+}
+
+pub spec fn is_labelled(project: Project, key: Text) -> Bool {
+  any sentence in project.sentences {
+    any mark in sentence.marks { sentence.line.key(mark.span) == key }
+  }
+}
+
+pub spec fn is_nested(project: Project, outer_key: Text, inner_key: Text) -> Bool {
+  any sentence in project.sentences { has_nesting(sentence.value, outer_key, inner_key) }
+}
+
+spec fn has_nesting(sentence: Sentence, outer_key: Text, inner_key: Text) -> Bool {
+  any outer in sentence.marks {
+    any inner in sentence.marks {
+      outer.span.surrounds(inner.span)
+        and sentence.line.key(outer.span) == outer_key
+        and sentence.line.key(inner.span) == inner_key
+    }
+  }
+}
+
+spec fn has_span(marks: [Mark], span: Span) -> Bool {
+  any mark in marks { mark.span == span }
 }
