@@ -105,6 +105,8 @@ fn Lexicon.usual_label(self, key: Str) -> LabelId? {
 // Whether these words are only a part of a longer labelled phrase, as "York" is of "New York". They
 // count in their own right once they've been labelled inside that phrase somewhere.
 pub fn Lexicon.is_mere_part(self, sentence: Sentence, span: Span) -> Bool {
+  claim result == @lacks_nesting(sentence, span)
+
   sentence.marks.any(
     outer => outer.span.surrounds(span)
       and not @nestings.has((sentence.line.key(outer.span), sentence.line.key(span)))
@@ -131,7 +133,7 @@ spec fn Lexicon.has_learned(self, sentence: Sentence, mark: Mark) -> Bool {
   }
 }
 
-spec fn Lexicon.knows(self, line: Line, span: Span) -> Bool {
+pub spec fn Lexicon.knows(self, line: Line, span: Span) -> Bool {
   span.to <= line.words.size
     and @votes.has(line.key(span))
     and @has_length(line.words[span.from].folded, span.length())
@@ -171,4 +173,44 @@ spec fn has_nesting(sentence: Sentence, outer_key: Text, inner_key: Text) -> Boo
 
 spec fn has_span(marks: [Mark], span: Span) -> Bool {
   any mark in marks { mark.span == span }
+}
+
+// Whether these are, word for word, a phrase that's labelled somewhere.
+pub spec fn repeats_a_phrase(span: Span, line: Line, project: Project) -> Bool {
+  span.to <= line.words.size and any other in project.sentences {
+    any mark in other.marks {
+      other.line.words[mark.span.from..mark.span.to].map(word => word.folded)
+        == line.words[span.from..span.to].map(word => word.folded)
+    }
+  }
+}
+
+// Whether these words are inside a labelled phrase, and have never been labelled inside that
+// phrase.
+pub spec fn is_only_a_part(span: Span, sentence: Sentence, project: Project) -> Bool {
+  any outer in sentence.marks {
+    outer.span != span
+      and outer.span.from <= span.from
+      and span.to <= outer.span.to
+      and not is_nested(project, sentence.line.key(outer.span), sentence.line.key(span))
+  }
+}
+
+pub spec fn Lexicon.lacks_nesting(self, sentence: Sentence, span: Span) -> Bool {
+  any outer in sentence.marks {
+    outer.span.surrounds(span)
+      and not @nestings.has((sentence.line.key(outer.span), sentence.line.key(span)))
+  }
+}
+
+// What the lexicon says about a sentence is what a search of the whole project would.
+pub proof fn Lexicon.agrees_with(self, project: Project, sentence: Sentence) {
+  require @describes(project)
+  claim every span: Span {
+    @lacks_nesting(sentence, span) == is_only_a_part(span, sentence, project)
+  }
+
+  claim every span: Span {
+    if repeats_a_phrase(span, sentence.line, project) { @knows(sentence.line, span) }
+  }
 }

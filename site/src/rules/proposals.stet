@@ -1,5 +1,6 @@
 // Which known phrases to propose in a sentence.
-import ./lexicon { Lexicon }
+import ./lexicon { Lexicon, is_labelled, is_only_a_part, repeats_a_phrase }
+import ./project { Project }
 import ./sentence { Mark, Sentence }
 import ./span { Span }
 
@@ -13,7 +14,7 @@ pub fn propose(sentence: Sentence, matches: [Mark], lexicon: Lexicon) -> List<Ma
       or not sentence.can_mark(found.span)
       or sentence.declined.has(found.span)
       or sentence.label_of(found.span) is not none
-      or lexicon.is_mere_part(sentence, found.span)
+      or lexicon.lacks_nesting(sentence, found.span)
       or is_accounted_for(found, result)
   }
 
@@ -23,11 +24,34 @@ pub fn propose(sentence: Sentence, matches: [Mark], lexicon: Lexicon) -> List<Ma
       and sentence.can_mark(proposal.span)
       and sentence.label_of(proposal.span) is none
       and not sentence.declined.has(proposal.span)
+      and not lexicon.lacks_nesting(sentence, proposal.span)
   }
 
   claim are_apart(result)
 
   longest_first(matches.filter(found => is_open(sentence, found.span, lexicon)))
+}
+
+// What a sentence's proposals have to be, in terms of the project alone.
+pub spec fn are_right_proposals(proposals: [Mark], sentence: Sentence, project: Project) -> Bool {
+  are_apart(proposals)
+    and (every it in proposals {
+      may_propose(it.span, sentence, project) and is_labelled(project, sentence.line.key(it.span))
+    })
+    and every found: Mark {
+      if may_propose(found.span, sentence, project)
+          and repeats_a_phrase(found.span, sentence.line, project) {
+        is_accounted_for(found, proposals)
+      }
+    }
+}
+
+pub spec fn may_propose(span: Span, sentence: Sentence, project: Project) -> Bool {
+  not sentence.is_read
+    and span.to <= sentence.line.words.size
+    and not sentence.declined.has(span)
+    and (every mark in sentence.marks { mark.span != span and not mark.span.crosses(span) })
+    and not is_only_a_part(span, sentence, project)
 }
 
 // Whether the analyst has yet to decide about these words.
@@ -68,4 +92,14 @@ spec fn are_apart(marks: [Mark]) -> Bool {
   every i, a in marks {
     every j, b in marks { i == j or not a.span.overlaps(b.span) }
   }
+}
+
+pub proof fn order_is_ignored(
+  proposals: [Mark],
+  sorted: [Mark],
+  sentence: Sentence,
+  project: Project,
+) {
+  require are_right_proposals(proposals, sentence, project), is_permutation(sorted, proposals)
+  claim are_right_proposals(sorted, sentence, project)
 }

@@ -1,8 +1,8 @@
 // Goes through a whole project, to find its proposals and how each known phrase has been treated.
-import ./lexicon { Lexicon }
+import ./lexicon { Lexicon, is_labelled, is_only_a_part, repeats_a_phrase }
 import ./phrase { Occurrence, Phrase, Treatment }
 import ./project { Project }
-import ./proposals { propose }
+import ./proposals { are_right_proposals, may_propose, order_is_ignored, propose }
 import ./sentence { Mark, Sentence, in_reading_order }
 import ./span { Span }
 
@@ -14,15 +14,37 @@ pub data Survey {
 }
 
 pub fn Survey.new(project: Project) -> Survey {
+  claim result.proposals.size == project.sentences.size
+  claim every at, sentence in project.sentences {
+    are_right_proposals(result.proposals[at], sentence.value, project)
+  }
+
   lexicon = Lexicon(project)
   var survey = Survey {}
-  for at, sentence in project.sentences { survey.add(at, sentence.value, lexicon) }
+  for at in 0..project.sentences.size {
+    invariant survey.proposals.size == at
+    invariant every done in 0..at {
+      are_right_proposals(survey.proposals[done], project.sentences[done].value, project)
+    }
+
+    survey.add(project, at, lexicon)
+  }
+
   survey
 }
 
-fn Survey.add(edit self, at: Size, sentence: Sentence, lexicon: Lexicon) {
+fn Survey.add(edit self, project: Project, at: Size, lexicon: Lexicon) {
+  proved require at < project.sentences.size and lexicon.describes(project)
+  claim @proposals.size == old @proposals.size + 1 and (old @proposals).is_prefix_of(@proposals)
+  claim are_right_proposals(@proposals[@proposals.size - 1], project.sentences[at].value, project)
+
+  sentence = project.sentences[at].value
   matches = lexicon.matches(sentence.line)
   proposals = propose(sentence, matches, lexicon)
+  proof lexicon.agrees_with(project, sentence)
+  prove every it in proposals { may_propose(it.span, sentence, project) }
+  prove every it in proposals { is_labelled(project, sentence.line.key(it.span)) }
+  prove are_right_proposals(proposals, sentence, project)
   for span in matches.map(found => found.span) {
     treatment = treatment_of(sentence, span, proposals, lexicon) else continue
     id = sentence.line.key(span)
@@ -31,7 +53,9 @@ fn Survey.add(edit self, at: Size, sentence: Sentence, lexicon: Lexicon) {
     phrase.occurrences.push(Occurrence { sentence: at, span, treatment, is_exception })
   }
 
-  @proposals.push(in_reading_order(proposals))
+  sorted = in_reading_order(proposals)
+  proof order_is_ignored(proposals, sorted, sentence, project)
+  @proposals.push(sorted)
 }
 
 // This is none where the lack of a label says nothing: in a sentence that hasn't been read, or in
@@ -50,6 +74,8 @@ fn treatment_of(sentence: Sentence, span: Span, proposals: [Mark], lexicon: Lexi
 }
 
 pub fn Survey.inconsistent(self) -> List<Phrase> {
+  claim result == @phrases.values().filter(phrase => phrase.is_inconsistent())
+
   var found = List<Phrase>()
   for _, phrase in @phrases {
     if phrase.is_inconsistent() { found.push(phrase) }
