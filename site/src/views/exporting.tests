@@ -50,3 +50,17 @@ test "tags are previewed, downloaded and copied alike" {
   tab.click("Copy")
   expect tab.copied() == tags
 }
+
+test "no key that moves, declines or finishes puts a proposal in an export" {
+  tab = open_tab("/")
+  tab.click("Export")
+  tab.click(each("Characters", "Every level", "Outermost only"))
+  before = downloaded(tab)
+
+  tab.click("Label")
+  press_keys(tab, "backspace right left shift+right shift+left end shift+home home shift+end . ,")
+  press_keys(tab, "down up enter ctrl+z ctrl+shift+z" + " enter".repeat(8))
+  expect tab.is_visible("14 of 14 read")
+  tab.click("Export")
+  expect downloaded(tab) == before
+}
