@@ -21,11 +21,6 @@ pub fn Lexicon.new(project: Project) -> Lexicon {
 
   var lexicon = Lexicon {}
   for at, sentence in project.sentences {
-    invariant lexicon.has_only(project)
-    invariant every done in project.sentences[..at] {
-      every mark in done.marks { lexicon.has_learned(done.value, mark) }
-    }
-
     for count, mark in sentence.marks {
       invariant lexicon.has_only(project)
       invariant every done in project.sentences[..at] {

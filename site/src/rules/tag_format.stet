@@ -84,7 +84,6 @@ pub proof fn phrases_keep_their_level(sentence: Sentence, nesting: Nesting, word
     word == mark.span.from or phrases_over(sentence, nesting, word - 1).get(level) == mark
   }
 
-  tagged_in_order(sentence, nesting)
   levels_are_kept(ordered_phrases(sentence, nesting), word)
 }
 
