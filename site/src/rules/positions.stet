@@ -47,6 +47,7 @@ fn example_of(sentence: Sentence, labels: Labels, unit: Unit) -> Example {
 fn entity_of(line: Line, span: Span, label: Str, unit: Unit) -> Entity {
   require span.to <= line.words.size
   claim result.text == line.phrase(span) and result.label == label
+  claim result.text == line.text[line.words[span.from].start..line.words[span.to - 1].end]
   claim picks_out(line.text, result, unit)
 
   before = line.text[..line.words[span.from].start]

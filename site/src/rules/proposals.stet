@@ -84,7 +84,8 @@ fn longest_first(candidates: [Mark]) -> List<Mark> {
 // Whether the candidate, or a rival for its words that's no shorter, is among those chosen.
 spec fn is_accounted_for(candidate: Mark, chosen: [Mark]) -> Bool {
   any rival in chosen {
-    rival.span.overlaps(candidate.span) and rival.span.length() >= candidate.span.length()
+    rival.span.overlaps(candidate.span)
+      and rival.span.to - rival.span.from >= candidate.span.to - candidate.span.from
   }
 }
 

@@ -11,7 +11,11 @@ pub fn Span.has(self, word: Int) -> Bool { @from <= word < @to }
 pub fn Span.contains(self, other: Span) -> Bool { @from <= other.from and other.to <= @to }
 
 // Whether the other span is inside this one, and shorter.
-pub fn Span.surrounds(self, other: Span) -> Bool { @contains(other) and self != other }
+pub fn Span.surrounds(self, other: Span) -> Bool {
+  claim result == (@from <= other.from and other.to <= @to and other.to - other.from < @to - @from)
+
+  @contains(other) and self != other
+}
 
 pub fn Span.overlaps(self, other: Span) -> Bool {
   claim result == (max(@from, other.from) < min(@to, other.to))
