@@ -34,23 +34,33 @@ your labels their names and keys under **Edit labels**.
 
 | Rule | Proved | Only tested |
 |-|-|-|
-| Labelled phrases may nest, but never partly overlap | No sentence can hold a partial overlap, or two labels on one phrase. A sentence takes any other phrase, and the rest keep their labels | That the keys label what's selected, and that a refusal is explained |
-| Selections snap to whole words | Words are in order, and never cut a code point | Where words end, and that an accented letter or a joined emoji stays whole |
-| Proposals prefer the longest known phrase | Of the known phrases that were found and may be proposed, one only gives way to an overlapping one that's at least as long. Proposals never overlap each other, cross a label, repeat a declined phrase or appear in a read sentence | Finding the known phrases, choosing their labels, and telling when one is only a part of a longer labelled phrase |
-| Proposals stay out of the export until accepted | A sentence gains a label only when that label is asked for, and its exported positions are those of its labelled phrases and no others | That only labelling or accepting asks for one, and the export of tags |
-| Every exported position picks out exactly the marked text | In each of the three units, slicing a line's text at its positions gives the marked phrase, and the line's JSON reads back unchanged | Joining the lines into a file, and the counts beside it |
-| Inconsistent phrases are listed | A phrase is inconsistent exactly when two of its compared occurrences were treated differently | Finding the occurrences, which are compared, how each was treated, and the list itself |
-| Labels are unambiguous | No two share a key or a tag, and no phrase has a label that was deleted | The form that edits them |
+| Labelled phrases may nest, but never partly overlap | No sentence can hold a partial overlap, or the same phrase twice. A sentence takes any phrase that crosses no other, with any of the project's labels | That the keys label what's selected, and that a refusal is explained |
+| No label is lost by accident | A decision takes a label off only by relabelling or declining that phrase, or by deleting that label, and leaves other sentences as they were. So does adding or deleting a sentence. Editing a label changes no sentence. Settling a phrase changes labels only where it's compared, and only to the one chosen | That the page passes the right sentence and phrase, and that settling a phrase reaches every place that it can |
+| Selections snap to whole words | Words are in order, and never cut a code point | Where words end. That an accented letter or a joined emoji stays whole, on drawn texts and on every four-character mix of stray accents and joiners |
+| Phrases match whatever their case | Nothing | Every letter that has a case, and every four-character mix of apostrophes and the letters that split at one |
+| Proposals prefer the longest known phrase | Only phrases that are labelled somewhere are proposed. Proposals never overlap each other, cross a label, repeat a labelled or declined phrase, appear in a read sentence, or lie inside a labelled phrase that they've never been labelled in. Any other run of words that repeats a labelled phrase is proposed, or gives way to an overlapping proposal that's at least as long | Which words count as the same, which label is proposed, and which of two equal rivals wins |
+| Proposals stay out of the export until accepted | A sentence gains a label only when that label is asked for, and its exported positions and tags are those of its labelled phrases and no others | That only labelling, accepting or settling a phrase asks for one |
+| Every exported position picks out exactly the marked text | In each of the three units, slicing a line's text at its positions gives the marked phrase, and the line's JSON reads back unchanged | That a sentence's JSON has no line break in it |
+| Tags show where each phrase begins and continues | Each word has its line. Its tag names every labelled phrase over it from the outside in, or just the outermost, or is O if there's none. A phrase has B on its first word and I on the rest, at the same level in each | Parsing the text back, which needs words and names to hold no separator |
+| An export has all that was asked for | The file is each sentence, or each read one, once and in order, and nothing else. Its counts of sentences, phrases and nested phrases left out are right | Its name, the other counts beside it, and that Download and Copy hand it over |
+| Inconsistent phrases are listed | Of the phrases that were found, one is listed exactly when two of its compared occurrences were treated differently. A phrase that loses its label is no longer "on purpose" | Finding the occurrences, which are compared, and how each was treated |
+| Labels are unambiguous | No two share a key or a tag, a label is refused only for such a clash, and no phrase has a label that was deleted | The form that edits them |
 
-Saving, backups, Undo and everything that's drawn are only tested. A proof says nothing about a call
-that panics.
+The proposals, the occurrences and the inconsistent phrases are also compared with a plain model, in
+survey_model.tests, on drawn projects that have declined phrases and exceptions.
+
+Saving, backups, Undo and everything on the screen are only tested. A save or a backup is checked
+each time that it's loaded. A proof says nothing about a call that panics, such as one that names a
+sentence which isn't there.
 
 ## What was decided where the brief is silent
 
 - Phrases match whatever their case or spacing, so "US" matches "us". "São" doesn't match "Sao".
-  Turkish İ and ı both count as i.
-- A proposal takes the label that its phrase has most often. Of two rivals of one length, the
-  leftmost is proposed.
+  Turkish İ and ı both count as i. A space does matter where it changes the words, so "l' Oréal"
+  doesn't match "l'Oréal", nor "O' Brien" "O'Brien".
+- A proposal takes the label that its phrase has most often, not counting "on purpose". A tie goes to
+  the label in the earliest sentence, and there to the one given first. Of two rivals of one length,
+  the leftmost is proposed.
 - "York" inside a labelled "New York" is neither proposed nor counted as a miss, until it has been
   labelled inside that phrase somewhere.
 - A missing label counts as a different treatment once its sentence is read, or it's declined.
