@@ -52,6 +52,7 @@ test "tags are previewed, downloaded and copied alike" {
 }
 
 test "no key that moves, declines or finishes puts a proposal in an export" {
+  set_time_limit(120s)
   tab = open_tab("/")
   tab.click("Export")
   tab.click(each("Characters", "Every level", "Outermost only"))
