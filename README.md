@@ -35,10 +35,10 @@ your labels their names and keys under **Edit labels**.
 | Rule | Proved | Only tested |
 |-|-|-|
 | Labelled phrases may nest, but never partly overlap | No sentence can hold a partial overlap, or the same phrase twice. A sentence takes any phrase that crosses no other, with any of the project's labels | That the keys label what's selected, and that a refusal is explained |
-| No label is lost by accident | A decision takes a label off only by relabelling or declining that phrase, or by deleting that label, and leaves other sentences as they were. So does adding or deleting a sentence. Editing a label changes no sentence. Settling a phrase changes labels only where it's compared, and only to the one chosen | That the page passes the right sentence and phrase, and that settling a phrase reaches every place that it can |
+| No label is lost by accident | A decision takes a label off only by relabelling or declining that phrase, or by deleting that label, and leaves other sentences as they were. Adding or deleting a sentence changes no other, and editing a label changes none. Settling a phrase changes labels only where it's compared, and only to the one chosen | That the page passes the right sentence and phrase, and that settling a phrase reaches every place that it can |
 | Selections snap to whole words | Words are in order, and never cut a code point | Where words end. That an accented letter or a joined emoji stays whole, on drawn texts and on every four-character mix of stray accents and joiners |
 | Phrases match whatever their case | Nothing | Every letter that has a case, and every four-character mix of apostrophes and the letters that split at one |
-| Proposals prefer the longest known phrase | Only phrases that are labelled somewhere are proposed. Proposals never overlap each other, cross a label, repeat a labelled or declined phrase, appear in a read sentence, or lie inside a labelled phrase that they've never been labelled in. Any other run of words that repeats a labelled phrase is proposed, or gives way to an overlapping proposal that's at least as long | Which words count as the same, which label is proposed, and which of two equal rivals wins |
+| Proposals prefer the longest known phrase | Only phrases that are labelled somewhere are proposed. Proposals never overlap each other, cross a label, offer a place that's already labelled or declined, appear in a read sentence, or lie inside a labelled phrase that they've never been labelled in. Any other run of words that repeats a labelled phrase is proposed, or gives way to an overlapping proposal that's at least as long | Which words count as the same, which label is proposed, and which of two equal rivals wins |
 | Proposals stay out of the export until accepted | A sentence gains a label only when that label is asked for, and its exported positions and tags are those of its labelled phrases and no others | That only labelling, accepting or settling a phrase asks for one |
 | Every exported position picks out exactly the marked text | In each of the three units, slicing a line's text at its positions gives the marked phrase, and the line's JSON reads back unchanged | That a sentence's JSON has no line break in it |
 | Tags show where each phrase begins and continues | Each word has its line. Its tag names every labelled phrase over it from the outside in, or just the outermost, or is O if there's none. A phrase has B on its first word and I on the rest, at the same level in each | Parsing the text back, which needs words and names to hold no separator |
