@@ -26,3 +26,39 @@ test "a tab whose save failed doesn't catch up over another's work" {
   expect brackets(second) == "Person? Product? Product? Place"
   expect brackets(first) == "Person Place? Product? Place?"
 }
+
+test "whatever order things happen in, neither tab's work is lost in silence" {
+  set_time_limit(180s)
+  (has_failed, is_heard) = (each(false, true), each(false, true))
+  (change, sleeps) = (each("enter", "ctrl+z", "ctrl+shift+z"), each(false, true))
+  tab = open_tab("/")
+  tab.set_storage_full(has_failed)
+  press_keys(tab, "space space space ctrl+z")
+  tab.set_storage_full(false)
+  if sleeps { tab.hide() }
+  tab.store(:unsent, "project", other_work, is_heard: is_heard)
+  if sleeps { tab.show() }
+
+  // A tab with nothing to lose catches up as soon as it can know.
+  catches_up = not has_failed and (is_heard or sleeps)
+  expect tab.is_visible("Sentence 1 of 1") == catches_up
+  tab.press(change)
+  expect (saved(tab) else "").contains("Pasted in another tab")
+  if catches_up {
+    expect (saved(tab) else "").contains("is_read") == (change == "enter")
+    expect not tab.has_text(css("body"), "has stopped saving")
+  } else {
+    tab.store(:unsent, "project", other_work.replace("Pasted", "Typed"))
+    expect brackets(tab).starts_with("Person ") or tab.is_visible("7 of 14 read")
+    expect tab.has_text(css(".alert"), "has stopped saving")
+  }
+}
+
+test "a save that was erased unnoticed is written again" {
+  tab = open_tab("/")
+  tab.press("space")
+  tab.store(:unsent, "project", none, is_heard: false)
+  tab.press("backspace")
+  tab.reload()
+  expect brackets(tab) == "Person Place? Product? Place?"
+}
