@@ -45,7 +45,11 @@ view Page() {
 }
 
 view SaveWarning() {
-  if workspace.has_save_failed {
+  if workspace.has_diverged {
+    <p class="alert danger" role="alert">
+      "Another tab has saved different work, so this one has stopped saving. Download a backup from Export if you need what’s here, and then reload."
+    </p>
+  } else if workspace.has_save_failed {
     <p class="alert danger" role="alert">
       "This browser couldn’t save your latest work. Download a backup from Export before you leave."
     </p>

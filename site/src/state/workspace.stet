@@ -1,6 +1,7 @@
 // The project that's open, the analyst's place in it, and what she can undo.
 import json
 import storage
+import tab
 import extra/undo
 import ../rules/project { Project }
 import ../rules/sample { sample_project }
@@ -13,9 +14,11 @@ pub data Cursor { sentence: Size = 0, selection: Selection = Selection {} }
 // Undo and Redo go back to where a change was made, so that she can see what they did.
 data Version { project: Project, made_at: Cursor = Cursor {} }
 
+const storage_key = "project"
+
 // Unlike the usual area, :unsent keeps the last minute's work if the browser crashes.
 live store = storage.slot(
-  "project",
+  storage_key,
   Saved.of(sample_project()),
   from_text: read_saved,
   area: :unsent,
@@ -26,6 +29,12 @@ live store = storage.slot(
 var version = stored_version()
 var history = undo.History<Version>.new(max_steps: 200)
 var wanted_cursor = Cursor {}
+
+// The save that this tab's project grew from, which is the only one that it may write over.
+var known_save = stored_text()
+
+// Whether this tab and another have each made changes that the other lacks. It lasts until a reload.
+pub var has_diverged = false
 
 pub live project = @version.project
 pub live survey = Survey(@project)
@@ -48,11 +57,27 @@ fn stored_version() -> Version {
 
 // Undo starts over, or it would erase what the other tab did.
 fn take_outside_change() {
+  if @has_diverged { return }
   @version = stored_version()
+  @known_save = stored_text()
   @history.clear()
 }
 
-fn save() { @store.set(Saved.of(@project)) }
+// A tab that's frozen, or kept for the Back button, doesn't hear what other tabs save.
+task catch_up_on_waking {
+  run while tab.visible
+
+  @store.read_again()
+}
+
+fn save() {
+  if stored_text() is some(text) and text != @known_save { @has_diverged = true }
+  if @has_diverged { return }
+  @store.set(Saved.of(@project))
+  @known_save = stored_text()
+}
+
+fn stored_text() -> Text? { Storage.get(:unsent, storage_key) }
 
 // The sentence that a cursor was in may since have been deleted or replaced.
 fn Cursor.kept_within(self, project: Project) -> Cursor {
