@@ -62,3 +62,13 @@ test "a save that was erased unnoticed is written again" {
   tab.reload()
   expect brackets(tab) == "Person Place? Product? Place?"
 }
+
+test "the browser asks before leaving just when there's work that isn't saved" {
+  (is_full, is_overtaken) = each((false, false), (true, false), (false, true))
+  tab = open_tab("/")
+  if is_overtaken { tab.store(:unsent, "project", other_work, is_heard: false) }
+  tab.set_storage_full(is_full)
+  tab.press("space")
+  tab.reload()
+  expect tab.browser_messages().has("Leave site?") == (is_full or is_overtaken)
+}
