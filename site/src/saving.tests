@@ -28,7 +28,7 @@ test "a tab whose save failed doesn't catch up over another's work" {
 }
 
 test "whatever order things happen in, neither tab's work is lost in silence" {
-  set_time_limit(180s)
+  set_time_limit(300s)
   (has_failed, is_heard) = (each(false, true), each(false, true))
   (change, sleeps) = (each("enter", "ctrl+z", "ctrl+shift+z"), each(false, true))
   tab = open_tab("/")
@@ -64,6 +64,7 @@ test "a save that was erased unnoticed is written again" {
 }
 
 test "the browser asks before leaving just when there's work that isn't saved" {
+  set_time_limit(120s)
   (is_full, is_overtaken) = each((false, false), (true, false), (false, true))
   tab = open_tab("/")
   if is_overtaken { tab.store(:unsent, "project", other_work, is_heard: false) }

@@ -1,5 +1,6 @@
 // The project that's open, the analyst's place in it, and what she can undo.
 import json
+import router
 import storage
 import tab
 import extra/undo
@@ -68,6 +69,12 @@ task catch_up_on_waking {
   run while tab.visible
 
   @store.read_again()
+}
+
+task guard_unsaved_work {
+  run while @has_save_failed or @has_diverged
+
+  await router.ask_before_leaving("Your latest work isn’t saved. Leave anyway?")
 }
 
 fn save() {
