@@ -67,3 +67,12 @@ test "every screen copes once the last sentence is deleted, and Undo brings it b
   tab.click("Label")
   expect brackets(tab) == "Place"
 }
+
+test "a tick for replacing the sample doesn't replace what another tab has added since" {
+  (first, second) = (open_tab("/"), open_tab("/"))
+  first.paste(css("#sentence"), "Lima")
+  second.paste(css("#sentence"), "Oslo\nRome")
+  second.click("Add 2 sentences")
+  first.click("Add 1 sentence")
+  expect second.texts(css("#sentences .sentence")) == ["Oslo", "Rome", "Lima"]
+}

@@ -64,3 +64,17 @@ test "deleting a label that's in use asks first, even while it's being edited" {
   tab.click("Close")
   expect brackets(tab) == "Person? Place? Place?"
 }
+
+test "a yes to deleting one label doesn't delete another that has since taken its place" {
+  (first, second) = (open_tab("/"), open_tab("/"))
+  for tab in [first, second] {
+    tab.click("Edit labels")
+    tab.click("Delete Product")
+  }
+
+  second.click("Delete")
+  second.type("Name", "Date")
+  second.press("enter")
+  first.click("Delete")
+  expect second.texts(css("dialog li strong")) == ["Person", "Place", "Date"]
+}
