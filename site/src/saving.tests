@@ -73,3 +73,35 @@ test "the browser asks before leaving just when there's work that isn't saved" {
   tab.reload()
   expect tab.browser_messages().has("Leave site?") == (is_full or is_overtaken)
 }
+
+type Question = replace_sentences | delete_label | restore_backup
+
+// Returns the button that says yes.
+fn Question.ask(self, tab: BrowserTab) -> Text {
+  match self {
+    :replace_sentences => {
+      tab.paste(css("#sentence"), "Lima")
+      "Add 1 sentence"
+    }
+    :delete_label => {
+      tab.click("Edit labels")
+      tab.click("Delete Person")
+      "Delete"
+    }
+    :restore_backup => {
+      tab.click("Export")
+      tab.add_file("backup.json", "application/json", other_work)
+      tab.type(css("input[type=file]"), "backup.json")
+      "Restore"
+    }
+  }
+}
+
+test "no yes covers work that was done after the question was asked" {
+  set_time_limit(120s)
+  (first, second) = (open_tab("/"), open_tab("/"))
+  yes = Question.all[each(0..Question.all.size)].ask(first)
+  second.press("space")
+  first.click(yes)
+  expect brackets(second) == "Person Product? Product? Place?"
+}
