@@ -1,12 +1,16 @@
 // Sentences on their way into the project.
 import widgets/toasts
+import ../rules/project { Project }
 import ../rules/sample { has_sample_sentences }
 import ./screens
 import ./workspace
 
 // This outlasts the dialog, so that a stray Escape doesn't lose a long paste.
 pub var draft = ""
-pub var replaces = false
+
+// The tick for replacing is given for one project, and comes off if another tab changes that.
+var to_replace: Project? = none
+pub live replaces = @to_replace == workspace.project
 
 // The project that the draft would be added to.
 live base = if @replaces { workspace.project.without_sentences() } else { workspace.project }
@@ -15,13 +19,15 @@ pub live new_lines = @base.new_lines(@draft)
 pub live is_sample = has_sample_sentences(workspace.project)
 
 pub fn begin() {
-  @replaces = @is_sample
+  set_replaces(@is_sample)
   screens.open_dialog(:add_sentences)
 }
 
 pub fn set_draft(text: Str) { @draft = text }
 
-pub fn set_replaces(is_wanted: Bool) { @replaces = is_wanted }
+pub fn set_replaces(is_wanted: Bool) {
+  @to_replace = if is_wanted { workspace.project } else { none }
+}
 
 pub fn add_to_draft(text: Str) {
   lines = text.trim_prefix("\u{feff}")

@@ -1,6 +1,6 @@
 // Changes to the project's labels.
-import widgets/dialog
 import ../rules/labels { Label }
+import ./asking { confirm_loss }
 import ./workspace
 
 pub fn put(label: Label) {
@@ -14,15 +14,7 @@ pub action delete(label: Label) {
 
   count = workspace.project.uses_of(label.id)
   detail = "{count.with_noun("phrase", "phrases")} will lose this label."
-  if count > 0
-      and not await dialog.confirm(
-        "Delete {label.name}?",
-        detail: detail,
-        accept: "Delete",
-        is_destructive: true,
-      ) {
-    return
-  }
+  if count > 0 and not await confirm_loss("Delete {label.name}?", detail, "Delete") { return }
 
   var project = workspace.project
   project.remove_label(label.id)

@@ -2,9 +2,9 @@
 import browser
 import json
 import uploads
-import widgets/dialog
 import widgets/toasts
 import ../rules/saved { Saved, restored_from }
+import ../state/asking { confirm_loss }
 import ../state/workspace
 
 pub view Backup() {
@@ -36,7 +36,7 @@ action restore(file: File) {
     else return toasts.show("That isn’t a backup from this page, or it’s damaged.", kind: :error)
 
   detail = "It has {project.sentences.size.with_noun("sentence", "sentences")}, and replaces the sentences and labels here."
-  if await dialog.confirm("Restore this backup?", detail: detail, accept: "Restore") {
+  if await confirm_loss("Restore this backup?", detail, "Restore") {
     workspace.commit(project)
     workspace.open_first_unread()
   }
