@@ -85,3 +85,9 @@ test "the left arrow goes forwards in a sentence that's written from right to le
   tab.press("left")
   expect selected(tab) == "محمد"
 }
+
+test "a label's digit works with Shift still down from selecting" {
+  tab = open_tab("/")
+  press_keys(tab, "down home shift+right shift+3")
+  expect notice(tab) == "Labelled “Chloé Dubois” as Product."
+}
