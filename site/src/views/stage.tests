@@ -1,5 +1,8 @@
+import json
 import test_tabs { css, open_tab }
 import ../driving { brackets, notice, press_keys, selected }
+import ../rules/labels { Label, LabelKey }
+import ../rules/saved { Saved, SavedSentence }
 
 with test_tabs
 
@@ -90,4 +93,18 @@ test "a label's digit works with Shift still down from selecting" {
   tab = open_tab("/")
   press_keys(tab, "down home shift+right shift+3")
   expect notice(tab) == "Labelled “Chloé Dubois” as Product."
+}
+
+test "every key that a label can have labels, with Shift or without" {
+  set_time_limit(120s)
+  keys = List.filled_by(128, code => "{Char(code)}").filter_map(text => LabelKey.of(text))
+  labels = keys.map(key => Label { id: key[0], name: "Key {key}", shortcut: key, color: 1 })
+  saved = Saved { labels, sentences: [SavedSentence { text: "Oslo" }] }
+  tab = open_tab("/")
+  tab.store(:unsent, "project", json.encode(saved))
+  held = each("", "shift+")
+  for key in keys {
+    tab.press("{held}{key}")
+    expect brackets(tab) == "Key {key}"
+  }
 }
