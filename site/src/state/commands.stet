@@ -53,7 +53,7 @@ const anywhere = [
   command(:redo, "Redo", "mod+shift+z"),
   command(:search, "Find a sentence", "/"),
   command(:add_sentences, "Add sentences", "="),
-  command(:open(:labels), "Edit labels", "#"),
+  command(:open(:labels), "Edit labels", ";"),
   command(:open(:palette), "Find a command", "mod+k"),
   command(:open(:help), "Show the keys", "?"),
 ] + Screen.all.map(screen => command(:show(screen), "Go to {screen.title}", ""))
@@ -109,9 +109,7 @@ fn as_meant(event: KeyEvent) -> KeyEvent {
   if event.ctrl or event.meta or event.alt { return event }
 
   // Shift is often still down from selecting when a label's key is pressed.
-  if LabelKey.of(event.key.lower_ascii()) is some(key) {
-    return KeyEvent { ..event, key, shift: false }
-  }
+  if label_key(event) is some(key) { return KeyEvent { ..event, key, shift: false } }
 
   match event.key {
     "Delete" => KeyEvent { ..event, key: "Backspace" }
@@ -119,6 +117,14 @@ fn as_meant(event: KeyEvent) -> KeyEvent {
     "ArrowRight" if is_right_to_left() => KeyEvent { ..event, key: "ArrowLeft" }
     else => event
   }
+}
+
+// Shift turns a digit into a sign. That's left alone if it's a shortcut, as Shift+7 is the only way
+// to type "/" on a German keyboard.
+fn label_key(event: KeyEvent) -> LabelKey? {
+  if LabelKey.of(event.key.lower_ascii()) is some(key) { return key }
+  if not event.shift or (editing + anywhere).any(it => it.keys == event.key) { return none }
+  LabelKey.of(try event.code.strip_prefix("Digit"))
 }
 
 fn is_right_to_left() -> Bool { page.rect(".words:dir(rtl)") is not none }

@@ -25,7 +25,7 @@ test "the palette, the search and the dialogs are all in reach of the keyboard" 
 
 test "a key opens each form, and isn't typed into it" {
   tab = open_tab("/")
-  (key, field) = each(("=", "One sentence on each line"), ("#", "Name"))
+  (key, field) = each(("=", "One sentence on each line"), (";", "Name"))
   tab.press(key)
   expect tab.is_focused(field) and tab.value(field) == ""
 }
