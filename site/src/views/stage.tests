@@ -108,3 +108,10 @@ test "every key that a label can have labels, with Shift or without" {
     expect brackets(tab) == "Key {key}"
   }
 }
+
+test "a double click on Remove leaves the label round the one that it takes off" {
+  tab = open_tab("/")
+  press_keys(tab, "up up up up up . .")
+  tab.double_click("Remove")
+  expect brackets(tab) == "Product Product"
+}
