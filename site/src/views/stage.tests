@@ -115,3 +115,14 @@ test "a double click on Remove leaves the label round the one that it takes off"
   tab.double_click("Remove")
   expect brackets(tab) == "Product Product"
 }
+
+test "a double click decides no more than a single one" {
+  set_time_limit(120s)
+  button = each("Accept all", "Accept", "Decline", "Done, next", "Delete this sentence")
+  (once, twice) = (open_tab("/"), open_tab("/", browser: "other"))
+  once.click(button)
+  twice.double_click(button)
+  expect brackets(twice) == brackets(once)
+  expect twice.stored(:unsent, "project") == once.stored(:unsent, "project")
+  expect not twice.is_disabled("Undo")
+}
