@@ -28,6 +28,12 @@ pub type Action =
   | open(Dialog)
   | show(Screen)
 
+// These decide one thing and leave the next in its place, so a held key or a double click would
+// decide about something that nobody has looked at.
+fn Action.moves_on(self) -> Bool {
+  self is :accept | :accept_all | :remove | :finish | :delete_sentence
+}
+
 const editing = [
   command(:move(:forward), "Next word", "right"),
   command(:move(:back), "Previous word", "left"),
@@ -72,15 +78,12 @@ pub live available: List<Command<Action>> = if screens.is_editing { @all } else 
 pub fn hear(event: KeyEvent) {
   if is_for_focused_control(event) { return }
   wanted = @listener.press(as_meant(event), @available) else return
-
-  // A key that's held down would otherwise decide about things that nobody has looked at.
-  if event.repeat and wanted is :accept | :accept_all | :remove | :finish { return }
+  if event.repeat and wanted.moves_on() { return }
   run(wanted)
 }
 
-// The second half of a double click mustn't finish or delete the sentence that comes next.
 pub fn hear_click(wanted: Action, event: PointerEvent) {
-  if event.click_count > 1 and wanted is :finish | :delete_sentence {
+  if event.click_count > 1 and wanted.moves_on() {
     screens.focus_sentence()
   } else {
     run(wanted)
