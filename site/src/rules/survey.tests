@@ -92,3 +92,14 @@ test "an exception goes with its label, so the phrase is pointed out again" {
   expect flagged(project) == ["Jordan"]
   expect project.sentences[1].exceptions == [words(0, 1)]
 }
+
+test "a phrase that was partly labelled on purpose is pointed out once it has no label" {
+  var project = project_of(["Ada King", "Ada King wrote"])
+  project.decide(0, :mark(mark(0, 2, person)))
+  project.decide(1, :mark(mark(0, 1, product)))
+  project.decide(1, :set_read(true))
+  project.decide(1, :set_exception(words(0, 2), true))
+  expect flagged(project).is_empty()
+  project.decide(1, each(:decline(words(0, 1)), :drop_label(product)))
+  expect flagged(project) == ["Ada King"]
+}
