@@ -83,11 +83,7 @@ pub fn hear(event: KeyEvent) {
 }
 
 pub fn hear_click(wanted: Action, event: PointerEvent) {
-  if event.click_count > 1 and wanted.moves_on() {
-    screens.focus_sentence()
-  } else {
-    run(wanted)
-  }
+  if event.click_count > 1 and wanted.moves_on() { screens.focus_sentence() } else { run(wanted) }
 }
 
 // Text that's pasted outside a field is taken to be new sentences.

@@ -34,7 +34,8 @@ var wanted_cursor = Cursor {}
 // The save that this tab's project grew from, which is the only one that it may write over.
 var known_save = stored_text()
 
-// Whether this tab and another have each made changes that the other lacks. It lasts until a reload.
+// Whether this tab and another have each made changes that the other lacks. It lasts until a
+// reload.
 pub var has_diverged = false
 
 pub live project = @version.project
