@@ -66,6 +66,7 @@ pub spec fn follows(before: Sentence, decision: Decision, after: Sentence) -> Bo
   identical(after.line, before.line)
     and labels_follow(before, decision, after)
     and declined_follow(before, decision, after)
+    and exceptions_follow(before, decision, after)
     and after.is_read == if decision is :set_read(is_read) { is_read } else { before.is_read }
 }
 
@@ -96,6 +97,33 @@ spec fn declined_follow(before: Sentence, decision: Decision, after: Sentence) -
     and (every span in before.declined {
       after.declined.has(span) or after.label_of(span) is not none
     })
+}
+
+// A phrase is on purpose from when she says so, until she takes that back, declines it or treats it
+// another way.
+spec fn exceptions_follow(before: Sentence, decision: Decision, after: Sentence) -> Bool {
+  every span: Span {
+    after.exceptions.has(span)
+      == if decision is :set_exception(named, is_wanted) and named == span {
+        is_wanted
+      } else {
+        before.exceptions.has(span)
+          and decision != :decline(span)
+          and is_treated_alike(span, before, after)
+      }
+  }
+}
+
+spec fn is_treated_alike(span: Span, before: Sentence, after: Sentence) -> Bool {
+  before.label_of(span) == after.label_of(span)
+    and (after.label_of(span) is not none or has_edge_in(before, span) == has_edge_in(after, span))
+}
+
+// Whether a label begins or ends between two of these words.
+spec fn has_edge_in(sentence: Sentence, span: Span) -> Bool {
+  any mark in sentence.marks {
+    span.from < mark.span.from < span.to or span.from < mark.span.to < span.to
+  }
 }
 
 pub fn Sentence.decide(edit self, decision: Decision) {
