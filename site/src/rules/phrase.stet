@@ -11,6 +11,13 @@ pub type Treatment =
   | unlabelled
   | proposed(LabelId)
 
+// How a sentence's labelled phrases treat these words.
+pub fn treatment_by(marks: [Mark], span: Span) -> Treatment {
+  if marks.first_where(mark => mark.span == span) is some(mark) { return :labelled(mark.label) }
+  is_split = marks.any(mark => mark.span.overlaps(span) and not mark.span.contains(span))
+  if is_split { :other_edges } else { :unlabelled }
+}
+
 // `sentence` is a place in the project's list.
 pub data Occurrence { sentence: Size, span: Span, treatment: Treatment, is_exception: Bool = false }
 

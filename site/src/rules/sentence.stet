@@ -2,6 +2,7 @@
 // worked out afresh, and one becomes a mark only when it's accepted.
 import ./labels { LabelId }
 import ./line { Line }
+import ./phrase { treatment_by }
 import ./span { Span }
 
 // A labelled phrase.
@@ -109,19 +110,20 @@ spec fn exceptions_follow(before: Sentence, decision: Decision, after: Sentence)
       } else {
         before.exceptions.has(span)
           and decision != :decline(span)
-          and is_treated_alike(span, before, after)
+          and is_treated_alike(span, before.marks, after.marks)
       }
   }
 }
 
-spec fn is_treated_alike(span: Span, before: Sentence, after: Sentence) -> Bool {
-  before.label_of(span) == after.label_of(span)
-    and (after.label_of(span) is not none or has_edge_in(before, span) == has_edge_in(after, span))
+spec fn is_treated_alike(span: Span, before: [Mark], after: [Mark]) -> Bool {
+  own = after.first_where(mark => mark.span == span)
+  before.first_where(mark => mark.span == span) == own
+    and (own is not none or has_edge_in(before, span) == has_edge_in(after, span))
 }
 
 // Whether a label begins or ends between two of these words.
-spec fn has_edge_in(sentence: Sentence, span: Span) -> Bool {
-  any mark in sentence.marks {
+spec fn has_edge_in(marks: [Mark], span: Span) -> Bool {
+  any mark in marks {
     span.from < mark.span.from < span.to or span.from < mark.span.to < span.to
   }
 }
@@ -132,14 +134,29 @@ pub fn Sentence.decide(edit self, decision: Decision) {
   // A phrase that differs on purpose is compared again once it loses that label.
   claim every mark in old @marks { @marks.has(mark) or not @exceptions.has(mark.span) }
 
+  earlier_marks = copy @marks
   match decision {
     :mark(mark) => @add(mark)
     :decline(span) => @decline(span)
     :set_exception(span, true) => @exceptions.push_unique(span)
     :set_exception(span, false) => @exceptions.retain(other => other != span)
     :set_read(is_read) => @is_read = is_read
-    :drop_label(label) => @drop_label(label)
+    :drop_label(label) => @marks.retain(mark => mark.label != label)
   }
+
+  @end_outdated_exceptions(earlier_marks)
+}
+
+// An exception was made for the way that a phrase was treated, so it goes when that changes.
+fn Sentence.end_outdated_exceptions(edit self, earlier_marks: [Mark]) {
+  claim identical(self, Sentence { ..old self, exceptions: @exceptions })
+  claim every span: Span {
+    @exceptions.has(span)
+      == ((old @exceptions).has(span) and is_treated_alike(span, earlier_marks, @marks))
+  }
+
+  @exceptions =
+    @exceptions.filter(span => treatment_by(@marks, span) == treatment_by(earlier_marks, span))
 }
 
 fn Sentence.add(edit self, mark: Mark) {
@@ -160,12 +177,6 @@ fn Sentence.decline(edit self, span: Span) {
   @declined.push(span)
 }
 
-fn Sentence.drop_label(edit self, label: LabelId) {
-  @exceptions = @exceptions.filter(span => @label_of(span) != label)
-  @marks.retain(mark => mark.label != label)
-}
-
-// An exception was made for the way that a phrase was treated, so it goes when that changes.
 fn Sentence.forget(edit self, span: Span) {
   @marks.retain(mark => mark.span != span)
   @declined.retain(other => other != span)

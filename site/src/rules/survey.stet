@@ -1,6 +1,6 @@
 // Goes through a whole project, to find its proposals and how each known phrase has been treated.
 import ./lexicon { Lexicon, is_labelled, is_only_a_part, repeats_a_phrase }
-import ./phrase { Occurrence, Phrase, Treatment }
+import ./phrase { Occurrence, Phrase, Treatment, treatment_by }
 import ./project { Project }
 import ./proposals { are_right_proposals, may_propose, order_is_ignored, propose }
 import ./sentence { Mark, Sentence, in_reading_order }
@@ -68,9 +68,7 @@ fn treatment_of(sentence: Sentence, span: Span, proposals: [Mark], lexicon: Lexi
 
   is_decided = sentence.is_read or sentence.declined.has(span)
   if not is_decided or lexicon.is_mere_part(sentence, span) { return none }
-
-  is_split = sentence.marks.any(mark => mark.span.overlaps(span) and not mark.span.contains(span))
-  if is_split { :other_edges } else { :unlabelled }
+  treatment_by(sentence.marks, span)
 }
 
 pub fn Survey.inconsistent(self) -> List<Phrase> {
