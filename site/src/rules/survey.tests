@@ -103,3 +103,9 @@ test "a phrase that was partly labelled on purpose is pointed out once it has no
   project.decide(1, each(:decline(words(0, 1)), :drop_label(product)))
   expect flagged(project) == ["Ada King"]
 }
+
+test "a name is proposed even if it was pasted with a soft hyphen or a direction mark" {
+  var project = project_of(["New York", each("Ne\u{ad}w York", "\u{200e}New\u{200e} York")])
+  project.decide(0, :mark(mark(0, 2, place)))
+  expect Survey(project).proposals[1] == [mark(0, 2, place)]
+}
