@@ -138,3 +138,17 @@ test "even stray accents and joiners are only cut from a space" {
     }
   }
 }
+
+test "no character that can't be seen is a word, or changes what a word matches" {
+  for code in 0..0x20000 {
+    c = Char.of(code) else continue
+    if not unicode.is_default_ignorable(c) { continue }
+    expect (code, folded_words("{c}New{c} {c} York{c} ❤{c}")) == (code, folded_words("New York ❤"))
+    expect not has_words("{c} {c}")
+  }
+}
+
+test "flags that differ only in their tags are different words" {
+  wales = "🏴\u{e0067}\u{e0062}\u{e0077}\u{e006c}\u{e0073}\u{e007f}"
+  expect folded_words(wales) != folded_words(Sign.tagged_flag.text)
+}
