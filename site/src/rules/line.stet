@@ -24,7 +24,7 @@ pub fn Line.new(text: Str) -> Line {
   var words = List<Word>(), at = 0
   while at < text.size {
     word = if text.is_boundary(at) { first_word(text[at..]) } else { "" }
-    if not word.is_empty() {
+    if has_words(word) {
       words.push(Word { start: at, end: at + word.size, folded: fold(word) })
     }
 
@@ -64,16 +64,25 @@ pub fn Line.unspaced_runs(self) -> List<Span> {
   runs
 }
 
-// Two phrases have the same key if they differ only in case, spacing or how an accent was typed.
+// Two phrases have the same key if their words differ only in case, in how an accent was typed, or
+// in what can't be seen.
 pub fn Line.key(self, span: Span) -> Text {
   @words[span.from..span.to].map(word => word.folded).join(" ")
 }
 
-pub fn has_words(text: Str) -> Bool { not unicode.trim_where(text, is_gap).is_empty() }
+pub fn has_words(text: Str) -> Bool {
+  not unicode.trim_where(text, c => is_gap(c) or unicode.is_default_ignorable(c)).is_empty()
+}
 
 // English pairs I with i, while Turkish pairs I with ı and İ with i, so all four have to be alike.
 fn fold(word: Str) -> Text {
-  unicode.name_key(word).replace("’", "'").replace("ı", "i").replace("i\u{307}", "i")
+  seen = unicode.split_where(word, is_layout_hint).join("")
+  unicode.name_key(seen).replace("’", "'").replace("ı", "i").replace("i\u{307}", "i")
+}
+
+// Soft hyphens, joiners and the like. Tags are invisible too, but they tell one flag from another.
+fn is_layout_hint(c: Char) -> Bool {
+  unicode.is_default_ignorable(c) and c is not '\u{e0020}'..='\u{e007f}'
 }
 
 // The word that a text begins with, which is empty if it begins with a space. A punctuation mark

@@ -33,8 +33,15 @@ test "a key ignores case, spacing and how an accent was typed, but not the accen
   expect Line("Ada’s").key(both) == Line("Ada's").key(both)
 }
 
-test "the words hold everything but the spaces" (text: Text) {
-  expect words_of(text).join("").char_list() == text.char_list().filter(c => not is_gap(c))
+fn without_invisibles(text: Str) -> List<Char> {
+  text.char_list().filter(c => not unicode.is_default_ignorable(c))
+}
+
+test "the words hold everything that can be seen, and no spaces" (text: Text) {
+  joined = words_of(text).join("")
+  expect without_invisibles(joined) == without_invisibles(text).filter(c => not is_gap(c))
+  expect not joined.char_list().any(is_gap)
+  expect has_words(text) == not joined.is_empty()
 }
 
 test "a run holds a word together with its punctuation" {

@@ -48,12 +48,17 @@ pub fn Saved.restored(self) -> Project? {
     project.put_label(label) catch _ { return none }
   }
 
-  for at, saved in @sentences {
-    if not has_words(saved.text) { return none }
+  // An invisible character was once a word, so a saved sentence or phrase may have no other.
+  for saved in @sentences {
+    if not has_words(saved.text) { continue }
+    if Set.of(saved.marks.map(it => it.0)).size != saved.marks.size { return none }
+    at = project.sentences.size
     project.add_sentence(saved.text)
     decisions = try saved.decisions(project.sentences[at].line)
-    for decision in decisions { project.decide(at, decision) }
-    if project.sentences[at].marks.size != saved.marks.size { return none }
+    for decision in decisions {
+      project.decide(at, decision)
+      if decision is :mark(mark) and not project.sentences[at].marks.has(mark) { return none }
+    }
   }
 
   project
@@ -61,13 +66,27 @@ pub fn Saved.restored(self) -> Project? {
 
 fn SavedSentence.decisions(self, line: Line) -> List<Decision>? {
   var made: List<Decision> = [:set_read(@is_read)]
-  for bytes in @declined { made.push(:decline(try span_of(bytes, line))) }
+  for bytes in @declined {
+    if not is_between_words(bytes, line) { made.push(:decline(try span_of(bytes, line))) }
+  }
+
   for (bytes, label) in @marks {
+    if is_between_words(bytes, line) { continue }
     made.push(:mark(Mark { span: try span_of(bytes, line), label }))
   }
 
-  for bytes in @exceptions { made.push(:set_exception(try span_of(bytes, line), true)) }
+  for bytes in @exceptions {
+    if is_between_words(bytes, line) { continue }
+    made.push(:set_exception(try span_of(bytes, line), true))
+  }
+
   made
+}
+
+fn is_between_words(bytes: ByteRange, line: Line) -> Bool {
+  (start, end) = bytes
+  0 <= start < end <= line.text.size
+    and line.words.all(word => word.end <= start or end <= word.start)
 }
 
 fn bytes_of(span: Span, line: Line) -> ByteRange {
@@ -76,9 +95,11 @@ fn bytes_of(span: Span, line: Line) -> ByteRange {
 
 fn span_of(bytes: ByteRange, line: Line) -> Span? {
   (start, end) = (current_edge(bytes.0, line), current_edge(bytes.1, line))
-  first = try line.words.find_where(word => word.start == start)
-  last = try line.words.find_where(word => word.end == end)
-  if first <= last { Span { from: first, to: last + 1 } } else { none }
+  first = try line.words.find_where(word => start < word.end)
+  last = try line.words.find_last_where(word => word.start < end)
+  has_whole_words =
+    0 <= start <= line.words[first].start and line.words[last].end <= end <= line.text.size
+  if has_whole_words and first <= last { Span { from: first, to: last + 1 } } else { none }
 }
 
 // The first version split "d's" after its apostrophe, and it's now split before. A saved phrase

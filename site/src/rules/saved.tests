@@ -21,6 +21,12 @@ test "a file is refused if its phrases cross, split a word, run backwards or hav
   expect restored_from(file_with(broken)) is none
 }
 
+test "a file is refused if a phrase is there twice, begins in a word or runs off the text" {
+  broken =
+    each("[[0,2],1],[[0,2],1]", "[[1,5],1]", "[[-1,2],1]", "[[6,9],1]", "[[8,9],1]", "[[2,2],1]")
+  expect restored_from(file_with(broken)) is none
+}
+
 // The labelled phrases that come back from a save with these marks.
 fn restored_phrases(text: Str, ranges: [ByteRange]) -> List<Text>? {
   saved = SavedSentence { text, marks: ranges.map(range => (range, person)) }
@@ -76,4 +82,26 @@ test "any word that the first version could have saved is still restored" {
     ranges = first_version_words(text)
     expect (text, restored_phrases(text, ranges)?.join("")) == (text, some(text.replace(" ", "")))
   }
+}
+
+test "phrases that were saved when a direction mark was a word keep the words that can be seen" {
+  text = "\u{200e}New\u{200e} York \u{200f}"
+  old_words: List<ByteRange> = [(0, 3), (3, 6), (6, 9), (10, 14), (15, 18)]
+  for at, first in old_words {
+    for last in old_words[at..] {
+      seen = unicode.trim_where(text[first.0..last.1], c => not unicode.is_letter(c))
+      expect restored_phrases(text, [(first.0, last.1)])?.join("|") == "{seen}"
+    }
+  }
+
+  expect restored_phrases(text, [(0, 6), (3, 6)]) == some(["New"])
+}
+
+test "a saved line with nothing to see is skipped, and the rest are kept" {
+  sentences: List<SavedSentence> = [
+    SavedSentence { text: "\u{200e}" },
+    SavedSentence { text: "Ada", marks: [((0, 3), person)] },
+  ]
+  saved = Saved { labels: project_of([]).labels.all, sentences }
+  expect saved.restored().map(it => Saved.of(it).sentences) == some([sentences[1]])
 }
