@@ -24,6 +24,7 @@ test "accents and emoji are never cut apart" {
 
 test "a script without spaces can be labelled by the character" {
   expect words_of("東京でiPhoneを") == ["東", "京", "で", "iPhone", "を"]
+  expect words_of("ソニーXperia") == ["ソ", "ニ", "ー", "Xperia"]
 }
 
 test "a key ignores case, spacing and how an accent was typed, but not the accent" {
