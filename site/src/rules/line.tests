@@ -160,3 +160,21 @@ test "flags that differ only in their tags are different words" {
   wales = "🏴\u{e0067}\u{e0062}\u{e0077}\u{e006c}\u{e0073}\u{e007f}"
   expect folded_words(wales) != folded_words(Sign.tagged_flag.text)
 }
+
+table UnspacedBlock | first: Int | last: Int {
+  thai_and_lao      | 0x0e00     | 0x0eff
+  myanmar           | 0x1000     | 0x109f
+  khmer             | 0x1780     | 0x17ff
+  signs_and_kana    | 0x3000     | 0x30ff
+  han               | 0x4e00     | 0x9fff
+  narrow_kana       | 0xff66     | 0xff9f
+}
+
+test "no letter of a script without spaces joins the word after it" {
+  for block in UnspacedBlock.all {
+    for code in block.first..=block.last {
+      c = Char(code)
+      if unicode.is_letter(c) { expect words_of("{c}a") == ["{c}", "a"] }
+    }
+  }
+}
