@@ -111,12 +111,13 @@ fn continues_word(rest: Str) -> Bool {
   starts_with_letter(rest)
 }
 
-// Before a keycap, "'s" has never been a word, so a saved phrase may have an edge inside it.
+// Before a keycap or a "ー", "'s" has never been a word, so a saved phrase may have an edge in it.
 fn is_possessive(text: Str) -> Bool {
   after = after_apostrophe(text) else return false
   first_glyph(after) is "s" | "S"
     and not starts_with_letter(after[1..])
     and not starts_with_lettered_emoji(after[1..])
+    and unicode.split_prefix_where(after[1..], is_shared_japanese_letter).0.is_empty()
 }
 
 // The "d'" of "d'Orsay" is a word too, so that "Orsay" can be labelled. Phrases are matched word by
@@ -153,6 +154,12 @@ const soft_hyphen: Char = '\u{ad}'
 // Finding the words of these scripts takes a dictionary, so each character stands as a word.
 fn is_written_without_spaces(c: Char) -> Bool {
   unicode.script(c) is :han | :hiragana | :katakana | :thai | :lao | :khmer | :myanmar
+    or is_shared_japanese_letter(c)
+}
+
+// Unicode gives these to no one script. The commonest is the long vowel, as in "ソニー".
+fn is_shared_japanese_letter(c: Char) -> Bool {
+  c is 'ー' | 'ｰ' | 'ﾞ' | 'ﾟ' | '〆' | '〼' | '〱'..='〵'
 }
 
 fn is_gap(c: Char) -> Bool {

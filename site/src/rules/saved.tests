@@ -77,7 +77,7 @@ fn is_final_s_next(text: Str) -> Bool {
 }
 
 test "any word that the first version could have saved is still restored" {
-  pieces: List<Str> = ["d", "D", "l", "s", "'", "’", "'\u{301}", "1️⃣", " "]
+  pieces: List<Str> = ["d", "D", "l", "s", "'", "’", "'\u{301}", "1️⃣", "ー", " "]
   for text in texts_of(pieces, 4).filter(it => has_words(it)) {
     ranges = first_version_words(text)
     expect (text, restored_phrases(text, ranges)?.join("")) == (text, some(text.replace(" ", "")))
