@@ -76,3 +76,12 @@ test "a tick for replacing the sample doesn't replace what another tab has added
   first.click("Add 1 sentence")
   expect second.texts(css("#sentences .sentence")) == ["Oslo", "Rome", "Lima"]
 }
+
+test "a file whose lines end in a bare return gives the sentences that the dialog shows" {
+  tab = open_tab("/")
+  tab.click("Add sentences")
+  tab.add_file("mac.txt", "text/plain", "one\rtwo\rone".bytes)
+  tab.drop_files(field, ["mac.txt"])
+  expect tab.value(field) == "one\ntwo\none"
+  expect tab.is_visible("Add 2 sentences") and tab.is_visible("1 repeat will be skipped.")
+}
