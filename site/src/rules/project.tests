@@ -1,4 +1,4 @@
-import ./helpers { mark, person, place, project_of }
+import ./helpers { mark, person, place, project_of, texts_of }
 
 test "a paste loses its blank lines and repeats, and nothing else" {
   expect project_of(["old"]).new_lines(" one \r\n\n \u{7}\nold\ntwo\ntwo") == [" one ", "two"]
@@ -21,4 +21,10 @@ test "the search for an unread sentence goes round to the top" {
   project.decide(0, :set_read(true))
   project.decide(2, :set_read(true))
   expect project.next_unread(0) is none and Project().next_unread(0) is none
+}
+
+test "any mix of line endings parts two sentences, and is left in neither" {
+  for ending in texts_of(["\n", "\r", "\u{2028}", "\u{2029}"], each(1, 2, 3)) {
+    expect Project().new_lines("one {ending}two{ending}") == ["one ", "two"]
+  }
 }
