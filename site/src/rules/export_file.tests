@@ -20,7 +20,7 @@ test "a file of positions has a line for each sentence that was asked for" (
   }
 }
 
-// A paste can hold a tab or a lone carriage return, and a backup can hold anything.
+// A paste can hold a tab, and a backup can hold anything.
 test "tabs and line breaks in a sentence don't break up a file" {
   var project = project_of(["New\tYork\r\nnow"])
   project.decide(0, :mark(mark(0, 2, place)))

@@ -1,4 +1,5 @@
 // All of the analyst's work: her labels and her sentences.
+import unicode
 import ./labels { Label, LabelId, Labels }
 import ./line { has_words }
 import ./sentence { Decision, Sentence, follows }
@@ -36,12 +37,18 @@ pub fn Project.without_sentences(self) -> Project { Project { labels: @labels, s
 pub fn Project.new_lines(self, pasted: Str) -> List<Text> {
   var seen = Set.of(@sentences.map(sentence => sentence.line.text))
   var lines = List<Text>()
-  for line in pasted.lines() {
-    if has_words(line) and seen.add(line) { lines.push(line) }
+  for line in lines_with_words(pasted) {
+    if seen.add(line) { lines.push(line) }
   }
 
   lines
 }
+
+pub fn lines_with_words(pasted: Str) -> List<Str> {
+  unicode.split_where(pasted.trim_prefix("\u{feff}"), ends_line).filter(has_words)
+}
+
+fn ends_line(c: Char) -> Bool { c is '\n' | '\r' | '\u{2028}' | '\u{2029}' }
 
 pub fn Project.decide(edit self, at: Size, decision: Decision) {
   require at < @sentences.size

@@ -1,14 +1,14 @@
 // The dialog that takes pasted sentences, or a text file of them.
 import uploads
 import widgets/dialog
-import ../rules/line { has_words }
+import ../rules/project { lines_with_words }
 import ../state/importing
 import ../state/screens
 import ../state/workspace
 
 pub view AddSentences() {
   live new_count = importing.new_lines.size
-  live repeat_count = importing.draft.lines().count(has_words) - @new_count
+  live repeat_count = lines_with_words(importing.draft).size - @new_count
 
   <dialog.Dialog class="roomy" aria-label="New sentences" on.close={screens.close_dialog()}>
     <form on.submit={importing.finish()}>
