@@ -19,3 +19,9 @@ test "a name can't hold what separates tags" {
   expect LabelName.of(each("", "a|b", "a\tb", "a\nb")) is none
   expect LabelName.of("Lieu-dit É") is not none
 }
+
+test "a label can be added after one from a backup that has the highest id" {
+  var labels = Labels()
+  labels.put(Label { id: Int.max_value(), name: "Job", shortcut: "j", color: 1 })
+  expect not labels.has(labels.unused_id())
+}
