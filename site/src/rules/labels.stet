@@ -41,7 +41,11 @@ pub fn Labels.get(self, id: LabelId) -> Label {
   @all.first_where(label => label.id == id) else panic("no label has this id")
 }
 
-pub fn Labels.unused_id(self) -> LabelId { (@all.map(label => label.id).max() else 0) + 1 }
+pub fn Labels.unused_id(self) -> LabelId {
+  claim not @has(result)
+
+  (@all.map(label => label.id).max() else 0) + 1
+}
 
 pub fn Labels.rarest_color(self) -> Color {
   colors = List.filled_by(color_count, at => Color(at + 1))

@@ -25,3 +25,12 @@ test "a label can be added after one from a backup that has the highest id" {
   labels.put(Label { id: Int.max_value(), name: "Job", shortcut: "j", color: 1 })
   expect not labels.has(labels.unused_id())
 }
+
+test "there's an unused id whatever ids are taken" (ids: [Int; 3]) {
+  var labels = Labels()
+  for at, id in ids {
+    labels.put(Label { id, name: "L{at}", shortcut: "{at}", color: 1 })
+  }
+
+  expect not ids.has(labels.unused_id())
+}
