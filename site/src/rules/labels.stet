@@ -44,7 +44,9 @@ pub fn Labels.get(self, id: LabelId) -> Label {
 pub fn Labels.unused_id(self) -> LabelId {
   claim not @has(result)
 
-  (@all.map(label => label.id).max() else 0) + 1
+  var id = 1
+  while @has(id) { id += 1 }
+  id
 }
 
 pub fn Labels.rarest_color(self) -> Color {
