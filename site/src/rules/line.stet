@@ -23,6 +23,8 @@ pub fn Line.new(text: Str) -> Line {
 
   var words = List<Word>(), at = 0
   while at < text.size {
+    invariant are_words_of(text, words) and every it in words { it.end <= at }
+
     word = if text.is_boundary(at) { first_word(text[at..]) } else { "" }
     if has_words(word) {
       words.push(Word { start: at, end: at + word.size, folded: fold(word) })
@@ -71,6 +73,8 @@ pub fn Line.key(self, span: Span) -> Text {
 }
 
 pub fn has_words(text: Str) -> Bool {
+  claim if result { not text.is_empty() }
+
   not unicode.trim_where(text, c => is_gap(c) or unicode.is_default_ignorable(c)).is_empty()
 }
 
@@ -88,6 +92,8 @@ fn is_layout_hint(c: Char) -> Bool {
 // The word that a text begins with, which is empty if it begins with a space. A punctuation mark
 // or an emoji is a word by itself, so that it can be left out of a phrase.
 fn first_word(text: Str) -> Str {
+  claim text.is_boundary(result.size)
+
   var size = first_glyph(text).size
   if after_elision(text) is some(rest) { return text.first_bytes(text.size - rest.size) }
   if starts_with_letter(text) or is_possessive(text) {
