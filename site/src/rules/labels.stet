@@ -24,7 +24,7 @@ pub type Clash = name_taken(by: Text) | key_taken(by: Text)
 pub fn Label.tag(self) -> Text { @name.replace(" ", "_") }
 
 pub type Labels { pub readonly all: List<Label> }
-  // No key stands for two labels, and no two labels look alike in an export.
+  // No key stands for two labels, and no two labels have the same tag in an export.
   claim every i, a in @all {
     every j, b in @all {
       i == j or (a.id != b.id and a.shortcut != b.shortcut and a.tag() != b.tag())
@@ -69,6 +69,7 @@ pub fn Labels.put(edit self, label: Label) {
   claim if fails { identical(self, old self) } else { @all.has(label) }
   claim every kept in old @all { @has(kept.id) }
   claim every kept in old @all { kept.id == label.id or @all.has(kept) }
+  claim every it in @all { it == label or (old @all).has(it) }
   claim fails == any other in old @all {
     other.id != label.id and (other.tag() == label.tag() or other.shortcut == label.shortcut)
   }
@@ -92,6 +93,7 @@ pub fn Labels.put(edit self, label: Label) {
 pub fn Labels.remove(edit self, id: LabelId) {
   claim not @has(id)
   claim every kept in old @all { kept.id == id or @all.has(kept) }
+  claim every it in @all { (old @all).has(it) }
 
   if @all.find_where(label => label.id == id) is some(at) { @all.remove(at) }
 }

@@ -30,7 +30,11 @@ pub fn Project.remove_sentence(edit self, at: Size) {
   @sentences.remove(at)
 }
 
-pub fn Project.without_sentences(self) -> Project { Project { labels: @labels, sentences: [] } }
+pub fn Project.without_sentences(self) -> Project {
+  claim identical(result.labels, @labels) and result.sentences.is_empty()
+
+  Project { labels: @labels, sentences: [] }
+}
 
 // The lines of a paste that aren't blank or repeats. They aren't trimmed, so positions in the
 // export also fit the file that they came from.
@@ -71,12 +75,18 @@ pub fn Project.decide(edit self, at: Size, decision: Decision) {
 
 pub fn Project.put_label(edit self, label: Label) {
   claim identical(@sentences, old @sentences)
+  claim if fails { identical(@labels, old @labels) } else { @labels.all.has(label) }
+  claim every kept in old @labels.all { kept.id == label.id or @labels.all.has(kept) }
+  claim fails == any other in old @labels.all {
+    other.id != label.id and (other.tag() == label.tag() or other.shortcut == label.shortcut)
+  }
 
   @labels.put(label)
 }
 
 pub fn Project.remove_label(edit self, id: LabelId) {
   claim not @labels.has(id) and @sentences.size == old @sentences.size
+  claim every kept in old @labels.all { kept.id == id or @labels.all.has(kept) }
   claim every at, sentence in old @sentences {
     follows(sentence.value, :drop_label(id), @sentences[at].value)
   }

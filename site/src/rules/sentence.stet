@@ -37,6 +37,7 @@ pub type Decision =
 
 pub fn Sentence.new(text: Str) -> Sentence {
   claim result.line.text == text and result.marks.is_empty() and not result.is_read
+  claim result.declined.is_empty() and result.exceptions.is_empty()
 
   Sentence { line: Line(text) }
 }
