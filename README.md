@@ -9,6 +9,24 @@ browser. It's written in Stet, whose pages are experimental, and has been tried 
     stet prove          # proves its claims
     stet release        # writes the site to site/dist
 
+## Questions for the owner
+
+1. **Should a damaged save be partly restored?** It's refused whole if one phrase cuts a word. The
+   page then shows the sample, and sets the text aside under the key "project.unread", where only
+   the browser's developer tools reach it. It could load the rest and list what it dropped.
+2. **Will sentences mix left-to-right and right-to-left scripts?** The open sentence lays all its
+   words out one way, so "New York 3.5" in Arabic is drawn as "5.3 York New". The list and the
+   exports are right. Mending that means laying out each direction's run by itself.
+3. **Should "l' Oréal", with a space, match "l'Oréal"?** It doesn't. If it did, the closing quote of
+   'plan D' would be part of the word "D".
+4. **Should a phrase be proposed if its only labels are "on purpose"?** It is, so one deliberate
+   "Apple" is proposed at every unread "apple". It could wait for an ordinary label.
+5. **Should Cancel throw a paste away?** It's kept until a reload, as it is after Escape, and the
+   next paste is added below it.
+6. **Should ↑ and ↓ keep to the results of a search?** They go through every sentence, so the
+   keyboard has a short way only to the first result.
+7. **May two labels differ only in case?** "Place" and "place" are both allowed, and export as two.
+
 ## Using it
 
 It opens on a sample. Paste your own sentences anywhere on the page, one on each line, and give
@@ -17,7 +35,7 @@ your labels their names and keys under **Edit labels**.
 | Key | What it does |
 |-|-|
 | ← →, and with Shift | Moves by word, and selects. You can also drag, or tap each end of a phrase |
-| A label's letter or digit | Labels the selection |
+| A label's letter or digit | Labels the selection, even with Shift still down |
 | Space, Shift+Space | Accepts a proposal, or all that are showing |
 | Backspace | Declines a proposal, or takes a label off |
 | Enter | Marks the sentence as read, and opens the next unread one. It accepts nothing |
@@ -43,8 +61,8 @@ your labels their names and keys under **Edit labels**.
 | Every exported position picks out exactly the marked text | In each of the three units, slicing a line's text at its positions gives the marked phrase, and the line's JSON reads back unchanged | That a sentence's JSON has no line break in it |
 | Tags show where each phrase begins and continues | Each word has its line. Its tag names every labelled phrase over it from the outside in, or just the outermost, or is O if there's none. A phrase has B on its first word and I on the rest, at the same level in each | Parsing the text back, which needs words and names to hold no separator |
 | An export has all that was asked for | The file is each sentence, or each read one, once and in order, and nothing else. Its counts of sentences, phrases and nested phrases left out are right | Its name, the other counts beside it, and that Download and Copy hand it over |
-| Inconsistent phrases are listed | Of the phrases that were found, one is listed exactly when two of its compared occurrences were treated differently. A phrase that loses its label is no longer "on purpose" | Finding the occurrences, which are compared, and how each was treated |
-| Labels are unambiguous | No two share a key or a tag, a label is refused only for such a clash, and no phrase has a label that was deleted | The form that edits them |
+| Inconsistent phrases are listed | Of the phrases that were found, one is listed exactly when two of its compared occurrences were treated differently. A place is "on purpose" only from when that's asked for, until it's taken back, declined or treated another way | Finding the occurrences, which are compared, and how each was treated |
+| Labels are unambiguous | No two share a key or a tag, a label is refused only for such a clash, and no phrase has a label that was deleted. Adding, editing or deleting one keeps the others | The form that edits them |
 
 The proposals, the occurrences and the inconsistent phrases are also compared with a plain model, in
 survey_model.tests, on drawn projects that have declined phrases and exceptions.
@@ -68,9 +86,22 @@ sentence which isn't there.
 - Punctuation, emoji, a final "'s" and a "d'" or "l'" that leads a word are words of their own, in
   either case, so "L'Oréal" is two. So is each character of a script that has no spaces, such as
   Chinese, Japanese or Thai.
+- Characters that can't be seen, such as soft hyphens and direction marks, are never words, and are
+  ignored in matching. A direction mark inside a word splits it, as a space does. They stay in the
+  text, and count in its positions. A saved phrase with one as its first or last word comes back
+  without it, and a saved phrase or line that has nothing else is dropped.
 - "d's" and "l's" were once split after the apostrophe. A saved phrase with an edge there now has it
   before the apostrophe, so "vitamin d'" comes back as "vitamin d". No other saved phrase moves.
-- Blank and repeated lines are skipped. Other lines are kept exactly as they were pasted.
+- Blank and repeated lines are skipped. Other lines are kept exactly as they were pasted. A line
+  ends at LF, CR, or Unicode's line or paragraph separator.
+- A held key or a double click accepts, removes, finishes or deletes only once.
+- Where Shift and a digit type one of the page's own keys, such as "/" on a German keyboard, they
+  do that and don't label.
+- A tab doesn't save over work that it hasn't seen. If it has changes of its own by then, it keeps
+  them on the screen for a backup, and stops saving until it's reloaded. The browser asks before
+  unsaved work is left.
+- A yes to replacing sentences, deleting a label or restoring a backup lapses if another tab changes
+  the project while the question is open.
 - Undo goes back 200 steps, and starts over after a reload or a change in another tab.
 
 ## The code
