@@ -9,24 +9,6 @@ browser. It's written in Stet, whose pages are experimental, and has been tried 
     stet prove          # proves its claims
     stet release        # writes the site to site/dist
 
-## Questions for the owner
-
-1. **Should a damaged save be partly restored?** It's refused whole if one phrase cuts a word. The
-   page then shows the sample, and sets the text aside under the key "project.unread", where only
-   the browser's developer tools reach it. It could load the rest and list what it dropped.
-2. **Will sentences mix left-to-right and right-to-left scripts?** The open sentence lays all its
-   words out one way, so "New York 3.5" in Arabic is drawn as "5.3 York New". The list and the
-   exports are right. Mending that means laying out each direction's run by itself.
-3. **Should "l' Oréal", with a space, match "l'Oréal"?** It doesn't. If it did, the closing quote of
-   'plan D' would be part of the word "D".
-4. **Should a phrase be proposed if its only labels are "on purpose"?** It is, so one deliberate
-   "Apple" is proposed at every unread "apple". It could wait for an ordinary label.
-5. **Should Cancel throw a paste away?** It's kept until a reload, as it is after Escape, and the
-   next paste is added below it.
-6. **Should ↑ and ↓ keep to the results of a search?** They go through every sentence, so the
-   keyboard has a short way only to the first result.
-7. **May two labels differ only in case?** "Place" and "place" are both allowed, and export as two.
-
 ## Using it
 
 It opens on a sample. Paste your own sentences anywhere on the page, one on each line, and give
@@ -76,6 +58,10 @@ sentence which isn't there.
 - Phrases match whatever their case or spacing, so "US" matches "us". "São" doesn't match "Sao".
   Turkish İ and ı both count as i. A space does matter where it changes the words, so "l' Oréal"
   doesn't match "l'Oréal", nor "O' Brien" "O'Brien".
+- A phrase is proposed only while at least one of its labels isn't "on purpose". Otherwise it stands
+  in the way of no shorter or overlapping proposal, though it keeps its labels, stays in Phrases and
+  is still compared. "Compare again" on its label, or an ordinary label anywhere, brings its
+  proposals back.
 - A proposal takes the label that its phrase has most often, not counting "on purpose". A tie goes to
   the label in the earliest sentence, and there to the one given first. Of two rivals of one length,
   the leftmost is proposed.
@@ -83,6 +69,9 @@ sentence which isn't there.
   labelled inside that phrase somewhere.
 - A missing label counts as a different treatment once its sentence is read, or it's declined.
 - "On purpose" covers the places that were listed, so a later difference is pointed out again.
+- "Use everywhere" reaches every compared place of the phrase, except those where the label would
+  partly overlap another. "Remove everywhere" reaches them all.
+- Two labels may differ only in case, as "Place" and "place" do, and they export as two.
 - Punctuation, emoji, a final "'s" and a "d'" or "l'" that leads a word are words of their own, in
   either case, so "L'Oréal" is two. So is each character of a script that has no spaces, such as
   Chinese, Japanese or Thai.
@@ -94,6 +83,13 @@ sentence which isn't there.
   before the apostrophe, so "vitamin d'" comes back as "vitamin d". No other saved phrase moves.
 - Blank and repeated lines are skipped. Other lines are kept exactly as they were pasted. A line
   ends at LF, CR, or Unicode's line or paragraph separator.
+- Cancel throws a paste away. Escape keeps it until a reload, and the next paste is added below it.
+- While "Find a sentence" has a search in it, ↓ goes to the nearest later result and ↑ to the nearest
+  earlier one, whether or not the open sentence is a result. If there's none, it stays put. Enter
+  still opens the next unread sentence.
+- A damaged save or backup is refused whole. The warning about a refused save has a button that
+  downloads its text exactly as it was stored. Export has the same button for as long as that text is
+  set aside, which outlasts more work and a reload.
 - A held key or a double click accepts, removes, finishes or deletes only once.
 - Where Shift and a digit type one of the page's own keys, such as "/" on a German keyboard, they
   do that and don't label.
