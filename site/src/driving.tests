@@ -5,6 +5,12 @@ pub fn press_keys(tab: BrowserTab, keys: Str) {
   for key in keys.words() { tab.press(key) }
 }
 
+// The first paste replaces the sample.
+pub fn add_sentences(tab: BrowserTab, sentences: [Str]) {
+  tab.paste(css("#sentence"), sentences.join("\n"))
+  tab.click(css("dialog .primary"))
+}
+
 pub fn selected(tab: BrowserTab) -> Text { tab.texts(css(".word.selected .text")).join(" ") }
 
 // The names on the open sentence's brackets, from left to right.
