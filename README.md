@@ -75,6 +75,13 @@ sentence which isn't there.
 - Punctuation, emoji, a final "'s" and a "d'" or "l'" that leads a word are words of their own, in
   either case, so "L'Oréal" is two. So is each character of a script that has no spaces, such as
   Chinese, Japanese or Thai.
+- The open sentence has its words, numbers and punctuation in the list's order, whatever directions
+  it mixes, and also when it wraps. A selection or a bracket covers exactly its own words, in several
+  pieces if need be. A bracket is named once, under its first piece with room, or else its widest.
+  The arrows go through the words in the text's own order, and the sentence's direction, which is
+  that of its first letter, decides which arrow goes forward. Drawing changes no word, label or export.
+- Neither the list nor the open sentence obeys invisible direction controls, so text that relies on
+  them may be drawn in another order than where it came from.
 - Characters that can't be seen, such as soft hyphens and direction marks, are never words, and are
   ignored in matching. A direction mark inside a word splits it, as a space does. They stay in the
   text, and count in its positions. A saved phrase with one as its first or last word comes back

@@ -6,7 +6,11 @@ with test_tabs
 test "a first visit opens on a sample sentence, with its proposals" {
   tab = open_tab("/")
   expect tab.texts(css(".words .name")) == ["Person?", "Product?", "Product?", "Place?"]
-  expect tab.texts(css(".word:has(.closes) .text")) == ["Martín", "Times", "Pro", "Paulo"]
+  (words, boxes) = (tab.texts(css(".word .text")), tab.bounding_boxes(css(".word .text")))
+  last_words = tab.bounding_boxes(css(".closes")).filter_map(
+    piece => boxes.find_last_where(box => box.y < piece.y and box.x < piece.x + piece.width)
+  )
+  expect last_words.map(at => words[at]) == ["Martín", "Times", "Pro", "Paulo"]
 }
 
 test "what's accepted and declined outlasts a reload" {

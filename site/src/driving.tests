@@ -13,7 +13,7 @@ pub fn add_sentences(tab: BrowserTab, sentences: [Str]) {
 
 pub fn selected(tab: BrowserTab) -> Text { tab.texts(css(".word.selected .text")).join(" ") }
 
-// The names on the open sentence's brackets, from left to right.
+// The names on the open sentence's brackets, in the order of the words that they begin at.
 pub fn brackets(tab: BrowserTab) -> Text { tab.texts(css(".words .name")).join(" ") }
 
 pub fn notice(tab: BrowserTab) -> Text { tab.texts(css(".guidance")).join("") }

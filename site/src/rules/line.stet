@@ -53,19 +53,6 @@ pub fn Line.has_space_after(self, at: Size) -> Bool {
   at + 1 < @words.size and @words[at].end < @words[at + 1].start
 }
 
-// The stretches of words that have no space in them, such as a word with its comma.
-pub fn Line.unspaced_runs(self) -> List<Span> {
-  var runs = List<Span>(), from = 0
-  for to in 1..=@words.size {
-    if to == @words.size or @has_space_after(to - 1) {
-      runs.push(Span { from, to })
-      from = to
-    }
-  }
-
-  runs
-}
-
 // Two phrases have the same key if their words differ only in case, in how an accent was typed, or
 // in what can't be seen.
 pub fn Line.key(self, span: Span) -> Text {

@@ -45,11 +45,6 @@ test "the words hold everything that can be seen, and no spaces" (text: Text) {
   expect has_words(text) == not joined.is_empty()
 }
 
-test "a run holds a word together with its punctuation" {
-  line = Line("to (Oslo),  now.")
-  expect line.unspaced_runs().map(run => "{line.phrase(run)}") == ["to", "(Oslo),", "now."]
-}
-
 fn folded_words(text: Str) -> List<Text> { Line(text).words.map(word => word.folded) }
 
 test "case never changes where words end, or what they match" {

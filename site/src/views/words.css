@@ -1,40 +1,41 @@
 .words {
-  display: flex;
-  flex-wrap: wrap;
-  align-content: start;
+  --lane-height: 1.6rem;
+  --below: calc(var(--lanes) * var(--lane-height) + 0.3rem);
+  position: relative;
   padding-top: 0.75rem;
-  row-gap: 0.3rem;
   min-height: 10.5rem;
-  font: clamp(1.35rem, 2.4vw, 1.9rem) / 1.35 var(--font-text);
+  font: clamp(1.35rem, 2.4vw, 1.9rem) / calc(1.35em + var(--below)) var(--font-text);
+  overflow-wrap: anywhere;
+  hyphens: none;
   user-select: none;
 }
 
-.run { display: flex; flex-wrap: wrap; max-width: 100% }
-.word { --space: 0rem; display: flex; flex-direction: column; max-width: 100%; cursor: text }
-.word.spaced { --space: 0.5rem }
+/* Text sits in the middle of its line, so it's raised to leave the spare height to the brackets. */
+.lines { position: relative; top: calc(var(--below) / -2); pointer-events: none }
+.word { padding-bottom: var(--below); pointer-events: auto; cursor: text }
 
-.text { padding-inline-end: var(--space); overflow-wrap: anywhere }
-.selected .text { background: var(--highlighter) }
-.ends-selection .text { background-clip: content-box }
+.padded, .text, .space { padding-block: 0.1em }
+.selected .text, .selected:not(.ends-selection) .space { background: var(--highlighter) }
 
-.lane { height: 1.6rem }
-.bracket { color: var(--ink) }
-.bracket.closes { margin-inline-end: max(var(--space), 2px) }
+.bracket { color: var(--ink); pointer-events: none }
+.piece, .name { position: absolute; margin-top: calc(var(--lane) * var(--lane-height)) }
 
-.bracket::before {
-  content: "";
-  display: block;
+.piece {
   height: 7px;
   border: 0 solid var(--ink);
   border-bottom-width: 3px;
   background: color-mix(in srgb, var(--ink) 22%, transparent);
 }
 
-.proposed::before { border-style: dashed; border-bottom-width: 2px; background: none }
-.opens::before { border-inline-start-width: 2px; border-end-start-radius: 5px }
-.closes::before { border-inline-end-width: 2px; border-end-end-radius: 5px }
+.proposed .piece { border-style: dashed; border-bottom-width: 2px; background: none }
+.opens { border-inline-start-width: 2px; border-end-start-radius: 5px }
+.closes { border-inline-end-width: 2px; border-end-end-radius: 5px }
 
-/* A name runs on under the rest of its phrase, and only widens a phrase of one word. */
-.name { display: block; width: 0; white-space: nowrap; font: 650 0.75rem / 1.4 var(--font-sans) }
-.closes .name { width: auto }
+.name {
+  padding-top: 7px;
+  padding-inline-end: 2px;
+  white-space: nowrap;
+  font: 650 0.75rem / 1.4 var(--font-sans);
+}
+
 .proposed .name { font-weight: 450; font-style: italic }

@@ -1,7 +1,13 @@
 // The sentence that's being labelled, with a bracket under each labelled or proposed phrase.
-import ../rules/brackets { Bracket }
+//
+// The words are one run of inline text, so the browser orders and wraps them as it does the list's.
+// Any box among them, even an absolute one, can change that order. So the brackets are drawn apart
+// from the text, where its words are measured to be.
+import browser
+import ../rules/brackets { Bracket, Strip, WordStrip, pieces_under, place_name }
 import ../rules/line { Line }
 import ../rules/selection { Selection }
+import ../rules/span { Span }
 import ../state/workspace { Cursor }
 
 pub view Words(line: Line, brackets: [Bracket]) {
@@ -9,6 +15,12 @@ pub view Words(line: Line, brackets: [Bracket]) {
 
   // Where a first tap left the cursor, while a second may still finish its phrase.
   var first_tap: Cursor? = none
+
+  var frame: HTMLElement? = none
+  var line_width = 0.0
+  var name_widths = Map<Span, F64>()
+  var paddings = Map<Size, F64>()
+  var drawn = List<WordStrip>()
 
   fn choose(word: Size, extends: Bool) {
     anchor = if extends { workspace.cursor.selection.anchor } else { word }
@@ -41,60 +53,115 @@ pub view Words(line: Line, brackets: [Bracket]) {
     (@is_dragging, @first_tap) = (false, none)
   }
 
-  <div class="words" dir="auto">
-    for run in line.unspaced_runs() key run.from {
-      <span class="run">
-        for at in run.from..run.to {
-          <Word
-            line={line}
-            at={at}
-            brackets={brackets}
-            on.pointerdown={press(at, event)}
-            on.pointerenter={if @is_dragging { choose(at, true) }}
-            on.pointerup={if event.touch { tap(at) }}
-          />
-        }
-      </span>
+  task measure {
+    run while @frame is some(frame)
+    restart on line, brackets, workspace.project.labels, @line_width
+
+    await next_draw()
+    spans = brackets.map(it => it.mark.span)
+    @name_widths = Map.of(spans, span => (span, width_of(frame, "#{name_id(span)}")))
+
+    // A name runs on under the rest of its phrase, and only widens a phrase of one word.
+    @paddings.clear()
+    for span, name_width in @name_widths {
+      if span.length() > 1 { continue }
+      @paddings[span.from] = max(name_width - width_of(frame, "#word-{span.from} .text"), 0.0)
+    }
+
+    await next_draw()
+    @drawn = word_strips(frame)
+  }
+
+  selected = workspace.cursor.selection.span()
+
+  <div
+    class="words"
+    dir="auto"
+    style.--lanes={(brackets.map(bracket => bracket.lane).max() else 0) + 1}
+    on.mount={
+      @frame = element
+      ResizeObserver(_ => @line_width = element.get_bounding_client_rect().width).observe(element)
+    }
+  >
+    <div class="lines">
+      for at in 0..line.words.size {
+        <span
+          id="word-{at}"
+          class="word"
+          class.selected={selected.has(at)}
+          class.ends-selection={selected.to == at + 1}
+          on.pointerdown={press(at, event)}
+          on.pointerenter={if @is_dragging { choose(at, true) }}
+          on.pointerup={if event.touch { tap(at) }}
+        >
+          <span class="padded" style.padding-inline-end="{@paddings.get(at) else 0.0}px">
+            <span class="text">{line.word(at)}</span>
+          </span>
+          if line.has_space_after(at) { <span class="space">" "</span> }
+        </span>
+      }
+    </div>
+    for bracket in brackets.sorted_by(it => (it.mark.span.from, it.lane)) key bracket.mark.span {
+      pieces = pieces_under(bracket.mark.span, @drawn)
+      name_width = @name_widths.get(bracket.mark.span) else 0.0
+      <DrawnBracket
+        bracket={bracket}
+        pieces={pieces}
+        name_at={place_name(pieces, name_width, @line_width)}
+      />
     }
   </div>
 }
 
-view Word(line: Line, at: Size, brackets: [Bracket], ...span) {
-  selected = workspace.cursor.selection.span()
-  lane_count = (brackets.map(bracket => bracket.lane).max() else 0) + 1
-  <span
-    class="word"
-    class.spaced={line.has_space_after(at)}
-    class.selected={selected.has(at)}
-    class.ends-selection={selected.to == at + 1}
-    ...
-  >
-    <span class="text">{line.word(at)}</span>
-    for lane in 0..lane_count {
-      if brackets.first_where(it => it.lane == lane and it.mark.span.has(at)) is some(bracket) {
-        <BracketPiece bracket={bracket} word={at}/>
-      } else {
-        <span class="lane"></span>
-      }
-    }
-  </span>
-}
-
-// Each word draws its own piece of a bracket, so that a phrase can run on to the next line.
-view BracketPiece(bracket: Bracket, word: Int) {
-  span = bracket.mark.span
+// The name is drawn even before it has a place, so that it can be measured.
+view DrawnBracket(bracket: Bracket, pieces: [Strip], name_at: Strip?) {
   label = workspace.project.labels.get(bracket.mark.label)
 
-  <span
-    class="lane bracket ink-{label.color}"
+  <div
+    class="bracket ink-{label.color}"
     class.proposed={bracket.is_proposal}
-    class.opens={span.from == word}
-    class.closes={span.to == word + 1}
+    style.--lane={bracket.lane}
   >
-    if span.from == word {
-      <span class="name">
-        if bracket.is_proposal { "{label.name}?" } else { {label.name} }
-      </span>
+    for at, piece in pieces key at {
+      <span
+        class="piece"
+        class.opens={at == 0}
+        class.closes={at == pieces.size - 1}
+        style.inset-block-start="{piece.bottom}px"
+        style.inset-inline-start="{piece.start}px"
+        style.width="{piece.end - piece.start}px"
+      ></span>
     }
-  </span>
+    <span
+      id={name_id(bracket.mark.span)}
+      class="name"
+      style.inset-block-start="{name_at?.bottom else 0.0}px"
+      style.inset-inline-start="{name_at?.start else 0.0}px"
+    >
+      <bdi>
+        if bracket.is_proposal { "{label.name}?" } else { {label.name} }
+      </bdi>
+    </span>
+  </div>
+}
+
+fn name_id(span: Span) -> HtmlName { "name-{span.from}-{span.to}" }
+
+fn width_of(frame: HTMLElement, selector: Str) -> F64 {
+  element = frame.query_selector(selector) else panic("it was measured before it was drawn")
+  element.get_bounding_client_rect().width
+}
+
+fn word_strips(frame: HTMLElement) -> List<WordStrip> {
+  (edges, is_right_to_left) = (frame.get_bounding_client_rect(), frame.matches(":dir(rtl)"))
+  var strips = List<WordStrip>()
+  for word, element in frame.query_selector_all(".padded") {
+    for box in element.get_client_rects() {
+      start = if is_right_to_left { edges.right - box.right } else { box.left - edges.left }
+      strip = Strip { bottom: box.bottom - edges.top, start, end: start + box.width }
+      strips.push(WordStrip { word, strip })
+    }
+  }
+
+  strips.sorted_by(it => (it.strip.bottom, it.strip.start))
 }

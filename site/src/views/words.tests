@@ -1,7 +1,9 @@
 import json
-import test_tabs { BoundingBox, BrowserTab, css, open_blank_tab, open_tab }
-import ../driving { add_sentences, selected }
-import ../rules/helpers { Small, WordPlace, mark, person, product, project_of }
+import random
+import test_tabs { BoundingBox, BrowserTab, css, open_blank_tab, open_tab, wait }
+import ../driving { add_sentences, brackets, downloaded, press_keys, selected }
+import ../rules/helpers { mark, person, product, project_of }
+import ../rules/project { Project }
 import ../rules/saved { Saved }
 
 with test_tabs
@@ -79,25 +81,31 @@ table Piece     | text: Str {
   flag          | "🇧🇷"
 }
 
-data MixedSentence { pieces: [(Piece, Bool); 12], phrases: [(WordPlace, Small)?; 4] }
-
-// Opens the sentence with its phrases labelled. Below it in the list is a copy with a label on
-// every word, since only there does each word have an element that can be measured.
-fn MixedSentence.open(self) -> BrowserTab {
-  text = @pieces.map(((piece, is_joined)) => piece.text + if is_joined { "" } else { " " }).join("")
-  var project = project_of([text, text])
-  for (from, extra_words) in @phrases.filter_map(it => it) {
-    project.decide(0, :mark(mark(from, from + 1 + extra_words, product)))
+// A sentence with a few phrases labelled, and then a copy with a label on every word, since only
+// such a word has an element in the list that can be measured.
+fn mixed_project(seed: u64) -> Project {
+  var rng = random.new(seed), text = ""
+  for _ in 0..12 {
+    text.add(Piece.all[rng.below(Piece.all.size)].text)
+    if rng.below(3) > 0 { text.add(" ") }
   }
 
-  word_count = project.sentences[1].line.words.size
+  var project = project_of([text, text])
+  word_count = project.sentences[0].line.words.size
+  for _ in 0..4 {
+    from = rng.below(word_count)
+    project.decide(0, :mark(mark(from, from + 1 + rng.below(4), product)))
+  }
+
   for at in 0..word_count { project.decide(1, :mark(mark(at, at + 1, person))) }
   for at in 0..2 { project.decide(at, :set_read(true)) }
+  project
+}
 
-  tab = open_tab("/")
+// Opening a tab takes seconds, so the drawn projects take turns in one.
+fn show_first_sentence(tab: BrowserTab, project: Project) {
   tab.store(:unsent, "project", json.encode(Saved.of(project)))
   tab.press("up")
-  tab
 }
 
 fn right(box: BoundingBox) -> F64 { box.x + box.width }
@@ -105,26 +113,120 @@ fn right(box: BoundingBox) -> F64 { box.x + box.width }
 // A word that's too long for a line is broken, and then has no one place.
 fn is_unbroken(box: BoundingBox) -> Bool { box.height < 50.0 }
 
-test "each line has its words in the list's order, whatever the scripts and the labels" (
-  sentence: MixedSentence,
-) {
-  set_time_limit(120s)
-  tab = sentence.open()
+test "each line has its words in the list's order, whatever the scripts and the labels" {
+  set_time_limit(300s)
+  tab = open_tab("/")
+  for seed in 0..60 {
+    show_first_sentence(tab, mixed_project(u64(seed)))
 
-  // At this width, the list has room for the sentence on one line.
-  tab.resize(800, 800)
-  listed = tab.bounding_boxes(css("#sentences [title=Person]"))
-  for width in [800, 390, 260] {
-    tab.resize(width, 800)
-    drawn = tab.bounding_boxes(css(".word .text"))
-    expect drawn.size == listed.size
-    for later, box in drawn {
-      for earlier, other in drawn[..later] {
-        expect other.y <= box.y
-        if other.y < box.y or not is_unbroken(box) { continue }
-        expect (other.x < box.x) == (listed[earlier].x < listed[later].x)
-        expect (right(other) < right(box)) == (right(listed[earlier]) < right(listed[later]))
+    // At this width, the list has room for the sentence on one line.
+    tab.resize(800, 800)
+    listed = tab.bounding_boxes(css("#sentences [title=Person]"))
+    for width in [800, 390, 260] {
+      tab.resize(width, 800)
+      drawn = tab.bounding_boxes(css(".word .text"))
+      expect drawn.size == listed.size
+      for later, box in drawn {
+        for earlier, other in drawn[..later] {
+          expect other.y <= box.y
+          if other.y < box.y or not is_unbroken(box) { continue }
+          expect (other.x < box.x) == (listed[earlier].x < listed[later].x)
+          expect (right(other) < right(box)) == (right(listed[earlier]) < right(listed[later]))
+        }
       }
     }
   }
+}
+
+// Whether the piece is at this distance across the screen, between the word's line and the next.
+fn is_under(piece: BoundingBox, x: F64, word_box: BoundingBox, drawn: [BoundingBox]) -> Bool {
+  piece.x < x < right(piece)
+    and word_box.y + word_box.height <= piece.y + 0.5
+    and not drawn.any(other => word_box.y < other.y < piece.y)
+}
+
+test "a bracket is under its own words and no others, and has one name that stays on the line" {
+  set_time_limit(300s)
+  tab = open_tab("/")
+  for seed in 0..40 {
+    project = mixed_project(u64(seed))
+    show_first_sentence(tab, project)
+    for width in [800, 260] {
+      tab.resize(width, 800)
+      drawn = tab.bounding_boxes(css(".word .text"))
+      expect not tab.overflows_horizontally(css(".words"))
+      for made in project.sentences[0].marks {
+        bracket = ".bracket:has(#{name_id(made.span)})"
+        pieces = tab.bounding_boxes(css("{bracket} .piece"))
+        name = tab.bounding_box(css("{bracket} .name"))
+        expect pieces.any(piece => piece.overlaps(name))
+
+        // Others can come inside a word that has letters of both directions, but not at its edges.
+        for at, box in drawn {
+          if not is_unbroken(box) { continue }
+          for x in [box.x + 1.0, right(box) - 1.0] {
+            expect pieces.any(piece => is_under(piece, x, box, drawn)) == made.span.has(at)
+          }
+        }
+      }
+    }
+  }
+}
+
+test "a label moves no word past another" {
+  tab = open_tab("/")
+  add_sentences(tab, ["3.5 ٢٠ ) 3 דוד 🇧🇷 Pro"])
+  unlabelled = drawn_order(tab)
+  for _ in unlabelled {
+    press_keys(tab, "3 left")
+    expect drawn_order(tab) == unlabelled
+  }
+}
+
+test "a Latin name in an Arabic sentence gets one bracket, and the sentence fits a phone" {
+  tab = open_tab("/")
+  add_sentences(tab, [arabic])
+  press_keys(tab, "home left shift+left shift+left 3")
+  piece = tab.bounding_box(css(".piece"))
+  expect brackets(tab) == "Product" and piece.x == tab.bounding_box(word("Pixel")).x
+  expect right(piece) == right(tab.bounding_box(word("Pro")))
+
+  tab.resize(390, 800)
+  expect tab.bounding_box(word("أمس")).y > tab.bounding_box(word("Pixel")).y
+  expect not tab.overflows_horizontally(css("html, .screen, .words"))
+  tab.click("Export")
+  expect downloaded(tab).contains(`[{"start":7,"end":18,"label":"Product","text":"Pixel 9 Pro"}]`)
+}
+
+test "the arrows go through a Hebrew name in the text's order" {
+  tab = open_tab("/")
+  add_sentences(tab, [english])
+  press_keys(tab, "right right shift+right 1")
+  tab.click("Export")
+  expect downloaded(tab).contains(`[{"start":6,"end":13,"label":"Person","text":"דוד לוי"}]`)
+}
+
+test "a phrase that another word comes between has two pieces, and one name" {
+  tab = open_tab("/")
+  add_sentences(tab, [english])
+  press_keys(tab, "right shift+right 1")
+  expect selected(tab) == "met דוד" and tab.count(css(".piece")) == 2 and brackets(tab) == "Person"
+}
+
+test "a label on a leading number doesn't turn an Arabic sentence round" {
+  tab = open_tab("/")
+  add_sentences(tab, ["9 من أمس"])
+  press_keys(tab, "3 left")
+  expect drawn_order(tab) == [2, 1, 0] and selected(tab) == "من"
+}
+
+test "a short word makes room for its name, also once that's been changed" {
+  tab = open_tab("/")
+  add_sentences(tab, [each("a b c", "א ב ג")])
+  press_keys(tab, "1 end 2 ;")
+  tab.click("Edit Person")
+  tab.type("Name", "Somebody quite important")
+  press_keys(tab, "enter escape")
+  names = tab.bounding_boxes(css(".words .name"))
+  expect brackets(tab) == "Somebody quite important Place" and not names[0].overlaps(names[1])
 }
