@@ -35,7 +35,8 @@ your labels their names and keys under **Edit labels**.
 | Rule | Proved | Only tested |
 |-|-|-|
 | Labelled phrases may nest, but never partly overlap | No sentence can hold a partial overlap, or the same phrase twice. A sentence takes any phrase that crosses no other, with any of the project's labels | That the keys label what's selected, and that a refusal is explained |
-| No label is lost by accident | A decision takes a label off only by relabelling or declining that phrase, or by deleting that label, and leaves other sentences as they were. Adding or deleting a sentence changes no other, and editing a label changes none. Settling a phrase changes labels only where it's compared, and only to the one chosen | That the page passes the right sentence and phrase, and that settling a phrase reaches every place that it can |
+| No label is lost by accident | A decision takes a label off only by relabelling or declining that phrase, or by deleting that label, and leaves other sentences as they were. Adding or deleting a sentence changes no other, and editing a label changes none. Settling a phrase changes labels only where it's compared, and only to the one chosen | That the page passes the right sentence and phrase |
+| "Use everywhere" and "Remove everywhere" skip no place | After "Use everywhere", each compared place that was found has the label, unless it would partly overlap another there. After "Remove everywhere", none has a label | Finding the places, that the page passes them all, and the counts that it reports |
 | Selections snap to whole words | Words are in order, and never cut a code point | Where words end. That an accented letter or a joined emoji stays whole, on drawn texts and on every four-character mix of stray accents and joiners |
 | Phrases match whatever their case | Nothing | Every letter that has a case, and every four-character mix of apostrophes and the letters that split at one |
 | Proposals prefer the longest known phrase | Only phrases that are labelled somewhere are proposed. Proposals never overlap each other, cross a label, offer a place that's already labelled or declined, appear in a read sentence, or lie inside a labelled phrase that they've never been labelled in. Any other run of words that repeats a labelled phrase is proposed, or gives way to an overlapping proposal that's at least as long | Which words count as the same, which label is proposed, and which of two equal rivals wins |

@@ -59,9 +59,15 @@ pub data Outcome { changed: Int = 0, blocked: Int = 0 }
 pub fn Phrase.treat_alike(self, edit project: Project, label: LabelId?) -> Outcome {
   claim @spares_the_rest(old project, project, label)
 
+  // No place is skipped, so long as the label is one of the project's.
+  spec is_possible = if label is some(id) { (old project).labels.has(id) } else { true }
+  claim if is_possible { every place in @occurrences { place.is_settled(project, label) } }
+
   var outcome = Outcome {}
-  for it in @occurrences {
+  for done, it in @occurrences {
     invariant @spares_the_rest(old project, project, label)
+    invariant identical(project.labels, (old project).labels)
+    invariant if is_possible { every place in @occurrences[..done] { place.is_settled(project, label) } }
 
     if not it.is_compared() or project.sentences[it.sentence].label_of(it.span) == label {
       continue
@@ -80,6 +86,17 @@ pub fn Phrase.treat_alike(self, edit project: Project, label: LabelId?) -> Outco
   }
 
   outcome
+}
+
+// A compared place has the label, unless that would partly overlap another. With no label to give,
+// it has none, whatever is around it.
+spec fn Occurrence.is_settled(self, project: Project, label: LabelId?) -> Bool {
+  if @is_exception or @treatment is :proposed(_) { return true }
+  sentence = project.sentences.get(@sentence) else return false
+  match label {
+    some(id) => sentence.marks.has(Mark { span: @span, label: id }) or not sentence.can_mark(@span)
+    none => every mark in sentence.marks { mark.span != @span }
+  }
 }
 
 // A label is only gained or lost where the phrase is compared, and the one gained is the one

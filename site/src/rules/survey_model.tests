@@ -1,6 +1,6 @@
 // A slow, plain model of what's proposed and what's inconsistent, written from README.md. It uses
 // none of the functions that Survey does, not even those on spans, so that no slip is in both.
-import ./helpers { SampleSentence, generated_project, mark, words }
+import ./helpers { SampleSentence, Small, generated_project, mark, words }
 import ./labels { LabelId }
 import ./phrase { Occurrence, Treatment }
 import ./project { Project }
@@ -76,10 +76,13 @@ fn Model.is_ever_nested(self, inner: Str, outer: Str) -> Bool {
   @labelled.any(a => a.text == inner and @labelled.any(b => b.text == outer and a.is_inside(b)))
 }
 
+fn Model.crosses_a_label(self, run: Run) -> Bool {
+  @labelled.any(it => 0 < run.shared_words(it) < min(run.length(), it.length()))
+}
+
 fn Model.may_propose(self, run: Run) -> Bool {
   is_decided = run.is_read or run.is_declined or run.label is not none
-  crosses = @labelled.any(it => 0 < run.shared_words(it) < min(run.length(), it.length()))
-  not is_decided and not crosses and not @is_mere_part(run)
+  not is_decided and not @crosses_a_label(run) and not @is_mere_part(run)
 }
 
 fn Model.proposed(self) -> List<Run> {
@@ -146,4 +149,29 @@ test "the known phrases and the inconsistent ones are the model's" (samples: [Sa
   expect by_first_place(survey.phrases.values().map(it => it.occurrences)) == expected
   expect by_first_place(survey.inconsistent().map(it => it.occurrences))
     == expected.filter(it => disagree(it))
+}
+
+// The places are found afresh, so this also covers any that the survey missed, or that settling
+// made.
+test "once a phrase is settled, the model finds no compared place that was skipped" (
+  samples: [SampleSentence; 3],
+  chosen: Small?,
+) {
+  (before, label) = (generated_project(samples), chosen.map(it => it + 1))
+  for phrase in Survey(before).inconsistent() {
+    var after = copy before
+    outcome = phrase.treat_alike(edit after, label)
+    model = Model(after)
+    proposed = model.proposed()
+    first = phrase.occurrences[0]
+    text = run_at(before, first.sentence, first.span.from, first.span.to).text
+    for run in model.known.filter(it => it.text == text and not it.is_exception) {
+      if model.treatment(run, proposed) is none | some(:proposed(_)) { continue }
+      expect run.label == label or (label is not none and model.crosses_a_label(run))
+    }
+
+    places = Model(before).known.filter(it => it.text == text)
+    expect outcome.changed
+      == places.count(it => it.label != run_at(after, it.sentence, it.from, it.to).label)
+  }
 }

@@ -1,5 +1,5 @@
 import test_tabs { css, open_tab, wait }
-import ../driving { brackets, open_consistency, press_keys, selected }
+import ../driving { add_sentences, brackets, downloaded, open_consistency, press_keys, selected }
 
 with test_tabs
 
@@ -92,4 +92,34 @@ test "a name with an apostrophe is proposed and compared, whatever its case" {
   open_consistency(tab)
   expect tab.texts(css("h3")) == ["L'Oréal"]
   expect tab.texts(css(".treatment")) == ["Product", "No label"]
+}
+
+test "Use everywhere goes on past a place that it has to leave" {
+  tab = open_tab("/")
+  add_sentences(tab, ["New York is big", "New York Times Square", "I love New York"])
+  press_keys(tab, "shift+right 2 enter home right shift+right 3 enter enter")
+  open_consistency(tab)
+  tab.click("Use everywhere: New York, Place")
+  expect tab.is_visible(
+    "Changed “New York” in 1 place. Left 1 that would partly overlap another label."
+  )
+  tab.click("Export")
+  expect downloaded(tab).lines() == [
+    `{"text":"New York is big","entities":[{"start":0,"end":8,"label":"Place","text":"New York"}]}`,
+    `{"text":"New York Times Square","entities":[{"start":4,"end":14,"label":"Product","text":"York Times"}]}`,
+    `{"text":"I love New York","entities":[{"start":7,"end":15,"label":"Place","text":"New York"}]}`,
+  ]
+}
+
+test "Use everywhere and Remove everywhere reach the contexts that aren't showing" {
+  (choice, left) =
+    each(("Use everywhere: Oslo, Place", 14), ("Remove everywhere: Oslo, No label", 0))
+  tab = open_tab("/")
+  add_sentences(tab, ["Oslo ".repeat(7), "oslo ".repeat(7)])
+  press_keys(tab, "2 shift+space enter enter")
+  open_consistency(tab)
+  tab.click(choice)
+  expect tab.is_visible("Changed “Oslo” in 7 places.")
+  tab.click("Export")
+  expect downloaded(tab).count(`"label":"Place"`) == left
 }
