@@ -39,7 +39,7 @@ your labels their names and keys under **Edit labels**.
 | "Use everywhere" and "Remove everywhere" skip no place | After "Use everywhere", each compared place that was found has the label, unless it would partly overlap another there. After "Remove everywhere", none has a label | Finding the places, that the page passes them all, and the counts that it reports |
 | Selections snap to whole words | Words are in order, and never cut a code point | Where words end. That an accented letter or a joined emoji stays whole, on drawn texts and on every four-character mix of stray accents and joiners |
 | Phrases match whatever their case | Nothing | Every letter that has a case, and every four-character mix of apostrophes and the letters that split at one |
-| Proposals prefer the longest known phrase | Only phrases that are labelled somewhere are proposed. Proposals never overlap each other, cross a label, offer a place that's already labelled or declined, appear in a read sentence, or lie inside a labelled phrase that they've never been labelled in. Any other run of words that repeats a labelled phrase is proposed, or gives way to an overlapping proposal that's at least as long | Which words count as the same, which label is proposed, and which of two equal rivals wins |
+| Proposals prefer the longest known phrase | Only phrases with a label somewhere that isn't "on purpose" are proposed. Proposals never overlap each other, cross a label, offer a place that's already labelled or declined, appear in a read sentence, or lie inside a labelled phrase that they've never been labelled in. Any other run of words that repeats such a phrase is proposed, or gives way to an overlapping proposal that's at least as long | Which words count as the same, which label is proposed, and which of two equal rivals wins |
 | Proposals stay out of the export until accepted | A sentence gains a label only when that label is asked for, and its exported positions and tags are those of its labelled phrases and no others | That only labelling, accepting or settling a phrase asks for one |
 | Every exported position picks out exactly the marked text | In each of the three units, slicing a line's text at its positions gives the marked phrase, and the line's JSON reads back unchanged | That a sentence's JSON has no line break in it |
 | Tags show where each phrase begins and continues | Each word has its line. Its tag names every labelled phrase over it from the outside in, or just the outermost, or is O if there's none. A phrase has B on its first word and I on the rest, at the same level in each | Parsing the text back, which needs words and names to hold no separator |

@@ -8,6 +8,8 @@ import ./span { Span }
 pub type Lexicon {
   // For each phrase's key, how often it has been given each label.
   votes: Map<Text, Map<LabelId, Int>> = Map(),
+  // The keys of the phrases with a label that isn't on purpose.
+  ordinary: Set<Text> = Set(),
   // For each word, the lengths of the phrases that begin with it. Most words have none, so a search
   // takes about one lookup for each word.
   lengths: Map<Text, List<Size>> = Map(),
@@ -40,6 +42,11 @@ fn Lexicon.learn(edit self, sentence: Sentence, mark: Mark) {
   proved require sentence.marks.has(mark)
   claim @has_learned(sentence, mark) and @includes(old self)
   claim every key, _ in @votes { (old @votes).has(key) or key == sentence.line.key(mark.span) }
+  claim every key in @ordinary {
+    (old @ordinary).has(key)
+      or (key == sentence.line.key(mark.span) and not sentence.exceptions.has(mark.span))
+  }
+
   claim every keys in @nestings {
     (old @nestings).has(keys) or has_nesting(sentence, keys.0, keys.1)
   }
@@ -49,6 +56,7 @@ fn Lexicon.learn(edit self, sentence: Sentence, mark: Mark) {
   // An exception says nothing about how the phrase is usually meant.
   vote = if sentence.exceptions.has(mark.span) { 0 } else { 1 }
   @votes.get_or_insert(key, Map()).get_or_insert(mark.label, 0) += vote
+  if vote > 0 { @ordinary.add(key) }
   @lengths.get_or_insert(sentence.line.words[mark.span.from].folded, [])
     .push_unique(mark.span.length())
   for outer in sentence.marks {
@@ -97,6 +105,8 @@ fn Lexicon.usual_label(self, key: Str) -> LabelId? {
   votes.map((label, count) => (label, count)).min_by(((_, count)) => -count)?.0
 }
 
+pub fn Lexicon.is_ordinary(self, key: Text) -> Bool { @ordinary.has(key) }
+
 // Whether these words are only a part of a longer labelled phrase, as "York" is of "New York". They
 // count in their own right once they've been labelled inside that phrase somewhere.
 pub fn Lexicon.is_mere_part(self, sentence: Sentence, span: Span) -> Bool {
@@ -117,15 +127,18 @@ pub spec fn Lexicon.describes(self, project: Project) -> Bool {
 
 spec fn Lexicon.has_only(self, project: Project) -> Bool {
   (every key, _ in @votes { is_labelled(project, key) })
+    and (every key in @ordinary { has_ordinary_label(project, key) })
     and every keys in @nestings { is_nested(project, keys.0, keys.1) }
 }
 
 spec fn Lexicon.has_learned(self, sentence: Sentence, mark: Mark) -> Bool {
-  @knows(sentence.line, mark.span) and every outer in sentence.marks {
-    if outer.span.surrounds(mark.span) {
-      @nestings.has((sentence.line.key(outer.span), sentence.line.key(mark.span)))
+  @knows(sentence.line, mark.span)
+    and (sentence.exceptions.has(mark.span) or @ordinary.has(sentence.line.key(mark.span)))
+    and every outer in sentence.marks {
+      if outer.span.surrounds(mark.span) {
+        @nestings.has((sentence.line.key(outer.span), sentence.line.key(mark.span)))
+      }
     }
-  }
 }
 
 pub spec fn Lexicon.knows(self, line: Line, span: Span) -> Bool {
@@ -140,6 +153,7 @@ spec fn Lexicon.has_length(self, word: Text, length: Size) -> Bool {
 
 spec fn Lexicon.includes(self, other: Lexicon) -> Bool {
   (every key, _ in other.votes { @votes.has(key) })
+    and (every key in other.ordinary { @ordinary.has(key) })
     and (every word, lengths in other.lengths {
       every length in lengths { @has_length(word, length) }
     })
@@ -149,6 +163,15 @@ spec fn Lexicon.includes(self, other: Lexicon) -> Bool {
 pub spec fn is_labelled(project: Project, key: Text) -> Bool {
   any sentence in project.sentences {
     any mark in sentence.marks { sentence.line.key(mark.span) == key }
+  }
+}
+
+// Whether this phrase has a label somewhere that isn't on purpose.
+pub spec fn has_ordinary_label(project: Project, key: Text) -> Bool {
+  any sentence in project.sentences {
+    any mark in sentence.marks {
+      sentence.line.key(mark.span) == key and not sentence.exceptions.has(mark.span)
+    }
   }
 }
 
@@ -201,6 +224,7 @@ pub spec fn Lexicon.lacks_nesting(self, sentence: Sentence, span: Span) -> Bool 
 // What the lexicon says about a sentence is what a search of the whole project would.
 pub proof fn Lexicon.agrees_with(self, project: Project, sentence: Sentence) {
   require @describes(project)
+  claim every key: Text { @is_ordinary(key) == has_ordinary_label(project, key) }
   claim every span: Span {
     @lacks_nesting(sentence, span) == is_only_a_part(span, sentence, project)
   }

@@ -1,5 +1,5 @@
 // Which known phrases to propose in a sentence.
-import ./lexicon { Lexicon, is_labelled, is_only_a_part, repeats_a_phrase }
+import ./lexicon { Lexicon, has_ordinary_label, is_labelled, is_only_a_part, repeats_a_phrase }
 import ./project { Project }
 import ./sentence { Mark, Sentence }
 import ./span { Span }
@@ -15,6 +15,7 @@ pub fn propose(sentence: Sentence, matches: [Mark], lexicon: Lexicon) -> List<Ma
       or sentence.declined.has(found.span)
       or sentence.label_of(found.span) is not none
       or lexicon.lacks_nesting(sentence, found.span)
+      or not lexicon.is_ordinary(sentence.line.key(found.span))
       or is_accounted_for(found, result)
   }
 
@@ -25,11 +26,18 @@ pub fn propose(sentence: Sentence, matches: [Mark], lexicon: Lexicon) -> List<Ma
       and sentence.label_of(proposal.span) is none
       and not sentence.declined.has(proposal.span)
       and not lexicon.lacks_nesting(sentence, proposal.span)
+      and lexicon.is_ordinary(sentence.line.key(proposal.span))
   }
 
   claim are_apart(result)
 
-  longest_first(matches.filter(found => is_open(sentence, found.span, lexicon)))
+  // A phrase that's only labelled on purpose drops out first, so that it's in no other's way.
+  longest_first(
+    matches.filter(
+      found => is_open(sentence, found.span, lexicon)
+        and lexicon.is_ordinary(sentence.line.key(found.span))
+    )
+  )
 }
 
 // What a sentence's proposals have to be, in terms of the project alone.
@@ -52,6 +60,7 @@ pub spec fn may_propose(span: Span, sentence: Sentence, project: Project) -> Boo
     and not sentence.declined.has(span)
     and (every mark in sentence.marks { mark.span != span and not mark.span.crosses(span) })
     and not is_only_a_part(span, sentence, project)
+    and has_ordinary_label(project, sentence.line.key(span))
 }
 
 // Whether the analyst has yet to decide about these words.

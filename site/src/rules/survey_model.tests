@@ -82,7 +82,8 @@ fn Model.crosses_a_label(self, run: Run) -> Bool {
 
 fn Model.may_propose(self, run: Run) -> Bool {
   is_decided = run.is_read or run.is_declined or run.label is not none
-  not is_decided and not @crosses_a_label(run) and not @is_mere_part(run)
+  is_only_on_purpose = @labelled.filter(it => it.text == run.text).all(it => it.is_exception)
+  not is_decided and not is_only_on_purpose and not @crosses_a_label(run) and not @is_mere_part(run)
 }
 
 fn Model.proposed(self) -> List<Run> {

@@ -123,3 +123,30 @@ test "Use everywhere and Remove everywhere reach the contexts that aren't showin
   tab.click("Export")
   expect downloaded(tab).count(`"label":"Place"`) == left
 }
+
+test "a phrase whose only label is on purpose isn't proposed, until it's compared again" {
+  tab = open_tab("/")
+  add_sentences(tab, ["Apple makes phones", "An apple a day", "She ate an apple"])
+  press_keys(tab, "3 enter enter")
+  open_consistency(tab)
+  tab.click("On purpose: Apple, Product")
+  tab.click("Label")
+  expect tab.is_visible("Sentence 3 of 3") and brackets(tab) == ""
+  tab.click("Phrases")
+  expect tab.texts(css("tbody tr > *")) == ["Apple", "Product", "1", "0"]
+  tab.click("Compare again: Apple, Product")
+  tab.click("Label")
+  expect brackets(tab) == "Product?"
+}
+
+test "a shorter phrase is proposed once the longer one is only labelled on purpose" {
+  tab = open_tab("/")
+  add_sentences(tab, ["Jordan River tours", "The Jordan River flows", "Swim the Jordan River"])
+  press_keys(tab, "shift+right 3 enter home right 2 enter")
+  expect selected(tab) == "Jordan River" and brackets(tab) == "Product?"
+  open_consistency(tab)
+  tab.click("On purpose: Jordan River, Product")
+  tab.click("Label")
+  press_keys(tab, "up down")
+  expect selected(tab) == "Jordan" and brackets(tab) == "Place?"
+}
