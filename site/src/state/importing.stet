@@ -44,6 +44,13 @@ pub action read_file(file: File) {
   }
 }
 
+// A file that's still being read is stopped too, or its text would be there the next time.
+pub fn cancel() {
+  read_file.stop()
+  @draft = ""
+  screens.close_dialog()
+}
+
 pub fn finish() {
   if @new_lines.is_empty() { return }
   var project = @base

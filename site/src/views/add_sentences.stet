@@ -40,7 +40,7 @@ pub view AddSentences() {
         >
           "Choose a file"
         </uploads.FileButton>
-        <button type="button" on.click={screens.close_dialog()}>"Cancel"</button>
+        <button type="button" on.click={importing.cancel()}>"Cancel"</button>
         <button class="primary" disabled={@new_count == 0}>
           "Add {@new_count.with_noun("sentence", "sentences")}"
         </button>

@@ -1,5 +1,5 @@
 import test_tabs { css, open_tab }
-import ../driving { brackets, downloaded, notice, press_keys }
+import ../driving { add_sentences, brackets, downloaded, notice, press_keys }
 
 with test_tabs
 
@@ -84,4 +84,14 @@ test "a file whose lines end in a bare return gives the sentences that the dialo
   tab.drop_files(field, ["mac.txt"])
   expect tab.value(field) == "one\ntwo\none"
   expect tab.is_visible("Add 2 sentences") and tab.is_visible("1 repeat will be skipped.")
+}
+
+test "Cancel throws a paste away, and Escape keeps it" {
+  tab = open_tab("/")
+  tab.paste(css("#sentence"), "wrong text")
+  cancels = each(true, false)
+  if cancels { tab.click("Cancel") } else { tab.press("escape") }
+  add_sentences(tab, ["Ada went home"])
+  expect tab.texts(css("#sentences .sentence")).join("|")
+    == if cancels { "Ada went home" } else { "wrong text|Ada went home" }
 }
