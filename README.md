@@ -20,6 +20,7 @@ your labels their names and keys under **Edit labels**.
 | A label's letter or digit | Labels the selection, even with Shift still down |
 | Space, Shift+Space | Accepts a proposal, or all that are showing |
 | Backspace | Declines a proposal, or takes a label off |
+| ↑ ↓ | Opens the previous or next sentence, or result of a search |
 | Enter | Marks the sentence as read, and opens the next unread one. It accepts nothing |
 | Ctrl+Z, Ctrl+K, ? | Undoes, finds a command, and lists every key |
 

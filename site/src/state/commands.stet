@@ -6,6 +6,7 @@ import ../rules/selection { Step }
 import ./editor
 import ./importing
 import ./screens { Dialog, Screen }
+import ./search
 import ./workspace
 
 pub type Action =
@@ -135,8 +136,8 @@ pub fn run(wanted: Action) {
     :extend(step) => editor.extend(step)
     :next_phrase => editor.select_next_phrase()
     :previous_phrase => editor.select_previous_phrase()
-    :next_sentence => workspace.open(editor.place + 1)
-    :previous_sentence => workspace.open(editor.place - 1)
+    :next_sentence => search.open_next()
+    :previous_sentence => search.open_previous()
     :accept => editor.accept_proposal()
     :accept_all => editor.accept_all_proposals()
     :remove => editor.remove_phrase()

@@ -1,23 +1,15 @@
 // All the sentences, with how far the analyst has got through them.
 import icons { Icon }
-import text_search
 import ../state/editor
 import ../state/importing
 import ../state/screens
+import ../state/search
 import ../state/workspace
 import ./excerpt { Excerpt }
 
 pub view SentenceList() {
-  var search = ""
-
   live total = workspace.project.sentences.size
   live read_count = workspace.project.sentences.count(it => it.is_read)
-  live found = List
-    .filled_by(@total, at => at)
-    .filter(
-      at => @search.is_blank()
-        or text_search.contains(workspace.project.sentences[at].line.text, @search.trim())
-    )
 
   task follow_open_sentence {
     restart on editor.place
@@ -38,16 +30,17 @@ pub view SentenceList() {
       type="search"
       aria-label="Find a sentence"
       placeholder="Find a sentence"
-      value={edit @search}
-      on.keydown.enter={if @found.first() is some(at) { open(at) }}
+      value={search.text}
+      on.input={search.set_text(value)}
+      on.keydown.enter={if search.found.first() is some(at) { open(at) }}
       on.keydown.escape={
-        @search = ""
+        search.set_text("")
         screens.focus_sentence()
       }
     />
-    if @found.is_empty() { <p class="muted">"No sentence has those words."</p> }
+    if search.found.is_empty() { <p class="muted">"No sentence has those words."</p> }
     <ol id="sentences">
-      for at in @found row_height 60 { <Row at={at}/> }
+      for at in search.found row_height 60 { <Row at={at}/> }
     </ol>
   </aside>
 }

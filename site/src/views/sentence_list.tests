@@ -1,4 +1,4 @@
-import test_tabs { css, open_tab }
+import test_tabs { BrowserTab, css, open_tab }
 
 with test_tabs
 
@@ -28,4 +28,38 @@ test "a word is tinted by its innermost label" {
   tab.type("Find a sentence", "I read the")
   expect tab.texts(css("#sentences [title=Place]")) == ["New", "York"]
   expect tab.texts(css("#sentences [title=Product]")) == ["Times", "Kindle"]
+}
+
+// The number of the sentence that's open after each key.
+fn visited(tab: BrowserTab, keys: Str) -> Text {
+  var numbers = List<Text>()
+  for key in keys.words() {
+    tab.press(key)
+    numbers.push(tab.texts(css(".stage h2"))[0].words().list()[1])
+  }
+
+  numbers.join(" ")
+}
+
+test "the up and down arrows keep to a search's results, until it's cleared" {
+  tab = open_tab("/")
+  tab.type("Find a sentence", "reykjavik")
+  expect visited(tab, "enter down down up up / escape down") == "10 12 12 10 10 10 10 11"
+}
+
+test "from any sentence the arrows go to the nearest result, and Enter ignores the search" {
+  tab = open_tab("/")
+  tab.type("Find a sentence", "kindle")
+  tab.focus(css("#sentence"))
+  expect visited(tab, "up enter down enter down") == "5 7 9 10 11"
+}
+
+test "the arrows stay put if nothing is found, and a search ends with its screen" {
+  tab = open_tab("/")
+  tab.type("Find a sentence", "zebra")
+  tab.focus(css("#sentence"))
+  expect visited(tab, "down up") == "7 7"
+  tab.click("Export")
+  tab.click("Label")
+  expect tab.value("Find a sentence") == "" and visited(tab, "down") == "8"
 }
