@@ -98,7 +98,7 @@ sentence which isn't there.
   still opens the next unread sentence.
 - A damaged save or backup is refused whole. The warning about a refused save has a button that
   downloads its text exactly as it was stored. Export has the same button for as long as that text is
-  set aside, which outlasts more work and a reload.
+  set aside, which outlasts more work and a reload. If there are several, each has its button.
 - A held key or a double click accepts, removes, finishes or deletes only once.
 - Where Shift and a digit type one of the page's own keys, such as "/" on a German keyboard, they
   do that and don't label.

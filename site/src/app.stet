@@ -7,6 +7,7 @@ import ./state/commands
 import ./state/screens
 import ./state/workspace
 import ./views/add_sentences { AddSentences }
+import ./views/backup { RefusedSaveButton }
 import ./views/consistency { ConsistencyScreen }
 import ./views/edit_labels { EditLabels }
 import ./views/exporting { ExportScreen }
@@ -54,8 +55,9 @@ view SaveWarning() {
       "This browser couldn’t save your latest work. Download a backup from Export before you leave."
     </p>
   } else if workspace.is_save_unreadable {
-    <p class="alert warning" role="alert">
+    <p class="alert warning row" role="alert">
       "Your saved work couldn’t be read, so this is the sample."
+      <RefusedSaveButton/>
     </p>
   }
 }

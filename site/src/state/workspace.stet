@@ -27,6 +27,9 @@ live store = storage.slot(
   on.outside_change: take_outside_change(),
 )
 
+// The slot reports only the changes that it can read.
+live other_tabs = storage.watch(storage_key, on.outside_change: catch_up())
+
 var version = stored_version()
 var history = undo.History<Version>.new(max_steps: 200)
 var wanted_cursor = Cursor {}
@@ -37,6 +40,9 @@ var known_save = stored_text()
 // Whether this tab and another have each made changes that the other lacks. It lasts until a
 // reload.
 pub var has_diverged = false
+
+// The saves that couldn't be read, exactly as they were stored, with the latest first.
+pub var refused_saves = find_refused_saves()
 
 pub live project = @version.project
 pub live survey = Survey(@project)
@@ -69,7 +75,12 @@ fn take_outside_change() {
 task catch_up_on_waking {
   run while tab.visible
 
+  catch_up()
+}
+
+fn catch_up() {
   @store.read_again()
+  @refused_saves = find_refused_saves()
 }
 
 task guard_unsaved_work {
@@ -86,6 +97,19 @@ fn save() {
 }
 
 fn stored_text() -> Text? { Storage.get(:unsent, storage_key) }
+
+// The slot leaves a refused text where it is until the next save. It then sets it aside under
+// "project.unread", or if that's taken, under "project.unread.2" and so on.
+fn find_refused_saves() -> List<Text> {
+  keys = Storage.keys(:unsent).filter(key => key.starts_with("{storage_key}.unread"))
+  var texts = List<Text>()
+  if @store.is_unreadable and stored_text() is some(text) { texts.push(text) }
+  for key in reverse keys.sorted_by(it => (it.size, it[..])) {
+    if Storage.get(:unsent, key) is some(text) { texts.push_unique(text) }
+  }
+
+  texts
+}
 
 // The sentence that a cursor was in may since have been deleted or replaced.
 fn Cursor.kept_within(self, project: Project) -> Cursor {

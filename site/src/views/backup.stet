@@ -5,6 +5,7 @@ import uploads
 import widgets/toasts
 import ../rules/saved { Saved, restored_from }
 import ../state/asking { confirm_loss }
+import ../state/screens
 import ../state/workspace
 
 pub view Backup() {
@@ -14,6 +15,7 @@ pub view Backup() {
       <p>"Your work is saved only in this browser. A backup has all of it, to keep or to move."</p>
     </hgroup>
     <button class="end" on.click={download()}>"Download a backup"</button>
+    for age in 0..workspace.refused_saves.size { <RefusedSaveButton age={age}/> }
     <uploads.FileButton
       accept=".json"
       multiple={false}
@@ -22,6 +24,20 @@ pub view Backup() {
       "Restore a backup"
     </uploads.FileButton>
   </section>
+}
+
+// The latest one's age is 0.
+pub view RefusedSaveButton(age: Int = 0) {
+  text = workspace.refused_saves.get(age) else return
+
+  <button
+    on.click={
+      Files.download(File([text], "labeller-refused-save.txt"))
+      screens.focus_sentence()
+    }
+  >
+    if age == 0 { "Download the refused save" } else { "Download older refused save {age}" }
+  </button>
 }
 
 fn download() {

@@ -28,3 +28,73 @@ test "a file that isn't a backup changes nothing" {
   expect tab.is_visible("That isn’t a backup from this page, or it’s damaged.")
   expect tab.is_visible("13 phrases in 14 sentences")
 }
+
+const refused_button = "Download the refused save"
+
+fn refused_file(tab: BrowserTab, within: Str) -> List<u8> {
+  earlier = tab.downloads().size
+  tab.click(css("{within} button", text: refused_button))
+  tab.downloads()[earlier].body
+}
+
+test "a refused save is downloaded as it was stored, also after more work and a reload" {
+  set_time_limit(120s)
+  cut_word = `{ "labels": [], "sentences": [{"text": "Zoë 🚚", "declined": [[0, 1]]}] }`
+  damaged = each("garbled", "", "\u{feff} é\r\n\u{0}", cut_word)
+  tab = open_tab("/")
+  tab.store(:unsent, "project", damaged)
+  tab.reload()
+  expect refused_file(tab, ".alert") == damaged.bytes
+  tab.press("space")
+  tab.click("Export")
+  expect refused_file(tab, "main") == damaged.bytes
+  tab.reload()
+  expect brackets(tab) == "Person Product? Product? Place?" and tab.count(css(".alert")) == 0
+  tab.click("Export")
+  expect refused_file(tab, "main") == damaged.bytes
+}
+
+test "Export offers no refused save at first, and then each one, with the latest first" {
+  set_time_limit(120s)
+  tab = open_tab("/")
+  tab.press("space")
+  tab.click("Export")
+  expect not tab.is_visible(refused_button)
+  for damaged in ["first", "second"] {
+    tab.store(:unsent, "project", damaged)
+    expect refused_file(tab, "main") == damaged.bytes
+  }
+
+  tab.reload()
+  tab.press("space")
+  tab.store(:unsent, "project", "third")
+  tab.reload()
+  expect refused_file(tab, ".alert") == "third".bytes
+  tab.press("space")
+  tab.reload()
+  tab.click("Export")
+  expect refused_file(tab, "main") == "third".bytes
+  tab.click("Download older refused save 1")
+  expect tab.downloads().last()?.text() == "second"
+}
+
+test "a refused save is in reach when there's no room to set it aside" {
+  tab = open_tab("/")
+  tab.store(:unsent, "project", "garbled")
+  tab.reload()
+  tab.set_storage_full(true)
+  tab.press("space")
+  tab.click("Export")
+  expect tab.has_text(css(".alert"), "couldn’t save")
+    and refused_file(tab, "main") == "garbled".bytes
+}
+
+test "a tab offers the save that another has set aside" {
+  (first, second) = (open_tab("/"), open_tab("/"))
+  first.click("Export")
+  expect not first.is_visible(refused_button)
+  second.store(:unsent, "project", "garbled", is_heard: false)
+  second.reload()
+  second.press("space")
+  expect refused_file(first, "main") == "garbled".bytes
+}
