@@ -39,8 +39,9 @@ your labels their names and keys under **Edit labels**.
 | No label is lost by accident | A decision takes a label off only by relabelling or declining that phrase, or by deleting that label, and leaves other sentences as they were. Adding or deleting a sentence changes no other, and editing a label changes none. Settling a phrase changes labels only where it's compared, and only to the one chosen | That the page passes the right sentence and phrase |
 | "Use everywhere" and "Remove everywhere" skip no place | After "Use everywhere", each compared place that was found has the label, unless it would partly overlap another there. After "Remove everywhere", none has a label | Finding the places, that the page passes them all, and the counts that it reports |
 | Selections snap to whole words | Words are in order, and never cut a code point | Where words end. That an accented letter or a joined emoji stays whole, on drawn texts and on every four-character mix of stray accents and joiners |
+| The open sentence reads as the list does | Nothing | Its order at three widths, and that each bracket is under just its own words, on drawn mixes of Latin, Hebrew, Arabic, numbers and signs |
 | Phrases match whatever their case | Nothing | Every letter that has a case, and every four-character mix of apostrophes and the letters that split at one |
-| Proposals prefer the longest known phrase | Only phrases with a label somewhere that isn't "on purpose" are proposed. Proposals never overlap each other, cross a label, offer a place that's already labelled or declined, appear in a read sentence, or lie inside a labelled phrase that they've never been labelled in. Any other run of words that repeats such a phrase is proposed, or gives way to an overlapping proposal that's at least as long | Which words count as the same, which label is proposed, and which of two equal rivals wins |
+| Proposals prefer the longest known phrase | Only phrases with a label somewhere that isn't "on purpose" are proposed. Proposals never overlap each other, cross a label, offer a place that's already labelled or declined, appear in a read sentence, or lie inside a labelled phrase that they've never been labelled in. Any other run of words that repeats a phrase with such a label is proposed, or gives way to an overlapping proposal that's at least as long | Which words count as the same, which label is proposed, and which of two equal rivals wins |
 | Proposals stay out of the export until accepted | A sentence gains a label only when that label is asked for, and its exported positions and tags are those of its labelled phrases and no others | That only labelling, accepting or settling a phrase asks for one |
 | Every exported position picks out exactly the marked text | In each of the three units, slicing a line's text at its positions gives the marked phrase, and the line's JSON reads back unchanged | That a sentence's JSON has no line break in it |
 | Tags show where each phrase begins and continues | Each word has its line. Its tag names every labelled phrase over it from the outside in, or just the outermost, or is O if there's none. A phrase has B on its first word and I on the rest, at the same level in each | Parsing the text back, which needs words and names to hold no separator |
@@ -81,7 +82,9 @@ sentence which isn't there.
   it mixes, and also when it wraps. A selection or a bracket covers exactly its own words, in several
   pieces if need be. A bracket is named once, under its first piece with room, or else its widest.
   The arrows go through the words in the text's own order, and the sentence's direction, which is
-  that of its first letter, decides which arrow goes forward. Drawing changes no word, label or export.
+  that of its first letter, decides which goes forward. Drawing changes no word, label or export.
+- A context lines its phrase up between what comes before and after it, so each of those three parts
+  is ordered by itself.
 - Neither the list nor the open sentence obeys invisible direction controls, so text that relies on
   them may be drawn in another order than where it came from.
 - Characters that can't be seen, such as soft hyphens and direction marks, are never words, and are
@@ -112,7 +115,8 @@ sentence which isn't there.
 ## The code
 
 site/src/rules has the types, functions and claims, with no vars or views. Start at sentence.stet.
-site/src/state has the vars and what changes them, and site/src/views draws them.
+site/src/state has the vars and what changes them, and site/src/views draws them. The browser lays
+out the open sentence, and views/words.stet measures it to place the brackets.
 
 The page uses Stet's look, icons, tabs, dialogs, toasts, tooltips, shortcuts, uploads, data table and
 code view. The contexts of a phrase aren't a data table, since they're lines of text with nothing

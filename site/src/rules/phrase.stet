@@ -61,13 +61,17 @@ pub fn Phrase.treat_alike(self, edit project: Project, label: LabelId?) -> Outco
 
   // No place is skipped, so long as the label is one of the project's.
   spec is_possible = if label is some(id) { (old project).labels.has(id) } else { true }
-  claim if is_possible { every place in @occurrences { place.is_settled(project, label) } }
+  claim if is_possible {
+    every place in @occurrences { place.is_settled(project, label) }
+  }
 
   var outcome = Outcome {}
   for done, it in @occurrences {
     invariant @spares_the_rest(old project, project, label)
     invariant identical(project.labels, (old project).labels)
-    invariant if is_possible { every place in @occurrences[..done] { place.is_settled(project, label) } }
+    invariant if is_possible {
+      every place in @occurrences[..done] { place.is_settled(project, label) }
+    }
 
     if not it.is_compared() or project.sentences[it.sentence].label_of(it.span) == label {
       continue

@@ -16,6 +16,7 @@ pub view Words(line: Line, brackets: [Bracket]) {
   // Where a first tap left the cursor, while a second may still finish its phrase.
   var first_tap: Cursor? = none
 
+  // These are measured from the screen, in pixels. A word's padding makes room for its name.
   var frame: HTMLElement? = none
   var line_width = 0.0
   var name_widths = Map<Span, F64>()

@@ -1,6 +1,6 @@
 import json
 import random
-import test_tabs { BoundingBox, BrowserTab, css, open_blank_tab, open_tab, wait }
+import test_tabs { BoundingBox, BrowserTab, css, open_blank_tab, open_tab }
 import ../driving { add_sentences, brackets, downloaded, press_keys, selected }
 import ../rules/helpers { mark, person, product, project_of }
 import ../rules/project { Project }
