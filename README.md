@@ -31,6 +31,36 @@ your labels their names and keys under **Edit labels**.
   writes one B, I or O tag for each word, where nested phrases are joined, as in
   `I-Product|B-Place`, unless you choose to keep only the outermost. Backups are there too.
 
+## Bringing in labelled sentences
+
+**Add sentences** also reads the positions export, pasted or from a file. It doesn't read tags.
+
+    {"text":"Ada went home","entities":[{"start":0,"end":3,"label":"Person","text":"Ada"}]}
+
+- **Records.** A line that begins with `{` and `"`, spaces aside, is a record, and any other is a
+  plain sentence. A record's text is kept exactly, and with no "entities" it's a plain sentence.
+  Other fields are ignored. A record is refused if it's malformed, or its text has no words or has a
+  line ending. A malformed entity costs only itself.
+- **Positions.** An entity fits if it runs from the start of a word to the end of that word or a later
+  one, and picks out its own "text", if it has one. One that doesn't fit is left out, never moved.
+- **The unit.** Until you choose one, it's the one in which most entities fit, with ties going to
+  characters, then UTF-16. **This guess can be wrong,** above all when entities have no "text": after
+  an emoji or an accent, the same numbers can fit other words in another unit.
+- **Names.** A name means your label of exactly that name, with space and underscore alike. For any
+  other, choose a new label, one of yours, or leaving it out. It starts as a new label, or as left out
+  if the name isn't allowed or the keys have run out. A label is made only if an entity of it is taken.
+- **Your work wins.** A record with exactly the text of a sentence that you're keeping, or of an
+  earlier line, adds to that sentence, and leaves its read mark alone. Lines and entities go in order.
+  An entity with the same words and label as one there is "already there". Otherwise it's left out if
+  it would partly overlap a label, or those very words have another label, were declined or are "on
+  purpose". Unless you replace your sentences, no label or decision of yours is changed or removed.
+- **Read marks.** New sentences from records arrive read, unless you untick "Mark them as read". Plain
+  sentences arrive unread.
+- **Before you add,** the dialog counts what will happen, and lists each refused record and each entity
+  left out, with its line and the reason. One Undo takes it all back, new labels included.
+
+An export that's brought into an empty project, in its own unit, exports again as the same file.
+
 ## The rules that it keeps
 
 | Rule | Proved | Only tested |
