@@ -155,6 +155,6 @@ fn is_shared_japanese_letter(c: Char) -> Bool {
   c is 'ー' | 'ｰ' | 'ﾞ' | 'ﾟ' | '〆' | '〼' | '〱'..='〵'
 }
 
-fn is_gap(c: Char) -> Bool {
+pub fn is_gap(c: Char) -> Bool {
   c is '\u{200b}' | '\u{feff}' or unicode.category(c).label is "Zs" | "Zl" | "Zp" | "Cc"
 }

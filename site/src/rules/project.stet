@@ -52,7 +52,7 @@ pub fn lines_with_words(pasted: Str) -> List<Str> {
   unicode.split_where(pasted.trim_prefix("\u{feff}"), ends_line).filter(has_words)
 }
 
-fn ends_line(c: Char) -> Bool { c is '\n' | '\r' | '\u{2028}' | '\u{2029}' }
+pub fn ends_line(c: Char) -> Bool { c is '\n' | '\r' | '\u{2028}' | '\u{2029}' }
 
 pub fn Project.decide(edit self, at: Size, decision: Decision) {
   require at < @sentences.size

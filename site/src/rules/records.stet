@@ -1,0 +1,100 @@
+// Reads a paste, whose lines are plain sentences or records like those of the positions export.
+import json
+import unicode
+import ./line { has_words, is_gap }
+import ./project { ends_line }
+
+// An entity as it was given, which may or may not fit its text.
+pub data Given { start: Int, end: Int, label: Text, text: Text? = none }
+
+// `entities` is none if the record has no such field, and one of them is none if it's malformed.
+pub data Record { text: Text, entities: List<Given?>? }
+
+pub type Refusal = not_json | no_text | no_list | no_words | line_ending
+pub type Content = plain(Text) | record(Record) | refused(Refusal)
+
+// `number` counts from 1, and counts blank lines.
+pub data PastedLine { number: Int, content: Content }
+
+pub fn read_paste(pasted: Str) -> List<PastedLine> {
+  var read = List<PastedLine>()
+  for at, line in lines_of(pasted) {
+    if begins_record(line) {
+      read.push(PastedLine { number: at + 1, content: read_record(line) })
+    } else if has_words(line) {
+      read.push(PastedLine { number: at + 1, content: :plain(line) })
+    }
+  }
+
+  read
+}
+
+// JSON needn't escape Unicode's separators, and cutting a record at one would make a sentence of
+// its tail.
+fn lines_of(pasted: Str) -> List<Text> {
+  var lines = List<Text>()
+  for line in pasted.trim_prefix("\u{feff}").replace("\r\n", "\n").replace("\r", "\n").split('\n') {
+    parts = unicode.split_where(line, ends_line)
+    if parts.size > 1 and begins_record(line) and parsed(line) is not none {
+      lines.push(line)
+    } else {
+      for part in parts { lines.push(part) }
+    }
+  }
+
+  lines
+}
+
+fn begins_record(line: Str) -> Bool {
+  rest = unicode.trim_where(line, is_gap).strip_prefix("\{") else return false
+  unicode.trim_where(rest, is_gap).starts_with("\"")
+}
+
+// A repeated name or deep nesting mustn't cost the record, if it's in a field that's ignored.
+fn parsed(line: Str) -> json.Doc? {
+  options = json.Options { allow_duplicates: true, keep_deeper_raw: true }
+  json.parse_with(unicode.trim_where(line, is_gap), options) catch _ { none }
+}
+
+fn read_record(line: Str) -> Content {
+  doc = parsed(line) else return :refused(:not_json)
+  text = text_field(doc.root(), "text") else return :refused(:no_text)
+  if not has_words(text) { return :refused(:no_words) }
+  if text.char_list().any(ends_line) { return :refused(:line_ending) }
+  if doc.root().get("entities") is none { return :record(Record { text, entities: none }) }
+  items = field(doc.root(), "entities")?.as_list() else return :refused(:no_list)
+  :record(Record { text, entities: items.map(read_entity) })
+}
+
+fn read_entity(node: json.Node) -> Given? {
+  Given {
+    start: try whole_field(node, "start"),
+    end: try whole_field(node, "end"),
+    label: try text_field(node, "label"),
+    text: if node.get("text") is none { none } else { try text_field(node, "text") },
+  }
+}
+
+// This is none for a field that's given twice, since there's no telling which was meant.
+fn field(node: json.Node, name: Str) -> json.Node? {
+  var count = 0
+  for member in try node.as_object() {
+    if member.name == name { count += 1 }
+  }
+
+  if count == 1 { node.at(name) } else { none }
+}
+
+// Half a surrogate pair would be read as U+FFFD, so that text couldn't be kept exactly.
+fn text_field(node: json.Node, name: Str) -> Text? {
+  value = try field(node, name)
+  text = try value.as_text()
+  if text.contains("\u{fffd}") and json.has_lone_surrogate(value.json()) { none } else { text }
+}
+
+// Some tools write 4 as 4.0.
+fn whole_field(node: json.Node, name: Str) -> Int? {
+  value = try field(node, name)
+  if value.value() is not :number(_) { return none }
+  value.decimal(Int.min_value(), Int.max_value(), 0) catch _ { none }
+}
