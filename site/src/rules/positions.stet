@@ -57,7 +57,7 @@ fn entity_of(line: Line, span: Span, label: Str, unit: Unit) -> Entity {
   Entity { start, end: start + unit.length_of(phrase), label, text: phrase }
 }
 
-fn Unit.length_of(self, text: Str) -> Int {
+pub fn Unit.length_of(self, text: Str) -> Int {
   match self {
     :code_points => text.char_count()
     :utf16 => text.utf16_size()
