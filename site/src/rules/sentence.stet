@@ -35,6 +35,10 @@ pub type Decision =
   | set_read(Bool)
   | drop_label(LabelId)
 
+// What stands in the way of a label that's brought in from elsewhere.
+pub type Obstacle = overlap(Mark) | other_label(LabelId) | declined | on_purpose(Span)
+pub type Meeting = free | already_there | blocked(Obstacle)
+
 pub fn Sentence.new(text: Str) -> Sentence {
   claim result.line.text == text and result.marks.is_empty() and not result.is_read
   claim result.declined.is_empty() and result.exceptions.is_empty()
@@ -59,6 +63,25 @@ pub fn Sentence.can_mark(self, span: Span) -> Bool {
     == (span.to <= @line.words.size and every mark in @marks { not mark.span.crosses(span) })
 
   span.to <= @line.words.size and @crossed_by(span) is none
+}
+
+// Whether a label from elsewhere can be added without undoing anything that she has decided.
+pub fn Sentence.meet(self, mark: Mark) -> Meeting {
+  claim (result is :already_there) == @marks.has(mark)
+  claim (result is :free)
+    == (not @declined.has(mark.span)
+      and (every it in @marks { it.span != mark.span and not it.span.crosses(mark.span) })
+      and (every span in @exceptions { is_treated_alike(span, @marks, @marks + [mark]) }))
+
+  if @marks.has(mark) { return :already_there }
+  if @crossed_by(mark.span) is some(other) { return :blocked(:overlap(other)) }
+  if @label_of(mark.span) is some(other) { return :blocked(:other_label(other)) }
+  if @declined.has(mark.span) { return :blocked(:declined) }
+
+  // An exception ends when its phrase is treated another way, as by labelling a part of it.
+  after = @marks + [mark]
+  changed = @exceptions.first_where(span => treatment_by(after, span) != treatment_by(@marks, span))
+  if changed is some(span) { :blocked(:on_purpose(span)) } else { :free }
 }
 
 pub fn in_reading_order(marks: [Mark]) -> List<Mark> { marks.sorted_by(mark => mark.span.order()) }
