@@ -79,10 +79,9 @@ fn Ruler.cuts_word(self, position: Int) -> Bool {
 pub fn likeliest_unit(lines: [PastedLine]) -> Unit {
   var counts = Unit.all.map(_ => 0)
   for pasted in lines {
-    :record(record) = pasted.content else continue
-    entities = record.entities else continue
+    entities = pasted.entities()
     if entities.is_empty() { continue }
-    line = Line(record.text)
+    line = Line(pasted.text() else continue)
     for at, unit in Unit.all {
       ruler = Ruler(line, unit)
       counts[at] += entities.count(it => it is some(given) and ruler.fit(given) is :fits(_))

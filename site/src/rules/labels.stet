@@ -21,7 +21,9 @@ pub data Label { key id: LabelId, name: LabelName, shortcut: LabelKey, color: Co
 pub type Clash = name_taken(by: Text) | key_taken(by: Text)
 
 // How the label is written in a tag such as B-Job_title.
-pub fn Label.tag(self) -> Text { @name.replace(" ", "_") }
+pub fn Label.tag(self) -> Text { tag_of(@name) }
+
+pub fn tag_of(name: Str) -> Text { name.replace(" ", "_") }
 
 pub type Labels { pub readonly all: List<Label> }
   // No key stands for two labels, and no two labels have the same tag in an export.

@@ -16,6 +16,19 @@ pub type Content = plain(Text) | record(Record) | refused(Refusal)
 // `number` counts from 1, and counts blank lines.
 pub data PastedLine { number: Int, content: Content }
 
+// The line's sentence, unless it was refused.
+pub fn PastedLine.text(self) -> Str? {
+  match @content {
+    :plain(text) => text
+    :record(record) => record.text
+    :refused(_) => none
+  }
+}
+
+pub fn PastedLine.entities(self) -> [Given?] {
+  if @content is :record(record) and record.entities is some(entities) { entities } else { [] }
+}
+
 pub fn read_paste(pasted: Str) -> List<PastedLine> {
   var read = List<PastedLine>()
   for at, line in lines_of(pasted) {
