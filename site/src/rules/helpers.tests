@@ -1,3 +1,4 @@
+import json
 import ./labels { Label, LabelId }
 import ./project { Project }
 import ./sentence { Mark }
@@ -72,4 +73,12 @@ pub fn generated_project(samples: [SampleSentence]) -> Project {
 pub fn texts_of(pieces: [Str], count: Int) -> List<Text> {
   if count == 0 { return [""] }
   texts_of(pieces, count - 1).flat_map(start => pieces.map(piece => "{start}{piece}"))
+}
+
+// A line of JSON, whose entities are each a label's name, a start and an end.
+pub fn record(text: Str, entities: [(Str, Int, Int)]) -> Text {
+  written = entities.map(
+    ((label, start, end)) => json.fill(`{"start":?,"end":?,"label":?}`, start, end, label)
+  )
+  `{"text":` + json.quote(text) + `,"entities":[` + written.join(",") + `]}`
 }

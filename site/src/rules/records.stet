@@ -25,6 +25,11 @@ pub fn PastedLine.text(self) -> Str? {
   }
 }
 
+// An empty list of entities counts, since it says that the sentence has nothing to label.
+pub fn PastedLine.is_labelled(self) -> Bool {
+  @content is :record(record) and record.entities is not none
+}
+
 pub fn PastedLine.entities(self) -> [Given?] {
   if @content is :record(record) and record.entities is some(entities) { entities } else { [] }
 }
