@@ -7,9 +7,16 @@ pub fn press_keys(tab: BrowserTab, keys: Str) {
 
 // The first paste replaces the sample.
 pub fn add_sentences(tab: BrowserTab, sentences: [Str]) {
-  tab.paste(css("#sentence"), sentences.join("\n"))
-  tab.click(css("dialog .primary"))
+  paste(tab, sentences)
+  add(tab)
 }
+
+pub fn paste(tab: BrowserTab, lines: [Str]) { tab.paste(css("#sentence"), lines.join("\n")) }
+
+pub fn add(tab: BrowserTab) { tab.click(css("dialog .primary")) }
+
+// New sentences, hers that gain labels, and the entities taken, already there and left out.
+pub fn counts(tab: BrowserTab) -> Text { tab.texts(css(".counts strong")).join(" ") }
 
 pub fn selected(tab: BrowserTab) -> Text { tab.texts(css(".word.selected .text")).join(" ") }
 

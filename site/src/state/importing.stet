@@ -1,12 +1,21 @@
 // Sentences on their way into the project.
 import widgets/toasts
+import ../rules/fitting { likeliest_unit }
+import ../rules/intake { Choices, Intake }
+import ../rules/naming { other_names }
+import ../rules/positions { Unit }
 import ../rules/project { Project }
+import ../rules/records { read_paste }
 import ../rules/sample { has_sample_sentences }
 import ./screens
 import ./workspace
 
 // This outlasts the dialog, so that a stray Escape doesn't lose a long paste.
 pub var draft = ""
+
+// Her choices about the draft's records last as long as it does.
+pub var chosen_unit: Unit? = none
+pub var marks_read = true
 
 // The tick for replacing is given for one project, and comes off if another tab changes that.
 var to_replace: Project? = none
@@ -15,7 +24,17 @@ pub live replaces = @to_replace == workspace.project
 // The project that the draft would be added to.
 live base = if @replaces { workspace.project.without_sentences() } else { workspace.project }
 
-pub live new_lines = @base.new_lines(@draft)
+pub live lines = read_paste(@draft)
+pub live has_records = @lines.any(line => line.content is not :plain(_))
+pub live unit = @chosen_unit else likeliest_unit(@lines)
+pub live others = other_names(@lines, @base.labels, Map())
+pub live intake = Intake(@base, @lines, Choices { unit: @unit, others: @others, marks_read: @marks_read })
+pub live counts = @intake.counts(@base)
+
+// Plain sentences can be counted without finding their words, which keeps typing quick.
+pub live new_count = if @has_records { @counts.new_sentences } else { @base.new_lines(@draft).size }
+pub live repeat_count = if @has_records { @intake.repeat_count } else { @lines.size - @new_count }
+pub live can_add = @new_count > 0 or (@has_records and @counts.taken > 0)
 pub live is_sample = has_sample_sentences(workspace.project)
 
 pub fn begin() {
@@ -25,13 +44,17 @@ pub fn begin() {
 
 pub fn set_draft(text: Str) { @draft = text }
 
+pub fn choose_unit(wanted: Unit) { @chosen_unit = wanted }
+
+pub fn set_marks_read(is_wanted: Bool) { @marks_read = is_wanted }
+
 pub fn set_replaces(is_wanted: Bool) {
   @to_replace = if is_wanted { workspace.project } else { none }
 }
 
 pub fn add_to_draft(text: Str) {
-  lines = text.trim_prefix("\u{feff}")
-  @draft = if @draft.is_empty() { lines } else { "{@draft}\n{lines}" }
+  added = text.trim_prefix("\u{feff}")
+  @draft = if @draft.is_empty() { added } else { "{@draft}\n{added}" }
 }
 
 pub action read_file(file: File) {
@@ -47,18 +70,22 @@ pub action read_file(file: File) {
 // A file that's still being read is stopped too, or its text would be there the next time.
 pub fn cancel() {
   read_file.stop()
-  @draft = ""
+  forget_draft()
   screens.close_dialog()
 }
 
 pub fn finish() {
-  if @new_lines.is_empty() { return }
-  var project = @base
-  first_new = project.sentences.size
-  for line in @new_lines { project.add_sentence(line) }
-  workspace.commit(project)
-  workspace.open(first_new)
-  @draft = ""
+  if not @can_add { return }
+  first_changed = if @new_count > 0 { @base.sentences.size } else { @counts.gaining[0] }
+  workspace.commit(@intake.project)
+  forget_draft()
+  workspace.open(first_changed)
   screens.show(:label)
   screens.close_dialog()
+}
+
+fn forget_draft() {
+  @draft = ""
+  @chosen_unit = none
+  @marks_read = true
 }

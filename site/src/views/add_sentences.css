@@ -1,2 +1,3 @@
 textarea { height: 14rem; field-sizing: fixed; font: 1rem / 1.5 var(--font-text) }
 .tally { font-size: 0.85rem }
+.has-records textarea { height: 6rem }

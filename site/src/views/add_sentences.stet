@@ -1,17 +1,14 @@
 // The dialog that takes pasted sentences, or a text file of them.
 import uploads
 import widgets/dialog
-import ../rules/project { lines_with_words }
 import ../state/importing
 import ../state/screens
 import ../state/workspace
+import ./record_choices { RecordChoices }
 
 pub view AddSentences() {
-  live new_count = importing.new_lines.size
-  live repeat_count = lines_with_words(importing.draft).size - @new_count
-
   <dialog.Dialog class="roomy" aria-label="New sentences" on.close={screens.close_dialog()}>
-    <form on.submit={importing.finish()}>
+    <form class.has-records={importing.has_records} on.submit={importing.finish()}>
       <h2>"Add sentences"</h2>
       <uploads.DropZone on.files={for file in value { importing.read_file(file) }}>
         <label>
@@ -25,24 +22,29 @@ pub view AddSentences() {
         </label>
       </uploads.DropZone>
       <p class="muted tally">
-        if @repeat_count > 0 {
-          "{@repeat_count.with_noun("repeat", "repeats")} will be skipped."
+        if importing.repeat_count > 0 {
+          "{importing.repeat_count.with_noun("repeat", "repeats")} will be skipped."
         } else {
           "Paste them here, or drop a text file. They never leave this browser."
         }
       </p>
       <ReplaceChoice/>
+      if importing.has_records { <RecordChoices/> }
       <footer>
         <uploads.FileButton
           class="ghost"
-          accept=".txt,text/plain"
+          accept=".txt,.jsonl,text/plain"
           on.files={for file in value { importing.read_file(file) }}
         >
           "Choose a file"
         </uploads.FileButton>
         <button type="button" on.click={importing.cancel()}>"Cancel"</button>
-        <button class="primary" disabled={@new_count == 0}>
-          "Add {@new_count.with_noun("sentence", "sentences")}"
+        <button class="primary" disabled={not importing.can_add}>
+          if importing.new_count == 0 and importing.can_add {
+            "Add {importing.counts.taken.with_noun("entity", "entities")}"
+          } else {
+            "Add {importing.new_count.with_noun("sentence", "sentences")}"
+          }
         </button>
       </footer>
     </form>

@@ -1,0 +1,61 @@
+// What Add sentences asks about a paste that has records, and what would come of it.
+import ../rules/positions { Unit }
+import ../state/importing
+
+pub view RecordChoices() {
+  <label>
+    <input
+      type="checkbox"
+      checked={importing.marks_read}
+      on.change={importing.set_marks_read(checked)}
+    />
+    "Mark them as read"
+  </label>
+  <UnitChoice/>
+  <Counts/>
+}
+
+// A click on the guess changes nothing that the browser would report, but it's still her choice.
+view UnitChoice() {
+  <fieldset>
+    <legend>"Positions count"</legend>
+    <div class="row">
+      for unit in Unit.all {
+        <label>
+          <input
+            type="radio"
+            name="unit"
+            checked={importing.unit == unit}
+            on.click={importing.choose_unit(unit)}
+          />
+          {unit.title}
+        </label>
+      }
+    </div>
+    if importing.chosen_unit is none {
+      <small>"This is a guess, from where most entities fit, and it can be wrong."</small>
+    }
+  </fieldset>
+}
+
+view Counts() {
+  counts = importing.counts
+
+  <div role="status">
+    <ul class="counts">
+      <Count count={counts.new_sentences} one="new sentence" many="new sentences"/>
+      <Count
+        count={counts.gaining.size}
+        one="of your sentences gains labels"
+        many="of your sentences gain labels"
+      />
+      <Count count={counts.taken} one="entity taken" many="entities taken"/>
+      <Count count={counts.already_there} one="already there" many="already there"/>
+      <Count count={counts.left_out} one="left out" many="left out"/>
+    </ul>
+  </div>
+}
+
+view Count(count: Int, one: Str, many: Str) {
+  <li><strong>{count.with_commas()}</strong>" {if count == 1 { one } else { many }}"</li>
+}
