@@ -2,7 +2,7 @@
 import widgets/toasts
 import ../rules/fitting { likeliest_unit }
 import ../rules/intake { Choices, Intake }
-import ../rules/naming { other_names }
+import ../rules/naming { Choice, other_names }
 import ../rules/positions { Unit }
 import ../rules/project { Project }
 import ../rules/records { read_paste }
@@ -16,6 +16,7 @@ pub var draft = ""
 // Her choices about the draft's records last as long as it does.
 pub var chosen_unit: Unit? = none
 pub var marks_read = true
+var chosen_labels = Map<Text, Choice>()
 
 // The tick for replacing is given for one project, and comes off if another tab changes that.
 var to_replace: Project? = none
@@ -27,9 +28,10 @@ live base = if @replaces { workspace.project.without_sentences() } else { worksp
 pub live lines = read_paste(@draft)
 pub live has_records = @lines.any(line => line.content is not :plain(_))
 pub live unit = @chosen_unit else likeliest_unit(@lines)
-pub live others = other_names(@lines, @base.labels, Map())
+pub live others = other_names(@lines, @base.labels, @chosen_labels)
 pub live intake = Intake(@base, @lines, Choices { unit: @unit, others: @others, marks_read: @marks_read })
 pub live counts = @intake.counts(@base)
+pub live labels_after = @intake.project.labels
 
 // Plain sentences can be counted without finding their words, which keeps typing quick.
 pub live new_count = if @has_records { @counts.new_sentences } else { @base.new_lines(@draft).size }
@@ -45,6 +47,8 @@ pub fn begin() {
 pub fn set_draft(text: Str) { @draft = text }
 
 pub fn choose_unit(wanted: Unit) { @chosen_unit = wanted }
+
+pub fn choose_label(tag: Str, choice: Choice) { @chosen_labels[tag] = choice }
 
 pub fn set_marks_read(is_wanted: Bool) { @marks_read = is_wanted }
 
@@ -88,4 +92,5 @@ fn forget_draft() {
   @draft = ""
   @chosen_unit = none
   @marks_read = true
+  @chosen_labels = Map()
 }

@@ -1,6 +1,7 @@
 // What Add sentences asks about a paste that has records, and what would come of it.
 import ../rules/positions { Unit }
 import ../state/importing
+import ./name_choices { NameChoices }
 
 pub view RecordChoices() {
   <label>
@@ -12,6 +13,7 @@ pub view RecordChoices() {
     "Mark them as read"
   </label>
   <UnitChoice/>
+  if not importing.others.is_empty() { <NameChoices/> }
   <Counts/>
 }
 
