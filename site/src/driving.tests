@@ -15,7 +15,8 @@ pub fn paste(tab: BrowserTab, lines: [Str]) { tab.paste(css("#sentence"), lines.
 
 pub fn add(tab: BrowserTab) { tab.click(css("dialog .primary")) }
 
-// New sentences, hers that gain labels, and the entities taken, already there and left out.
+// New sentences, hers that gain labels, the entities taken, already there and left out, and then
+// any records refused.
 pub fn counts(tab: BrowserTab) -> Text { tab.texts(css(".counts strong")).join(" ") }
 
 pub fn selected(tab: BrowserTab) -> Text { tab.texts(css(".word.selected .text")).join(" ") }

@@ -5,7 +5,8 @@ import ./records { Given, PastedLine }
 import ./span { Span }
 
 pub type Misfit =
-  | outside_text
+  | before_start
+  | past_end
   | empty
   | starts_in_word
   | starts_in_space
@@ -59,7 +60,8 @@ pub fn Ruler.fit(self, given: Given) -> Fit {
     if is_placed_at(given, span, @line, @unit) { result == :fits(span) }
   }
 
-  if given.start < 0 or given.end > @length { return :misfit(:outside_text) }
+  if given.start < 0 { return :misfit(:before_start) }
+  if given.end > @length { return :misfit(:past_end) }
   if given.end <= given.start { return :misfit(:empty) }
   first = @words.find_where(word => word.start == given.start)
     else return :misfit(if @cuts_word(given.start) { :starts_in_word } else { :starts_in_space })

@@ -19,9 +19,9 @@ test "an entity fits only from the start of a word to the end of one" {
     (1, 8, Fit.misfit(:ends_in_word)),
     (9, 9, Fit.misfit(:empty)),
     (5, 4, Fit.misfit(:empty)),
-    (-1, 4, Fit.misfit(:outside_text)),
-    (9, 11, Fit.misfit(:outside_text)),
-    (Int.min_value(), Int.max_value(), Fit.misfit(:outside_text)),
+    (-1, 4, Fit.misfit(:before_start)),
+    (9, 11, Fit.misfit(:past_end)),
+    (Int.min_value(), Int.max_value(), Fit.misfit(:before_start)),
   )
 
   expect fit_of(" New York!", start, end) == fit

@@ -6,11 +6,10 @@ import ./project { Project }
 import ./records { Given, PastedLine }
 import ./sentence { Mark, Obstacle, Sentence }
 
-pub type Reason = malformed | misfit(Misfit) | unnamed(Unnamed) | blocked(Obstacle)
-
 // `sentence` is a place in the project's list.
 pub data Placed { sentence: Size, mark: Mark }
 
+pub type Reason = malformed | misfit(Misfit) | unnamed(Unnamed) | blocked(Placed, Obstacle)
 pub type Outcome = taken(Placed) | already_there(Placed) | left_out(Reason)
 
 pub data Choices { unit: Unit, others: Map<Text, OtherName>, marks_read: Bool }
@@ -84,7 +83,7 @@ fn bring(
   placed = Placed { sentence: at, mark: Mark { span, label: label.id } }
   match project.sentences[at].meet(placed.mark) {
     :already_there => return :already_there(placed)
-    :blocked(why) => return :left_out(:blocked(why))
+    :blocked(why) => return :left_out(:blocked(placed, why))
     :free => {}
   }
 

@@ -29,7 +29,10 @@ pub live lines = read_paste(@draft)
 pub live has_records = @lines.any(line => line.content is not :plain(_))
 pub live unit = @chosen_unit else likeliest_unit(@lines)
 pub live others = other_names(@lines, @base.labels, @chosen_labels)
-pub live intake = Intake(@base, @lines, Choices { unit: @unit, others: @others, marks_read: @marks_read })
+
+pub live intake =
+  Intake(@base, @lines, Choices { unit: @unit, others: @others, marks_read: @marks_read })
+
 pub live counts = @intake.counts(@base)
 pub live labels_after = @intake.project.labels
 

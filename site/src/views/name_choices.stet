@@ -19,7 +19,7 @@ view NameRow(tag: Text) {
   <li>
     <div>
       <bdi>{other.name}</bdi>
-      <small>{note(other, meaning)}</small>
+      <small class="muted">{note(other, meaning)}</small>
     </div>
     <select
       aria-label="Label for {other.name}"

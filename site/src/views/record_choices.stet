@@ -1,6 +1,7 @@
 // What Add sentences asks about a paste that has records, and what would come of it.
 import ../rules/positions { Unit }
 import ../state/importing
+import ./left_out { LeftOut }
 import ./name_choices { NameChoices }
 
 pub view RecordChoices() {
@@ -13,8 +14,9 @@ pub view RecordChoices() {
     "Mark them as read"
   </label>
   <UnitChoice/>
-  if not importing.others.is_empty() { <NameChoices/> }
   <Counts/>
+  if not importing.others.is_empty() { <NameChoices/> }
+  <LeftOut/>
 }
 
 // A click on the guess changes nothing that the browser would report, but it's still her choice.
@@ -35,13 +37,16 @@ view UnitChoice() {
       }
     </div>
     if importing.chosen_unit is none {
-      <small>"This is a guess, from where most entities fit, and it can be wrong."</small>
+      <small class="muted">
+        "This is a guess, from where most entities fit, and it can be wrong."
+      </small>
     }
   </fieldset>
 }
 
 view Counts() {
   counts = importing.counts
+  refused = importing.lines.count(line => line.content is :refused(_))
 
   <div role="status">
     <ul class="counts">
@@ -54,6 +59,9 @@ view Counts() {
       <Count count={counts.taken} one="entity taken" many="entities taken"/>
       <Count count={counts.already_there} one="already there" many="already there"/>
       <Count count={counts.left_out} one="left out" many="left out"/>
+      if refused > 0 {
+        <Count count={refused} one="record refused" many="records refused"/>
+      }
     </ul>
   </div>
 }

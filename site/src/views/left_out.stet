@@ -1,0 +1,115 @@
+// Lists each record of a paste that's refused, and each entity that's left out, with the reason.
+import fields
+import extra/data_table
+import ../rules/fitting { Misfit }
+import ../rules/intake { Intake, Placed, Reason }
+import ../rules/records { PastedLine, Refusal }
+import ../rules/sentence { Obstacle }
+import ../state/importing
+
+data Entry { id: Text, line: Int, what: Text, reason: Text }
+Entry is fields.Fields
+
+pub view LeftOut() {
+  live columns = [
+    data_table.column("line", "Line", width: 80, numeric: true),
+    data_table.column("what", "Not brought in", sortable: false, also_shows: ["reason"]),
+  ]
+  live entries = entries_of(importing.lines, importing.intake)
+  live table = data_table.table(@entries, entry => entry.id, @columns)
+  live is_long = @table.page_count > 1 or @table.shown_query.with_sort("") != data_table.Query {}
+
+  if @entries.is_empty() { return }
+  <section class="stack">
+    // Enter would otherwise add the paste.
+    if @is_long {
+      <data_table.Search
+        table={@table}
+        label="Find a line or a reason"
+        on.keydown.enter.prevent={}
+      />
+    }
+    <data_table.Table
+      table={@table}
+      label="Not brought in"
+      class="left-out"
+      cards={false}
+      tabindex="0"
+    >
+      view cell(entry, field) {
+        if field == "line" {
+          "{entry.line}"
+        } else {
+          <span class="what">{entry.what}</span> " " <span class="reason">{entry.reason}</span>
+        }
+      }
+    </data_table.Table>
+    if @is_long { <data_table.Footer table={@table}/> }
+  </section>
+}
+
+fn entries_of(lines: [PastedLine], intake: Intake) -> List<Entry> {
+  var entries = List<Entry>()
+  for at, pasted in lines {
+    line = pasted.number
+    if pasted.content is :refused(why) {
+      entries.push(Entry { id: "{line}", line, what: "Record refused:", reason: refusal_text(why) })
+    }
+
+    for nth, entity in pasted.entities() {
+      :left_out(why) = intake.outcomes[at][nth] else continue
+      what = match entity {
+        some(given) => "{given.label}, {given.start} to {given.end}:"
+        none => "Entity {nth + 1}:"
+      }
+
+      entries.push(Entry { id: "{line}.{nth}", line, what, reason: reason_text(why, intake) })
+    }
+  }
+
+  entries
+}
+
+table refusal_text(why: Refusal) -> Str {
+  :not_json    => "It isn’t valid JSON."
+  :no_text     => "Its “text” is missing or malformed."
+  :no_list     => "Its “entities” isn’t one list."
+  :no_words    => "Its text has no words."
+  :line_ending => "Its text has a line ending."
+}
+
+fn reason_text(why: Reason, intake: Intake) -> Text {
+  match why {
+    :malformed =>
+      "It needs whole numbers for “start” and “end”, and text for “label” and any “text”."
+    :misfit(misfit) => misfit_text(misfit)
+    :unnamed(:not_wanted) => "You chose to leave this name out."
+    :unnamed(:not_allowed) => "A label can’t have this name."
+    :unnamed(:no_key) => "No key is left for a new label."
+    :blocked(placed, obstacle) => obstacle_text(placed, obstacle, intake)
+  }
+}
+
+fn misfit_text(misfit: Misfit) -> Text {
+  match misfit {
+    :before_start => "It starts before the text does."
+    :past_end => "It runs past the end of the text."
+    :empty => "It doesn’t end after it starts."
+    :starts_in_word => "It starts inside a word."
+    :starts_in_space => "It starts where there’s no word."
+    :ends_in_word => "It ends inside a word."
+    :ends_in_space => "It ends where there’s no word."
+    :other_text(phrase) => "It picks out “{phrase}”, which isn’t its own text."
+  }
+}
+
+fn obstacle_text(placed: Placed, obstacle: Obstacle, intake: Intake) -> Text {
+  line = intake.project.sentences[placed.sentence].line
+  quoted = "“{line.phrase(placed.mark.span)}”"
+  match obstacle {
+    :overlap(other) => "{quoted} would partly overlap “{line.phrase(other.span)}”."
+    :other_label(id) => "{quoted} has another label, {intake.project.labels.get(id).name}."
+    :declined => "You declined {quoted} here."
+    :on_purpose(span) => "“{line.phrase(span)}” is unlabelled here on purpose."
+  }
+}
