@@ -22,6 +22,14 @@ pub data Edges { start: Int, end: Int }
 pub type Ruler { pub readonly line: Line, pub readonly unit: Unit, words: List<Edges>, length: Int }
   claim @words.size == @line.words.size
   claim every at, edges in @words { edges == edges_of(@line, at, @unit) }
+  claim are_in_order(@words, @length)
+
+spec fn are_in_order(words: [Edges], length: Int) -> Bool {
+  (every word in words { 0 <= word.start < word.end <= length })
+    and (every later in 0..words.size {
+      every earlier in 0..later { words[earlier].end <= words[later].start }
+    })
+}
 
 spec fn edges_of(line: Line, at: Size, unit: Unit) -> Edges {
   Edges {
@@ -34,14 +42,29 @@ pub fn Ruler.new(line: Line, unit: Unit) -> Ruler {
   claim identical(result.line, line) and result.unit == unit
 
   var words = List<Edges>(), done = 0, end = 0
-  for word in line.words {
+  for count, word in line.words {
+    invariant words.size == count and are_in_order(words, end)
+    invariant every at, edges in words { edges == edges_of(line, at, unit) }
+    invariant done == if count == 0 { 0 } else { line.words[count - 1].end }
+    invariant end == unit.length_of(line.text[..done])
+
+    proof lengths_add_up(line.text, done, word.start, unit)
+    proof lengths_add_up(line.text, word.start, word.end, unit)
     start = end + unit.length_of(line.text[done..word.start])
     end = start + unit.length_of(line.text[word.start..word.end])
     done = word.end
     words.push(Edges { start, end })
   }
 
-  Ruler { line, unit, words, length: unit.length_of(line.text) }
+  Ruler { line, unit, words, length: end + unit.length_of(line.text[done..]) }
+}
+
+proof fn lengths_add_up(text: Str, from: Int, to: Int, unit: Unit) {
+  require from <= to, text.is_boundary(from), text.is_boundary(to)
+  claim unit.length_of(text[..to]) == unit.length_of(text[..from]) + unit.length_of(text[from..to])
+  claim if from < to { unit.length_of(text[from..to]) > 0 }
+
+  utf16_join(text[..from], text[from..to])
 }
 
 // Whether the entity's positions are those of exactly these words, and so is its text if it has
