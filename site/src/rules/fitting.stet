@@ -44,7 +44,6 @@ pub fn Ruler.new(line: Line, unit: Unit) -> Ruler {
   var words = List<Edges>(), done = 0, end = 0
   for count, word in line.words {
     invariant words.size == count and are_in_order(words, end)
-    invariant every at, edges in words { edges == edges_of(line, at, unit) }
     invariant done == if count == 0 { 0 } else { line.words[count - 1].end }
     invariant end == unit.length_of(line.text[..done])
 

@@ -4,7 +4,7 @@ import ./naming { OtherName, Unnamed, meaning_of }
 import ./positions { Unit }
 import ./project { Project }
 import ./records { Given, PastedLine }
-import ./sentence { Mark, Obstacle, Sentence }
+import ./sentence { Mark, Obstacle, Sentence, follows }
 import ./span { Span }
 
 // `sentence` is a place in the project's list.
@@ -148,8 +148,17 @@ fn bring(
     project.put_label(label) catch _ { panic("a new label's name and key were free") }
   }
 
+  spec before = project.sentences[at].value
   project.decide(at, :mark(placed.mark))
+  proof free_label_undoes_nothing(before, placed.mark, project.sentences[at].value)
   :taken(placed)
+}
+
+// This is the hard part of `keeps`, which is slow to prove without it.
+proof fn free_label_undoes_nothing(before: Sentence, mark: Mark, after: Sentence) {
+  require before.meet(mark) is :free, mark.span.to <= before.line.words.size
+  require follows(before, :mark(mark), after)
+  claim only_gains(before, after)
 }
 
 spec fn has(project: Project, placed: Placed) -> Bool {
