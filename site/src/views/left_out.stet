@@ -96,9 +96,9 @@ fn misfit_text(misfit: Misfit) -> Text {
     :past_end => "It runs past the end of the text."
     :empty => "It doesn’t end after it starts."
     :starts_in_word => "It starts inside a word."
-    :starts_in_space => "It starts where there’s no word."
+    :starts_in_space => "It doesn’t start at the start of a word."
     :ends_in_word => "It ends inside a word."
-    :ends_in_space => "It ends where there’s no word."
+    :ends_in_space => "It doesn’t end at the end of a word."
     :other_text(phrase) => "It picks out “{phrase}”, which isn’t its own text."
   }
 }

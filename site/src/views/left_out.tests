@@ -142,3 +142,28 @@ test "records are brought in from the keyboard alone" {
   press_keys(tab, "tab tab tab tab enter")
   expect brackets(tab) == "Person" and tab.is_visible("0 of 1 read")
 }
+
+test "every other way of not fitting, or being refused, has its reason" {
+  tab = open_tab("/")
+  entities = [
+    ("Place", -1, 3), ("Place", 3, 3), ("Place", 1, 3), ("Place", 3, 8), ("Place", 0, 4),
+    ("a/b", 0, 3),
+  ]
+  paste(tab, [
+    record("New York", entities),
+    `{"id":7}`,
+    `{"text":"a","entities":7}`,
+    record(" ", []),
+  ])
+  expect listed(tab) == [
+    "1 | Place, -1 to 3: It starts before the text does.",
+    "1 | Place, 3 to 3: It doesn’t end after it starts.",
+    "1 | Place, 1 to 3: It starts inside a word.",
+    "1 | Place, 3 to 8: It doesn’t start at the start of a word.",
+    "1 | Place, 0 to 4: It doesn’t end at the end of a word.",
+    "1 | a/b, 0 to 3: A label can’t have this name.",
+    "2 | Record refused: Its “text” is missing or malformed.",
+    "3 | Record refused: Its “entities” isn’t one list.",
+    "4 | Record refused: Its text has no words.",
+  ]
+}

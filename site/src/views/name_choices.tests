@@ -72,3 +72,21 @@ test "a choice for a name doesn't outlast its paste" {
   paste(tab, [record("Bo", [("PER", 0, 2)])])
   expect tab.value("Label for PER") == "new"
 }
+
+test "Tab reaches every name in a long list, and a choice with no key left doesn't stick" {
+  set_time_limit(120s)
+  lines = List.filled_by(50, at => record("a {at}", [("N{at}", 0, 1)]))
+  tab = open_tab("/")
+  paste(tab, [lines.join("\n")])
+  tab.focus("Label for N0")
+  for _ in 1..50 { tab.press("tab") }
+  expect tab.is_focused("Label for N49")
+  tab.press("up")
+  expect counts(tab) == "50 0 34 0 16"
+  tab.type("Label for N49", "A new label")
+  expect tab.value("Label for N49") == "out" and counts(tab) == "50 0 33 0 17"
+
+  // Here the answer is "out" both before and after.
+  for option in ["Place", "Leave it out", "A new label"] { tab.type("Label for N49", option) }
+  expect tab.value("Label for N49") == "out"
+}
