@@ -9,6 +9,15 @@ browser. It's written in Stet, whose pages are experimental, and has been tried 
     stet prove          # proves its claims
     stet release        # writes the site to site/dist
 
+## Questions for the owner
+
+1. **May an entity that's brought in split a phrase that's unlabelled "on purpose"?** Take "York" in
+   such a "New York". A label there ends "on purpose", and bringing work in must never remove a
+   decision. So for now that entity is left out, with its reason, though it isn't on "those very words".
+2. **Should the round trip cover what only an edited or very old backup can hold?** That's a text that's
+   there twice, a text with a line ending, or a label's name with a space at one end. For now their
+   export is merged, refused or left out, like any other paste, and so doesn't come back the same.
+
 ## Using it
 
 It opens on a sample. Paste your own sentences anywhere on the page, one on each line, and give
@@ -53,7 +62,8 @@ your labels their names and keys under **Edit labels**.
   earlier line, adds to that sentence, and leaves its read mark alone. Lines and entities go in order.
   An entity with the same words and label as one there is "already there". Otherwise it's left out if
   it would partly overlap a label, or those very words have another label, were declined or are "on
-  purpose". Unless you replace your sentences, no label or decision of yours is changed or removed.
+  purpose", or it would split a phrase that's unlabelled "on purpose". Unless you replace your
+  sentences, no label or decision of yours is changed or removed.
 - **Read marks.** New sentences from records arrive read, unless you untick "Mark them as read". Plain
   sentences arrive unread.
 - **Before you add,** the dialog counts what will happen, and lists each refused record and each entity
@@ -72,15 +82,19 @@ An export that's brought into an empty project, in its own unit, exports again a
 | The open sentence reads as the list does | Nothing | Its order at three widths, and that each bracket is under just its own words, on drawn mixes of Latin, Hebrew, Arabic, numbers and signs |
 | Phrases match whatever their case | Nothing | Every letter that has a case, and every four-character mix of apostrophes and the letters that split at one |
 | Proposals prefer the longest known phrase | Only phrases with a label somewhere that isn't "on purpose" are proposed. Proposals never overlap each other, cross a label, offer a place that's already labelled or declined, appear in a read sentence, or lie inside a labelled phrase that they've never been labelled in. Any other run of words that repeats a phrase with such a label is proposed, or gives way to an overlapping proposal that's at least as long | Which words count as the same, which label is proposed, and which of two equal rivals wins |
-| Proposals stay out of the export until accepted | A sentence gains a label only when that label is asked for, and its exported positions and tags are those of its labelled phrases and no others | That only labelling, accepting or settling a phrase asks for one |
+| Proposals stay out of the export until accepted | A sentence gains a label only when that label is asked for, and its exported positions and tags are those of its labelled phrases and no others | That only labelling, accepting, settling a phrase or bringing in a record asks for one |
 | Every exported position picks out exactly the marked text | In each of the three units, slicing a line's text at its positions gives the marked phrase, and the line's JSON reads back unchanged | That a sentence's JSON has no line break in it |
 | Tags show where each phrase begins and continues | Each word has its line. Its tag names every labelled phrase over it from the outside in, or just the outermost, or is O if there's none. A phrase has B on its first word and I on the rest, at the same level in each | Parsing the text back, which needs words and names to hold no separator |
 | An export has all that was asked for | The file is each sentence, or each read one, once and in order, and nothing else. Its counts of sentences, phrases and nested phrases left out are right | Its name, the other counts beside it, and that Download and Copy hand it over |
 | Inconsistent phrases are listed | Of the phrases that were found, one is listed exactly when two of its compared occurrences were treated differently. A place is "on purpose" only from when that's asked for, until it's taken back, declined or treated another way | Finding the occurrences, which are compared, and how each was treated |
+| An entity that's brought in is placed exactly, or reported | Each entity that was read is reported as left out, or is a label in a sentence with its record's text, on words that start and end at its positions and match its own text. No phrase gains a label otherwise. One that fits, whose name stands for a label, and that has nothing in its way is taken | Reading the lines and their JSON, which label a name stands for, new labels and their keys, guessing the unit, new sentences' order and read marks, and the dialog's counts and reasons |
+| Bringing work in spares yours | Your labels stay as they are. Each sentence that you keep has the same place, text, read mark, declined phrases and "on purpose" phrases, and loses no label | That the page keeps your sentences unless Replace is ticked, and Undo |
+| An export comes back as the same file | Nothing | On drawn projects in all three units, and on the sample through the page |
 | Labels are unambiguous | No two share a key or a tag, a label is refused only for such a clash, and no phrase has a label that was deleted. Adding, editing or deleting one keeps the others | The form that edits them |
 
 The proposals, the occurrences and the inconsistent phrases are also compared with a plain model, in
-survey_model.tests, on drawn projects that have declined phrases and exceptions.
+survey_model.tests, on drawn projects that have declined phrases and exceptions. So is bringing work
+in, in intake_model.tests.
 
 Saving, backups, Undo and everything on the screen are only tested. A save or a backup is checked
 each time that it's loaded. A proof says nothing about a call that panics, such as one that names a
@@ -123,9 +137,17 @@ sentence which isn't there.
   without it, and a saved phrase or line that has nothing else is dropped.
 - "d's" and "l's" were once split after the apostrophe. A saved phrase with an edge there now has it
   before the apostrophe, so "vitamin d'" comes back as "vitamin d". No other saved phrase moves.
-- Blank and repeated lines are skipped. Other lines are kept exactly as they were pasted. A line
-  ends at LF, CR, or Unicode's line or paragraph separator.
-- Cancel throws a paste away. Escape keeps it until a reload, and the next paste is added below it.
+- Blank lines and repeated plain sentences are skipped. Others are kept exactly as they were pasted. A
+  line ends at LF, CR, or Unicode's line or paragraph separator. But a separator doesn't cut a record
+  that's valid JSON with it, so a record with one in its text is refused whole.
+- In a record or an entity, a field that's read is malformed if it's null, is given twice, or has half a
+  surrogate pair. A position may be written 4.0, but not "4". A refused record's entities aren't counted.
+- New labels are made, and get their keys, in the order that their first entities are taken, so a name
+  with none taken holds no key. Each is spelled as its name first was. A name with a space at either end
+  isn't allowed, and isn't trimmed. A choice of one of your labels lapses if that's deleted or renamed.
+- Adding opens the first new sentence, or else the first to gain a label.
+- Cancel throws a paste away, with the choices about its records. Escape keeps both until a reload, and
+  the next paste is added below it.
 - While "Find a sentence" has a search in it, ↓ goes to the nearest later result and ↑ to the nearest
   earlier one, whether or not the open sentence is a result. If there's none, it stays put. Enter
   still opens the next unread sentence.
@@ -145,10 +167,11 @@ sentence which isn't there.
 ## The code
 
 site/src/rules has the types, functions and claims, with no vars or views. Start at sentence.stet.
+A paste goes through records.stet, then fitting.stet and naming.stet, which intake.stet puts together.
 site/src/state has the vars and what changes them, and site/src/views draws them. The browser lays
 out the open sentence, and views/words.stet measures it to place the brackets.
 
 The page uses Stet's look, icons, tabs, dialogs, toasts, tooltips, shortcuts, uploads, data table and
 code view. The contexts of a phrase aren't a data table, since they're lines of text with nothing
-to sort. The two columns aren't extra/panes, since they need no resizing and have to become one
-scrolling column on a phone.
+to sort, and nor are a paste's names, which are fields of a form. The two columns aren't extra/panes,
+since they need no resizing and have to become one scrolling column on a phone.
