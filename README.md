@@ -87,7 +87,7 @@ An export that's brought into an empty project, in its own unit, exports again a
 | Tags show where each phrase begins and continues | Each word has its line. Its tag names every labelled phrase over it from the outside in, or just the outermost, or is O if there's none. A phrase has B on its first word and I on the rest, at the same level in each | Parsing the text back, which needs words and names to hold no separator |
 | An export has all that was asked for | The file is each sentence, or each read one, once and in order, and nothing else. Its counts of sentences, phrases and nested phrases left out are right | Its name, the other counts beside it, and that Download and Copy hand it over |
 | Inconsistent phrases are listed | Of the phrases that were found, one is listed exactly when two of its compared occurrences were treated differently. A place is "on purpose" only from when that's asked for, until it's taken back, declined or treated another way | Finding the occurrences, which are compared, and how each was treated |
-| An entity that's brought in is placed exactly, or reported | Each entity that was read is reported as left out, or is a label in a sentence with its record's text, on words that start and end at its positions and match its own text. No phrase gains a label otherwise. One that fits, whose name stands for a label, and that has nothing in its way is taken | Reading the lines and their JSON, which label a name stands for, new labels and their keys, guessing the unit, new sentences' order and read marks, and the dialog's counts and reasons |
+| An entity that's brought in is placed exactly, or reported | Each entity that was read is reported as left out, or is a label in a sentence with its record's text, on words that start and end at its positions and match its own text. No phrase gains a label otherwise. An entity that's tried is taken if it fits, its name stands for a label, and nothing is in its way | Reading the lines and their JSON, that every entity is tried, which label a name stands for, new labels and their keys, guessing the unit, new sentences' order and read marks, and the dialog's counts and reasons |
 | Bringing work in spares yours | Your labels stay as they are. Each sentence that you keep has the same place, text, read mark, declined phrases and "on purpose" phrases, and loses no label | That the page keeps your sentences unless Replace is ticked, and Undo |
 | An export comes back as the same file | Nothing | On drawn projects in all three units, and on the sample through the page |
 | Labels are unambiguous | No two share a key or a tag, a label is refused only for such a clash, and no phrase has a label that was deleted. Adding, editing or deleting one keeps the others | The form that edits them |
