@@ -9,15 +9,6 @@ browser. It's written in Stet, whose pages are experimental, and has been tried 
     stet prove          # proves its claims
     stet release        # writes the site to site/dist
 
-## Questions for the owner
-
-1. **May an entity that's brought in split a phrase that's unlabelled "on purpose"?** Take "York" in
-   such a "New York". A label there ends "on purpose", and bringing work in must never remove a
-   decision. So for now that entity is left out, with its reason, though it isn't on "those very words".
-2. **Should the round trip cover what only an edited or very old backup can hold?** That's a text that's
-   there twice, a text with a line ending, or a label's name with a space at one end. For now their
-   export is merged, refused or left out, like any other paste, and so doesn't come back the same.
-
 ## Using it
 
 It opens on a sample. Paste your own sentences anywhere on the page, one on each line, and give
@@ -145,6 +136,12 @@ sentence which isn't there.
 - New labels are made, and get their keys, in the order that their first entities are taken, so a name
   with none taken holds no key. Each is spelled as its name first was. A name with a space at either end
   isn't allowed, and isn't trimmed. A choice of one of your labels lapses if that's deleted or renamed.
+- An entity that would split a phrase that's unlabelled "on purpose", as "York" would such a "New York",
+  is left out, with its reason. A label there would end "on purpose", and bringing work in never removes
+  a decision.
+- An export needn't come back the same if it has what only an edited or very old backup can hold: a text
+  that's there twice, a text with a line ending, or a label's name with a space at one end. Those are
+  merged, refused or left out, as in any other paste.
 - Adding opens the first new sentence, or else the first to gain a label.
 - Cancel throws a paste away, with the choices about its records. Escape keeps both until a reload, and
   the next paste is added below it.
