@@ -20,6 +20,7 @@ your labels their names and keys under **Edit labels**.
 | A label's letter or digit | Labels the selection, even with Shift still down |
 | Space, Shift+Space | Accepts a proposal, or all that are showing |
 | Backspace | Declines a proposal, or takes a label off |
+| F2 | Corrects the selected words |
 | ↑ ↓ | Opens the previous or next sentence, or result of a search |
 | Enter | Marks the sentence as read, and opens the next unread one. It accepts nothing |
 | Ctrl+Z, Ctrl+K, ? | Undoes, finds a command, and lists every key |
@@ -30,6 +31,25 @@ your labels their names and keys under **Edit labels**.
 - **Export** writes positions as JSON Lines, counted in code points, UTF-16 units or bytes. Or it
   writes one B, I or O tag for each word, where nested phrases are joined, as in
   `I-Product|B-Place`, unless you choose to keep only the outermost. Backups are there too.
+
+## Correcting a typo
+
+F2, or **Correct** on the open sentence, opens a field that holds the selected words. Enter puts what
+you typed in their place, without any spaces at its ends, and selects it. It may be more words or fewer.
+Escape, or unchanged text, changes nothing, and typing there never labels.
+
+- **What's kept.** No other sentence changes, and no text outside the selection. The sentence keeps its
+  place and its read mark. One Undo takes a correction back exactly.
+- **Labels** are never added or taken off. One on the selection, or around it, covers the corrected
+  words. Those before and after it stay on their own words.
+- **Declined and "on purpose" phrases** are carried in the same way. Where a label couldn't be carried,
+  such a phrase is just forgotten.
+- **It's refused** if it has no words, or if a label begins or ends between two of the selected words.
+  A refusal says why, changes nothing, and leaves your typing in the field.
+- **Other rules refuse it too.** It can't run into the next word so that a label would begin or end
+  inside a word, as "le" for the "l'" before a labelled "Oréal" would. Nor can it have a line ending, or
+  give the sentence exactly the text of another, since the export wouldn't come back as the same file.
+- **It lapses** if another tab changes the project while the field is open.
 
 ## Bringing in labelled sentences
 
