@@ -27,6 +27,7 @@ pub view AddSentences() {
         } else {
           "Paste them here, or drop a text file. They never leave this browser."
         }
+        if importing.lines.is_empty() { " This also takes the positions export, with its labels." }
       </p>
       <ReplaceChoice/>
       if importing.has_records { <RecordChoices/> }

@@ -19,6 +19,15 @@ test "a first paste replaces the sample, and can be labelled and exported" {
   ]
 }
 
+test "before anything is pasted, it says that it takes the positions export too" {
+  tab = open_tab("/")
+  tab.click("Add sentences")
+  expect tab.has_text(css(".tally"), "This also takes the positions export, with its labels.")
+  tab.type(field, "Oslo")
+  expect tab.texts(css(".tally"))
+    == ["Paste them here, or drop a text file. They never leave this browser."]
+}
+
 test "a second paste adds to the first" {
   tab = open_tab("/")
   for text in ["one", "one\ntwo"] {
