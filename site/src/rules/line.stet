@@ -43,6 +43,10 @@ pub fn Line.phrase(self, span: Span) -> Str {
   @text[@words[span.from].start..@words[span.to - 1].end]
 }
 
+pub fn Line.start_of(self, span: Span) -> Size { @words[span.from].start }
+
+pub fn Line.end_of(self, span: Span) -> Size { @words[span.to - 1].end }
+
 pub fn Line.word(self, at: Size) -> Str {
   require at < @words.size
 

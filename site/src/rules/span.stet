@@ -30,5 +30,10 @@ pub fn Span.crosses(self, other: Span) -> Bool {
   @overlaps(other) and not @contains(other) and not other.contains(self)
 }
 
+// Whether this begins or ends between two of the other's words.
+pub fn Span.has_edge_in(self, other: Span) -> Bool {
+  other.from < @from < other.to or other.from < @to < other.to
+}
+
 // This sorts spans from left to right, and puts a phrase before those inside it.
 pub fn Span.order(self) -> (Int, Int) { (@from, -@to) }
