@@ -1,8 +1,10 @@
 // All of the analyst's work: her labels and her sentences.
 import unicode
 import ./labels { Label, LabelId, Labels }
-import ./line { has_words }
-import ./sentence { Decision, Sentence, follows }
+import ./line { has_words, is_gap }
+import ./rewording { Rewording }
+import ./sentence { Decision, Mark, Sentence, follows }
+import ./span { Span }
 
 pub type Project {
   pub readonly labels: Labels,
@@ -71,6 +73,42 @@ pub fn Project.decide(edit self, at: Size, decision: Decision) {
   var changed = @sentences[at].value
   changed.decide(decision)
   @sentences[at] = Frozen.of(changed)
+}
+
+pub type CorrectionRefusal =
+  | no_words
+  | line_ending
+  // The label begins or ends between two of the selected words.
+  | splits(Mark)
+  // The label would begin or end inside a word.
+  | runs_into(Mark)
+  // The sentence at this place has that text already.
+  | repeats(Size)
+
+// Puts what was entered in place of the selected words, and returns the corrected ones.
+pub fn Project.correct(edit self, at: Size, selected: Span, entered: Str) -> Span {
+  require at < @sentences.size and selected.to <= @sentences[at].line.words.size
+
+  sentence = @sentences[at].value
+  typed = unicode.trim_where(entered, is_gap)
+  if typed == sentence.line.phrase(selected) { return selected }
+  change = Rewording.of(sentence.line, selected, typed) else fail CorrectionRefusal.no_words
+  if sentence.marks.first_where(it => it.span.has_edge_in(selected)) is some(mark) {
+    fail CorrectionRefusal.splits(mark)
+  }
+
+  if sentence.marks.first_where(it => change.carry(it.span) is none) is some(mark) {
+    fail CorrectionRefusal.runs_into(mark)
+  }
+
+  // An export with either of these wouldn't come back as the same file.
+  if typed.char_list().any(ends_line) { fail CorrectionRefusal.line_ending }
+  if @sentences.find_where(it => it.line.text == change.after.text) is some(twin) {
+    fail CorrectionRefusal.repeats(twin)
+  }
+
+  @sentences[at] = Frozen.of(sentence.reworded(change))
+  change.corrected
 }
 
 pub fn Project.put_label(edit self, label: Label) {

@@ -1,4 +1,4 @@
-import ./helpers { mark, person, place, project_of, texts_of }
+import ./helpers { mark, person, place, product, project_of, texts_of, words }
 
 test "a paste loses its blank lines and repeats, and nothing else" {
   expect project_of(["old"]).new_lines(" one \r\n\n \u{7}\nold\ntwo\ntwo") == [" one ", "two"]
@@ -27,4 +27,66 @@ test "any mix of line endings parts two sentences, and is left in neither" {
   for ending in texts_of(["\n", "\r", "\u{2028}", "\u{2029}"], each(1, 2, 3)) {
     expect Project().new_lines("one {ending}two{ending}") == ["one ", "two"]
   }
+}
+
+test "a correction carries labels and decisions, and forgets a decision that it splits" {
+  var project = project_of(["first", "Ada saw teh big hat in Rome", "last"])
+  for decision in [
+    Decision.mark(mark(0, 1, person)),
+    :mark(mark(2, 5, product)),
+    :mark(mark(6, 7, place)),
+    :decline(words(1, 3)),
+    :decline(words(2, 4)),
+    :decline(words(5, 7)),
+    :set_exception(words(3, 4), true),
+    :set_exception(words(6, 7), true),
+    :set_read(true),
+  ] {
+    project.decide(1, decision)
+  }
+
+  expect project.correct(1, words(2, 4), "\u{a0} a very old\t") == words(2, 5)
+  expect project.sentences.map(it => it.line.text)
+    == ["first", "Ada saw a very old hat in Rome", "last"]
+  sentence = project.sentences[1]
+  expect sentence.marks == [mark(0, 1, person), mark(2, 6, product), mark(7, 8, place)]
+  expect sentence.declined == [words(2, 5), words(6, 8)] and sentence.exceptions == [words(7, 8)]
+  expect sentence.is_read
+}
+
+test "a refused correction says why, and changes nothing" {
+  var project = project_of(["Ada Lovelace at l'Oréal", "Ada Lovelace of l'Oréal"])
+  project.decide(0, :mark(mark(0, 2, person)))
+  project.decide(0, :mark(mark(4, 5, product)))
+  before = copy project
+  (selected, entered, why) = each(
+    (words(2, 3), " \u{200e} ", CorrectionRefusal.no_words),
+    (words(2, 3), "at\u{2028}the", CorrectionRefusal.line_ending),
+    (words(1, 3), "Byron at", CorrectionRefusal.splits(mark(0, 2, person))),
+    (words(0, 3), "Byron at", CorrectionRefusal.splits(mark(0, 2, person))),
+    (words(3, 4), "le ", CorrectionRefusal.runs_into(mark(4, 5, product))),
+    (words(2, 3), "of", CorrectionRefusal.repeats(1)),
+  )
+
+  _ = project.correct(0, selected, entered) catch refusal {
+    expect refusal == why and project == before
+    return
+  }
+
+  panic("it wasn't refused")
+}
+
+test "unchanged text is never refused, and forgets nothing" {
+  var project = project_of(["Ada Lovelace wrote notes", "Ada Lovelace wrote notes"])
+  project.decide(0, :mark(mark(0, 2, person)))
+  project.decide(0, :decline(words(2, 4)))
+  before = copy project
+  expect project.correct(0, words(1, 3), " Lovelace wrote ") == words(1, 3) and project == before
+}
+
+test "a change of case or spacing alone is a correction" {
+  var project = project_of(["new york"])
+  entered = each("New York", "new  york")
+  expect project.correct(0, words(0, 2), entered) == words(0, 2)
+  expect project.sentences[0].line.text == entered
 }

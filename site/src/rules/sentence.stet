@@ -3,6 +3,7 @@
 import ./labels { LabelId }
 import ./line { Line }
 import ./phrase { treatment_by }
+import ./rewording { Rewording }
 import ./span { Span }
 
 // A labelled phrase.
@@ -205,4 +206,17 @@ fn Sentence.forget(edit self, span: Span) {
   @marks.retain(mark => mark.span != span)
   @declined.retain(other => other != span)
   @exceptions.retain(other => other != span)
+}
+
+// Every label is carried to the new text. Other decisions are forgotten if they can't be.
+pub fn Sentence.reworded(self, change: Rewording) -> Sentence {
+  Sentence {
+    line: change.after,
+    marks: @marks.map(
+      mark => Mark { ..mark, span: change.carry(mark.span) else panic("a label has nowhere to go") }
+    ),
+    declined: @declined.filter_map(span => change.carry(span)),
+    exceptions: @exceptions.filter_map(span => change.carry(span)),
+    is_read: @is_read,
+  }
 }
