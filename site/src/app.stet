@@ -9,6 +9,7 @@ import ./state/workspace
 import ./views/add_sentences { AddSentences }
 import ./views/backup { RefusedSaveButton }
 import ./views/consistency { ConsistencyScreen }
+import ./views/correction { Correction }
 import ./views/edit_labels { EditLabels }
 import ./views/exporting { ExportScreen }
 import ./views/help { Help }
@@ -30,6 +31,7 @@ view Page() {
     </tabs.Panel>
     match screens.dialog {
       some(:add_sentences) => <AddSentences/>
+      some(:correction) => <Correction/>
       some(:labels) => <EditLabels/>
       some(:help) => <Help/>
       some(:palette) => <shortcuts.Palette

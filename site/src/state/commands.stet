@@ -49,6 +49,7 @@ const editing = [
   command(:accept, "Accept the proposal", "space"),
   command(:accept_all, "Accept all in this sentence", "shift+space"),
   command(:remove, "Remove or decline", "backspace"),
+  command(:open(:correction), "Correct the selected words", "f2"),
   command(:finish, "Mark as read, and go on", "enter"),
   command(:next_sentence, "Next sentence", "down"),
   command(:previous_sentence, "Previous sentence", "up"),

@@ -104,6 +104,17 @@ pub fn finish_sentence() {
   }
 }
 
+// A refusal is left to the caller, which shows it beside what she typed.
+pub fn correct(entered: Str) {
+  was = quoted(@selected)
+  var project = workspace.project
+  corrected = project.correct(@place, @selected, entered)
+  if project == workspace.project { return }
+  workspace.commit(project)
+  workspace.select(Selection.over(corrected))
+  say("Corrected {was} to {quoted(corrected)}.")
+}
+
 pub fn delete_sentence() {
   deleted = @place
   var project = workspace.project
@@ -127,7 +138,7 @@ fn say(text: Str, is_refusal: Bool = false) {
 
 fn refuse(text: Str) { say(text, is_refusal: true) }
 
-fn quoted(span: Span) -> Text { "“{@sentence.line.phrase(span)}”" }
+pub fn quoted(span: Span) -> Text { "“{@sentence.line.phrase(span)}”" }
 
 fn described(mark: Mark) -> Text {
   "{quoted(mark.span)} as {workspace.project.labels.get(mark.label).name}"

@@ -10,7 +10,7 @@ pub table Screen | title: Str {
   export         | "Export"
 }
 
-pub type Dialog = add_sentences | labels | help | palette
+pub type Dialog = add_sentences | correction | labels | help | palette
 
 pub var current = Screen.label
 pub var dialog: Dialog? = none

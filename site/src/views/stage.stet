@@ -22,6 +22,7 @@ pub view Stage() {
         />
         "Read"
       </label>
+      <KeyButton title="Correct" does={:open(:correction)} keys="f2" class="ghost small"/>
       <button
         class="ghost icon small"
         aria-label="Delete this sentence"
