@@ -2,8 +2,8 @@
 import unicode
 import ./labels { Label, LabelId, Labels }
 import ./line { has_words, is_gap }
-import ./rewording { Rewording }
-import ./sentence { Decision, Mark, Sentence, follows }
+import ./rewording { Rewording, is_replaced }
+import ./sentence { Decision, Mark, Sentence, follows, follows_correction }
 import ./span { Span }
 
 pub type Project {
@@ -88,9 +88,39 @@ pub type CorrectionRefusal =
 // Puts what was entered in place of the selected words, and returns the corrected ones.
 pub fn Project.correct(edit self, at: Size, selected: Span, entered: Str) -> Span {
   require at < @sentences.size and selected.to <= @sentences[at].line.words.size
+  spec before = (old @sentences)[at].value
+  spec wanted = trimmed(entered)
+  spec is_unchanged = wanted == before.line.phrase(selected)
+  claim identical(@labels, old @labels) and @sentences.size == old @sentences.size
+  claim every other, sentence in old @sentences {
+    other == at or identical(@sentences[other], sentence)
+  }
+
+  claim if fails or is_unchanged {
+    identical(self, old self)
+  } else {
+    is_replaced(before.line, selected, wanted, @sentences[at].line, result)
+      and follows_correction(before, selected, @sentences[at].value, result)
+  }
+
+  // It's refused only if it has no words, a label has nowhere to go, or the export would suffer.
+  claim succeeds
+    == (is_unchanged
+      or (Rewording.of(before.line, selected, wanted) is some(change)
+        and (every mark in before.marks {
+          any moved: Span { change.carries(mark.span, moved) }
+        })
+        and not wanted.char_list().any(ends_line)
+        and (every other in old @sentences { other.line.text != change.after.text })))
+
+  // A label is never lost or gained, and one away from the selection never picks out other text.
+  claim @sentences[at].marks.size == before.marks.size and every nth, mark in before.marks {
+    mark.span.overlaps(selected)
+      or @sentences[at].line.phrase(@sentences[at].marks[nth].span) == before.line.phrase(mark.span)
+  }
 
   sentence = @sentences[at].value
-  typed = unicode.trim_where(entered, is_gap)
+  typed = trimmed(entered)
   if typed == sentence.line.phrase(selected) { return selected }
   change = Rewording.of(sentence.line, selected, typed) else fail CorrectionRefusal.no_words
   if sentence.marks.first_where(it => it.span.has_edge_in(selected)) is some(mark) {
@@ -110,6 +140,8 @@ pub fn Project.correct(edit self, at: Size, selected: Span, entered: Str) -> Spa
   @sentences[at] = Frozen.of(sentence.reworded(change))
   change.corrected
 }
+
+fn trimmed(text: Str) -> Str { unicode.trim_where(text, is_gap) }
 
 pub fn Project.put_label(edit self, label: Label) {
   claim identical(@sentences, old @sentences)

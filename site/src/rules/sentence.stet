@@ -3,7 +3,7 @@
 import ./labels { LabelId }
 import ./line { Line }
 import ./phrase { treatment_by }
-import ./rewording { Rewording }
+import ./rewording { Rewording, is_carried }
 import ./span { Span }
 
 // A labelled phrase.
@@ -208,13 +208,51 @@ fn Sentence.forget(edit self, span: Span) {
   @exceptions.retain(other => other != span)
 }
 
+// What a correction does to all that she has decided about a sentence.
+pub spec fn follows_correction(
+  before: Sentence,
+  selected: Span,
+  after: Sentence,
+  corrected: Span,
+) -> Bool {
+  after.is_read == before.is_read
+    and after.marks.size == before.marks.size
+    and (every at, mark in before.marks {
+      after.marks[at].label == mark.label
+        and is_carried(
+          mark.span,
+          after.marks[at].span,
+          before.line,
+          selected,
+          after.line,
+          corrected,
+        )
+    })
+    and (every moved: Span {
+      after.declined.has(moved) == any span in before.declined {
+        is_carried(span, moved, before.line, selected, after.line, corrected)
+      }
+    })
+    and (every moved: Span {
+      after.exceptions.has(moved) == any span in before.exceptions {
+        is_carried(span, moved, before.line, selected, after.line, corrected)
+      }
+    })
+}
+
 // Every label is carried to the new text. Other decisions are forgotten if they can't be.
 pub fn Sentence.reworded(self, change: Rewording) -> Sentence {
+  proved require identical(change.before, @line)
+  proved require every mark in @marks { change.carry(mark.span) is not none }
+  claim identical(result.line, change.after)
+  claim follows_correction(self, change.selected, result, change.corrected)
+
   Sentence {
     line: change.after,
-    marks: @marks.map(
-      mark => Mark { ..mark, span: change.carry(mark.span) else panic("a label has nowhere to go") }
-    ),
+    marks: @marks.map(mark => Mark {
+      ..mark,
+      span: change.carry(mark.span) else panic("a label has nowhere to go"),
+    }),
     declined: @declined.filter_map(span => change.carry(span)),
     exceptions: @exceptions.filter_map(span => change.carry(span)),
     is_read: @is_read,
