@@ -97,15 +97,17 @@ An export that's brought into an empty project, in its own unit, exports again a
 | Every exported position picks out exactly the marked text | In each of the three units, slicing a line's text at its positions gives the marked phrase, and the line's JSON reads back unchanged | That a sentence's JSON has no line break in it |
 | Tags show where each phrase begins and continues | Each word has its line. Its tag names every labelled phrase over it from the outside in, or just the outermost, or is O if there's none. A phrase has B on its first word and I on the rest, at the same level in each | Parsing the text back, which needs words and names to hold no separator |
 | An export has all that was asked for | The file is each sentence, or each read one, once and in order, and nothing else. Its counts of sentences, phrases and nested phrases left out are right | Its name, the other counts beside it, and that Download and Copy hand it over |
-| Inconsistent phrases are listed | Of the phrases that were found, one is listed exactly when two of its compared occurrences were treated differently. A place is "on purpose" only from when that's asked for, until it's taken back, declined or treated another way | Finding the occurrences, which are compared, and how each was treated |
+| Inconsistent phrases are listed | Of the phrases that were found, one is listed exactly when two of its compared occurrences were treated differently. A place is "on purpose" only from when that's asked for, until it's taken back, declined, treated another way or forgotten by a correction | Finding the occurrences, which are compared, and how each was treated |
 | An entity that's brought in is placed exactly, or reported | Each entity that was read is reported as left out, or is a label in a sentence with its record's text, on words that start and end at its positions and match its own text. No phrase gains a label otherwise. An entity that's tried is taken if it fits, its name stands for a label, and nothing is in its way | Reading the lines and their JSON, that every entity is tried, which label a name stands for, new labels and their keys, guessing the unit, new sentences' order and read marks, and the dialog's counts and reasons |
 | Bringing work in spares yours | Your labels stay as they are. Each sentence that you keep has the same place, text, read mark, declined phrases and "on purpose" phrases, and loses no label | That the page keeps your sentences unless Replace is ticked, and Undo |
-| An export comes back as the same file | Nothing | On drawn projects in all three units, and on the sample through the page |
+| An export comes back as the same file | Nothing | On drawn projects in all three units, after drawn corrections, and on the sample through the page |
+| A correction changes only the selection | The new text is the old one with the selected words replaced. Every other sentence, your labels, and the sentence's place and read mark stay as they are. A refusal or unchanged text changes nothing | Which spaces are trimmed, that the page passes the right words and selects the new ones, Undo, lapsing, and that proposals, Consistency, Phrases and the exports follow |
+| A correction never adds a label or takes one off | Each labelled phrase keeps its label. One before or after the selection keeps exactly its own text, and one on or around it covers the corrected words. Declined and "on purpose" phrases are carried in the same way wherever they can be, and no others appear. A correction that has words is refused just when a label can't be carried, it has a line ending, or it would repeat a sentence | Telling whether it has words, and which reason is given |
 | Labels are unambiguous | No two share a key or a tag, a label is refused only for such a clash, and no phrase has a label that was deleted. Adding, editing or deleting one keeps the others | The form that edits them |
 
 The proposals, the occurrences and the inconsistent phrases are also compared with a plain model, in
-survey_model.tests, on drawn projects that have declined phrases and exceptions. So is bringing work
-in, in intake_model.tests.
+survey_model.tests, on drawn projects that have declined phrases and exceptions. So are bringing work
+in, in intake_model.tests, and corrections, in correction_model.tests.
 
 Saving, backups, Undo and everything on the screen are only tested. A save or a backup is checked
 each time that it's loaded. A proof says nothing about a call that panics, such as one that names a
@@ -165,6 +167,11 @@ sentence which isn't there.
 - Adding opens the first new sentence, or else the first to gain a label.
 - Cancel throws a paste away, with the choices about its records. Escape keeps both until a reload, and
   the next paste is added below it.
+- A correction's field is in a dialog, with its text selected. Cancel or a click outside does what Escape
+  does. If a correction runs into the next word and no label is in the way, it's taken, and the whole
+  joined word is selected. Something invisible at an end of it stays in the text.
+- Once one of the sample's sentences is corrected, they count as yours, so a paste no longer starts with
+  Replace ticked.
 - While "Find a sentence" has a search in it, ↓ goes to the nearest later result and ↑ to the nearest
   earlier one, whether or not the open sentence is a result. If there's none, it stays put. Enter
   still opens the next unread sentence.
@@ -185,6 +192,7 @@ sentence which isn't there.
 
 site/src/rules has the types, functions and claims, with no vars or views. Start at sentence.stet.
 A paste goes through records.stet, then fitting.stet and naming.stet, which intake.stet puts together.
+A correction starts at `Project.correct`, and rewording.stet finds where each phrase goes.
 site/src/state has the vars and what changes them, and site/src/views draws them. The browser lays
 out the open sentence, and views/words.stet measures it to place the brackets.
 
