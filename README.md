@@ -84,34 +84,45 @@ An export that's brought into an empty project, in its own unit, exports again a
 
 ## The rules that it keeps
 
+What's proved holds for any text and any labels. But the proofs stop short of the screen, so these are
+only tested, for every rule below:
+
+- That each key and button acts on the right sentence and words, and all that the page shows.
+- Saving, backups and Undo. A save or a backup is also checked each time that it's loaded.
+- Where one word ends and the next begins, and which words count as the same.
+
+A proof also says nothing about a step that stops with an internal error, such as one that names a
+sentence which isn't there.
+
+Below, a *place* is one occurrence of a phrase. Consistency *compares* the places that have a label,
+were declined or are in a read sentence. It skips any that's "on purpose", or is only a part of a longer
+labelled phrase, as "York" is of "New York".
+
 | Rule | Proved | Only tested |
 |-|-|-|
-| Labelled phrases may nest, but never partly overlap | No sentence can hold a partial overlap, or the same phrase twice. A sentence takes any phrase that crosses no other, with any of the project's labels | That the keys label what's selected, and that a refusal is explained |
-| No label is lost by accident | A decision takes a label off only by relabelling or declining that phrase, or by deleting that label, and leaves other sentences as they were. Adding or deleting a sentence changes no other, and editing a label changes none. Settling a phrase changes labels only where it's compared, and only to the one chosen | That the page passes the right sentence and phrase |
-| "Use everywhere" and "Remove everywhere" skip no place | After "Use everywhere", each compared place that was found has the label, unless it would partly overlap another there. After "Remove everywhere", none has a label | Finding the places, that the page passes them all, and the counts that it reports |
-| Selections snap to whole words | Words are in order, and never cut a code point | Where words end. That an accented letter or a joined emoji stays whole, on drawn texts and on every four-character mix of stray accents and joiners |
-| The open sentence reads as the list does | Nothing | Its order at three widths, and that each bracket is under just its own words, on drawn mixes of Latin, Hebrew, Arabic, numbers and signs |
+| Labelled phrases may nest, but never partly overlap | No sentence can hold a partial overlap, or two labels on the very same words. Any other phrase can be given any of your labels | |
+| No label is lost by accident | Labelling, declining and marking as read or "on purpose" take no label off another phrase. Deleting a label takes off only that one, and editing a label takes off none. Adding or deleting a sentence changes no other | |
+| "Use everywhere" and "Remove everywhere" skip no place | Of the places that were found, "Use everywhere" gives each compared one the chosen label, unless it would partly overlap another there. "Remove everywhere" leaves no compared one labelled. No other label changes | Finding the places, and the counts that are reported |
+| Selections snap to whole words | Words are in order, don't overlap, and never cut a code point | That no visible text is left out of the words, and that an accented letter or a joined emoji stays whole |
+| The open sentence reads as the list does | Nothing | Its order at three widths, and that each bracket is under just its own words, on random mixes of Latin, Hebrew, Arabic, numbers and signs |
 | Phrases match whatever their case | Nothing | Every letter that has a case, and every four-character mix of apostrophes and the letters that split at one |
-| Proposals prefer the longest known phrase | Only phrases with a label somewhere that isn't "on purpose" are proposed. Proposals never overlap each other, cross a label, offer a place that's already labelled or declined, appear in a read sentence, or lie inside a labelled phrase that they've never been labelled in. Any other run of words that repeats a phrase with such a label is proposed, or gives way to an overlapping proposal that's at least as long | Which words count as the same, which label is proposed, and which of two equal rivals wins |
-| Proposals stay out of the export until accepted | A sentence gains a label only when that label is asked for, and its exported positions and tags are those of its labelled phrases and no others | That only labelling, accepting, settling a phrase or bringing in a record asks for one |
-| Every exported position picks out exactly the marked text | In each of the three units, slicing a line's text at its positions gives the marked phrase, and the line's JSON reads back unchanged | That a sentence's JSON has no line break in it |
-| Tags show where each phrase begins and continues | Each word has its line. Its tag names every labelled phrase over it from the outside in, or just the outermost, or is O if there's none. A phrase has B on its first word and I on the rest, at the same level in each | Parsing the text back, which needs words and names to hold no separator |
+| Proposals prefer the longest known phrase | A phrase is proposed only if it has a label somewhere that isn't "on purpose". It's never proposed in a read sentence, where it's already labelled or declined, across a label's edge, or inside a labelled phrase that it has never been labelled in. Everywhere else it's proposed, unless an overlapping proposal is at least as long. Proposals never overlap | Which label is proposed, and which of two equal rivals wins |
+| Proposals stay out of the export until accepted | A phrase gains a label only when that label is asked for, and only labelled phrases are exported | That only labelling, accepting, "Use everywhere" or bringing in a record asks for one |
+| Every exported position picks out exactly the marked text | Each of a sentence's labelled phrases is exported. In all three units, the text between its positions is the marked text. Each line's JSON reads back unchanged | If the same text is in a sentence twice, that the positions are those of the one you marked. That a sentence's JSON has no line break in it |
+| Tags show where each phrase begins and continues | Each word has its line. Its tag names every labelled phrase over it from the outside in, or just the outermost, or is O if there's none. A phrase has B on its first word and I on the rest, at the same level in each | That the file can be read back as the same phrases |
 | An export has all that was asked for | The file is each sentence, or each read one, once and in order, and nothing else. Its counts of sentences, phrases and nested phrases left out are right | Its name, the other counts beside it, and that Download and Copy hand it over |
-| Inconsistent phrases are listed | Of the phrases that were found, one is listed exactly when two of its compared occurrences were treated differently. A place is "on purpose" only from when that's asked for, until it's taken back, declined, treated another way or forgotten by a correction | Finding the occurrences, which are compared, and how each was treated |
-| An entity that's brought in is placed exactly, or reported | Each entity that was read is reported as left out, or is a label in a sentence with its record's text, on words that start and end at its positions and match its own text. No phrase gains a label otherwise. An entity that's tried is taken if it fits, its name stands for a label, and nothing is in its way | Reading the lines and their JSON, that every entity is tried, which label a name stands for, new labels and their keys, guessing the unit, new sentences' order and read marks, and the dialog's counts and reasons |
-| Bringing work in spares yours | Your labels stay as they are. Each sentence that you keep has the same place, text, read mark, declined phrases and "on purpose" phrases, and loses no label | That the page keeps your sentences unless Replace is ticked, and Undo |
-| An export comes back as the same file | Nothing | On drawn projects in all three units, after drawn corrections, and on the sample through the page |
-| A correction changes only the selection | The new text is the old one with the selected words replaced. Every other sentence, your labels, and the sentence's place and read mark stay as they are. A refusal or unchanged text changes nothing | Which spaces are trimmed, that the page passes the right words and selects the new ones, Undo, lapsing, and that proposals, Consistency, Phrases and the exports follow |
-| A correction never adds a label or takes one off | Each labelled phrase keeps its label. One before or after the selection keeps exactly its own text, and one on or around it covers the corrected words. Declined and "on purpose" phrases are carried in the same way wherever they can be, and no others appear. A correction that has words is refused just when a label can't be carried, it has a line ending, or it would repeat a sentence | Telling whether it has words, and which reason is given |
-| Labels are unambiguous | No two share a key or a tag, a label is refused only for such a clash, and no phrase has a label that was deleted. Adding, editing or deleting one keeps the others | The form that edits them |
+| Inconsistent phrases are listed | Of the phrases that were found, one is listed exactly when two of its compared places were treated differently. A place is "on purpose" only from when you say so, until you take that back, decline it or treat it another way, or a correction forgets it | Finding the places, choosing which to compare, and telling how each was treated |
+| An entity that's brought in is placed exactly, or reported | Each entity that was read either counts as left out, or is a label in a sentence with its record's text. Its words then start and end at its positions, and match any text of its own. Nothing else gains a label. An entity that's tried is taken if it fits, its name stands for a label, and nothing is in its way | Reading the lines and their JSON, that every entity is tried, which label it gets, new labels and their keys, guessing the unit, new sentences' order and read marks, and the dialog's counts and reasons |
+| Bringing work in spares yours | Your labels stay as they are. Each sentence that you keep stays where it is in the list, with the same text, read mark, declined phrases and "on purpose" phrases, and loses no label | That your sentences are kept unless Replace is ticked |
+| An export comes back as the same file | Nothing | On random projects in all three units, after random corrections, and on the sample through the page |
+| A correction changes only the selection | The text before and after the selection stays as it is. So do every other sentence, your labels, and the sentence's read mark and place in the list. A refusal changes nothing | That the new words are just what you typed, less the spaces at its ends, so that unchanged text changes nothing. That it lapses, and that proposals, Consistency, Phrases and the exports follow it |
+| A correction never adds a label or takes one off | Each labelled phrase keeps its label, and none is added. A label before or after the selection keeps exactly its own text, and one on or around it covers the corrected words. If a label can't be carried like that, the correction is refused. Declined and "on purpose" phrases are carried in the same way wherever they can be, and no others appear | |
+| A correction is refused only for the reasons under "Correcting a typo" | It's always refused if it has a line ending, or would repeat a sentence | That it's refused if it has no words, that a good correction is never refused, and which reason is given |
+| Labels are unambiguous | No two share a key or a name, with space and underscore alike. A label with an allowed name and key is refused only for such a clash. No phrase keeps a label that was deleted. Adding, editing or deleting one keeps the others | |
 
-The proposals, the occurrences and the inconsistent phrases are also compared with a plain model, in
-survey_model.tests, on drawn projects that have declined phrases and exceptions. So are bringing work
-in, in intake_model.tests, and corrections, in correction_model.tests.
-
-Saving, backups, Undo and everything on the screen are only tested. A save or a backup is checked
-each time that it's loaded. A proof says nothing about a call that panics, such as one that names a
-sentence which isn't there.
+The tests also check the page's rules against simpler versions of them, on random projects: proposals
+and Consistency in survey_model.tests, pasted records in intake_model.tests, and corrections in
+correction_model.tests.
 
 ## What was decided where the brief is silent
 
