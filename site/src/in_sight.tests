@@ -1,6 +1,11 @@
 // Whether she can see the selection, with no scrolling by hand.
+import json
+import random
 import test_tabs { BrowserTab, css, open_blank_tab, wait }
-import ./driving { add_sentences, selected }
+import ./driving { add_sentences, press_keys, selected }
+import ./rules/helpers { mark, place, project_of }
+import ./rules/labels { Label }
+import ./rules/saved { Saved }
 
 with test_tabs
 
@@ -66,4 +71,75 @@ test "in a long text, the view follows End and Home" {
   expect shows_selected(tab, "lovely")
   tab.press("home")
   expect shows_selected(tab, "The")
+}
+
+// Two long texts and some short ones. "Paris" is proposed in each, far down in the first, and its
+// label's name is so wide that making room for it moves words to other lines.
+fn store_long_texts(tab: BrowserTab) {
+  var project = project_of(["Paris"])
+  project.add_sentence("{"and so on ".repeat(70)}{clause}")
+  project.add_sentence(List.filled(14, clause).join(" "))
+  for n in 0..20 { project.add_sentence("Order {n} left Paris") }
+  project.put_label(Label { ..project.labels.get(place), name: "Somewhere worth a visit" })
+  project.decide(0, :mark(mark(0, 1, place)))
+  project.decide(0, :set_read(true))
+  tab.store(:unsent, "project", json.encode(Saved.of(project)))
+  tab.reload()
+}
+
+const keys = "left right home end shift+left shift+right shift+home shift+end . , space shift+space backspace l r enter up up down ctrl+z ctrl+shift+z"
+
+// The first and the last of the selected words.
+fn selected_ends(tab: BrowserTab) -> List<Text> {
+  [".selected:not(.selected + *)", ".ends-selection"].map(
+    end => tab.attribute(css(end), "id") else panic("each word has an id")
+  )
+}
+
+test "wherever she has scrolled to, a key leaves the selection in sight, or else its moving end" {
+  set_time_limit(300s)
+  (width, height, seed) = each((390, 844, 1), (800, 500, 2), (1366, 650, 3))
+  tab = open_at(width, height)
+  store_long_texts(tab)
+  expect shows_selected(tab, "Paris")
+  var rng = random.new(u64(seed))
+  for _ in 0..60 {
+    key = keys.words().list()[rng.below(keys.words().list().size)]
+    if key == "ctrl+z" and tab.is_disabled("Undo") { continue }
+    if key == "ctrl+shift+z" and tab.is_disabled("Redo") { continue }
+    before = selected_ends(tab)
+    tab.scroll_by(css(".bench"), 0.0, [0.0, -3000.0, 3000.0][rng.below(3)])
+    tab.press(key)
+
+    ends = selected_ends(tab)
+    boxes = tab.bounding_boxes(css(".selected .text"))
+    (first, last) = (boxes[0], boxes[boxes.size - 1])
+    room = min(tab.bounding_box(css(".screen")).height, tab.bounding_box(css(".bench")).height)
+    if last.y + last.height - first.y <= room {
+      expect is_in_sight(tab, css(".selected .text"))
+    } else {
+      moved = ends.filter(end => not before.has(end))
+      expect (if moved.is_empty() { ends } else { moved }).any(
+        end => is_in_sight(tab, css("#{end} .text"))
+      )
+    }
+  }
+}
+
+test "nothing scrolls while the selection is in sight, or for the pointer" {
+  tab = open_at(390, 844)
+  store_long_texts(tab)
+  press_keys(tab, "down home")
+  tab.scroll_by(css(".bench"), 0.0, -3000.0)
+  card = tab.bounding_box(css(".stage"))
+  press_keys(tab, "right shift+right .")
+  expect shows_selected(tab, "Paris") and tab.bounding_box(css(".stage")) == card
+
+  tab.press("end")
+  scrolled = tab.bounding_box(css(".stage"))
+  tab.key_down("shift")
+  tab.click(css("#word-205"))
+  tab.key_up("shift")
+  expect shows_selected(tab, "Paris , which was lovely")
+    and tab.bounding_box(css(".stage")) == scrolled
 }
