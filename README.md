@@ -25,6 +25,10 @@ your labels their names and keys under **Edit labels**.
 | Enter | Marks the sentence as read, and opens the next unread one. It accepts nothing |
 | Ctrl+Z, Ctrl+K, ? | Undoes, finds a command, and lists every key |
 
+Opening a sentence, a key that acts on it, Undo and Redo all leave the selection in view, or its moving
+end if it can't all fit. They scroll only if they must, and selecting with the pointer never does. The
+list follows the open sentence within its own box.
+
 - **Consistency** lines up the contexts of each phrase that has been treated in more than one way.
   Use one way everywhere, or say that one differs on purpose.
 - **Phrases** lists every known phrase, and can accept all of one phrase's proposals at once.

@@ -143,3 +143,21 @@ test "nothing scrolls while the selection is in sight, or for the pointer" {
   expect shows_selected(tab, "Paris , which was lovely")
     and tab.bounding_box(css(".stage")) == scrolled
 }
+
+test "on a phone, a list too short to scroll leaves the screen at its top" {
+  tab = open_at(390, 844)
+  add_sentences(tab, ["Oslo", "Rome", "Lima"])
+  card = tab.bounding_box(css(".stage"))
+  press_keys(tab, "enter enter")
+  tab.reload()
+  expect shows_selected(tab, "Lima") and tab.bounding_box(css(".stage")) == card
+}
+
+test "leaving the search by Escape comes back to the selection" {
+  tab = open_at(390, 844)
+  store_long_texts(tab)
+  press_keys(tab, "home /")
+  expect not shows_selected(tab, "and")
+  tab.press("escape")
+  expect shows_selected(tab, "and")
+}

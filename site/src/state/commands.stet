@@ -82,6 +82,9 @@ pub fn hear(event: KeyEvent) {
   wanted = @listener.press(as_meant(event), @available) else return
   if event.repeat and wanted.moves_on() { return }
   run(wanted)
+
+  // A key that leaves the selection alone may still act on it, or add a bracket that moves it.
+  if not anywhere.any(it => it.id == wanted) { workspace.reveal_selection() }
 }
 
 pub fn hear_click(wanted: Action, event: PointerEvent) {

@@ -34,6 +34,10 @@ var version = stored_version()
 var history = undo.History<Version>.new(max_steps: 200)
 var wanted_cursor = Cursor {}
 
+// How often the selection has been asked into sight. The cursor can't tell that, since she may have
+// scrolled away and then pressed a key that leaves it where it is.
+pub var reveal_count = 0
+
 // The save that this tab's project grew from, which is the only one that it may write over.
 var known_save = stored_text()
 
@@ -129,10 +133,20 @@ pub fn open_first_unread() {
 pub fn open(sentence: Int) {
   proposals = @survey.proposals.get(sentence) else return
   selection = proposals.first().map(it => Selection.over(it.span)) else Selection {}
-  @wanted_cursor = Cursor { sentence, selection }
+  go_to(Cursor { sentence, selection })
 }
 
-pub fn select(selection: Selection) { @wanted_cursor = Cursor { ..@cursor, selection } }
+pub fn select(selection: Selection) { go_to(Cursor { ..@cursor, selection }) }
+
+// This never scrolls, which would move other words under the pointer.
+pub fn select_by_pointer(selection: Selection) { @wanted_cursor = Cursor { ..@cursor, selection } }
+
+fn go_to(wanted: Cursor) {
+  @wanted_cursor = wanted
+  reveal_selection()
+}
+
+pub fn reveal_selection() { @reveal_count += 1 }
 
 // Every change to the project comes through here, and is one step for Undo.
 pub fn commit(take changed: Project) {
@@ -145,12 +159,12 @@ pub fn commit(take changed: Project) {
 pub fn undo_change() {
   made_at = @version.made_at
   if not @history.undo(edit @version) { return }
-  @wanted_cursor = made_at
+  go_to(made_at)
   save()
 }
 
 pub fn redo_change() {
   if not @history.redo(edit @version) { return }
-  @wanted_cursor = @version.made_at
+  go_to(@version.made_at)
   save()
 }

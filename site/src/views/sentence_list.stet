@@ -14,7 +14,12 @@ pub view SentenceList() {
   task follow_open_sentence {
     restart on editor.place
 
-    Window.reveal_row("sentences", "{editor.place}")
+    // Revealing a row scrolls the screen too, which in one column would leave the sentence behind.
+    if Window.matches_media("(width >= 52rem)") {
+      Window.reveal_row("sentences", "{editor.place}")
+    } else {
+      Window.scroll_to_row("sentences", "{editor.place}", 0.0)
+    }
   }
 
   <aside aria-label="Sentences">
@@ -36,6 +41,7 @@ pub view SentenceList() {
       on.keydown.escape={
         search.set_text("")
         screens.focus_sentence()
+        workspace.reveal_selection()
       }
     />
     if search.found.is_empty() { <p class="muted">"No sentence has those words."</p> }

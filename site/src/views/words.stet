@@ -25,7 +25,7 @@ pub view Words(line: Line, brackets: [Bracket]) {
 
   fn choose(word: Size, extends: Bool) {
     anchor = if extends { workspace.cursor.selection.anchor } else { word }
-    workspace.select(Selection { anchor, head: word })
+    workspace.select_by_pointer(Selection { anchor, head: word })
   }
 
   fn press(word: Size, event: PointerEvent) {
