@@ -19,6 +19,19 @@ pub fn add(tab: BrowserTab) { tab.click(css("dialog .primary")) }
 // any records refused.
 pub fn counts(tab: BrowserTab) -> Text { tab.texts(css(".counts strong")).join(" ") }
 
+// The rows of "Not brought in".
+pub fn listed(tab: BrowserTab) -> List<Text> {
+  tab.texts(css(".left-out td")).chunks(2).map(cells => cells.join(" | "))
+}
+
+pub fn correct(tab: BrowserTab, entered: Str) {
+  tab.press("f2")
+  tab.type("Correct the selected words", entered)
+  tab.press("enter")
+}
+
+pub fn refusal(tab: BrowserTab) -> Text { tab.texts(css("dialog [role=alert]")).join("") }
+
 pub fn selected(tab: BrowserTab) -> Text { tab.texts(css(".word.selected .text")).join(" ") }
 
 // The names on the open sentence's brackets, in the order of the words that they begin at.

@@ -1,21 +1,14 @@
 import test_tabs { BrowserTab, css, open_blank_tab, open_tab }
 import ../driving {
-  add_sentences, brackets, downloaded, notice, open_consistency, press_keys, selected,
+  add_sentences, brackets, correct, downloaded, notice, open_consistency, press_keys, refusal,
+  selected,
 }
 
 with test_tabs
 
 const field = "Correct the selected words"
 
-fn correct(tab: BrowserTab, entered: Str) {
-  tab.press("f2")
-  tab.type(field, entered)
-  tab.press("enter")
-}
-
 fn is_open(tab: BrowserTab) -> Bool { tab.count(css("#corrected")) == 1 }
-
-fn refusal(tab: BrowserTab) -> Text { tab.texts(css("dialog [role=alert]")).join("") }
 
 fn sentences(tab: BrowserTab) -> List<Text> { tab.texts(css("#sentences .sentence")) }
 

@@ -46,7 +46,9 @@ view KeepSelectionInSight() {
 fn is_in_sight(selector: Str) -> Bool {
   box = page.rect(selector) else return false
   [".screen", ".bench"].all(
-    it => page.rect(it) is some(frame) and frame.y <= box.y and box.y + box.height <= frame.y + frame.height
+    it => page.rect(it) is some(frame)
+      and frame.y <= box.y
+      and box.y + box.height <= frame.y + frame.height
   )
 }
 

@@ -1,14 +1,10 @@
 import test_tabs { BrowserTab, css, open_tab }
 import ../driving {
-  add, add_sentences, brackets, counts, downloaded, open_consistency, paste, press_keys,
+  add, add_sentences, brackets, counts, downloaded, listed, open_consistency, paste, press_keys,
 }
 import ../rules/helpers { record }
 
 with test_tabs
-
-fn listed(tab: BrowserTab) -> List<Text> {
-  tab.texts(css(".left-out td")).chunks(2).map(cells => cells.join(" | "))
-}
 
 test "each entity that's left out is listed with its reason" {
   tab = open_tab("/")
