@@ -6,6 +6,9 @@ import ./rewording { Rewording, is_replaced }
 import ./sentence { Decision, Mark, Sentence, follows, follows_correction }
 import ./span { Span }
 
+// A much longer sentence freezes the page. Work that was saved before this limit may exceed it.
+pub const max_words = 2000
+
 pub type Project {
   pub readonly labels: Labels,
   // These are Frozen so that the versions that Undo keeps can share them.
@@ -112,6 +115,9 @@ pub fn Project.correct(edit self, at: Size, selected: Span, entered: Str) -> Spa
         })
         and not wanted.char_list().any(ends_line)
         and (every other in old @sentences { other.line.text != change.after.text })))
+
+  // No sentence grows beyond the limit.
+  claim @sentences[at].line.words.size <= max(max_words, before.line.words.size)
 
   // A label is never lost or gained, and one away from the selection never picks out other text.
   claim @sentences[at].marks.size == before.marks.size and every nth, mark in before.marks {

@@ -1,8 +1,8 @@
 // Reads a paste, whose lines are plain sentences or records like those of the positions export.
 import json
 import unicode
-import ./line { has_words, is_gap }
-import ./project { ends_line }
+import ./line { Line, has_words, is_gap }
+import ./project { ends_line, max_words }
 
 // An entity as it was given, which may or may not fit its text.
 pub data Given { start: Int, end: Int, label: Text, text: Text? = none }
@@ -35,6 +35,20 @@ pub fn PastedLine.entities(self) -> [Given?] {
 }
 
 pub fn read_paste(pasted: Str) -> List<PastedLine> {
+  // No sentence that comes in is too long.
+  claim every it in result {
+    if it.text() is some(text) { Line(text).words.size <= max_words }
+  }
+
+  // No line with words goes missing, and a plain one is never cut short.
+  claim every at, line in lines_of(pasted) {
+    if has_words(line) {
+      any it in result {
+        it.number == at + 1 and if it.content is :plain(text) { text == line }
+      }
+    }
+  }
+
   var read = List<PastedLine>()
   for at, line in lines_of(pasted) {
     if begins_record(line) {
