@@ -36,6 +36,15 @@ list follows the open sentence within its own box.
   writes one B, I or O tag for each word, where nested phrases are joined, as in
   `I-Product|B-Place`, unless you choose to keep only the outermost. Backups are there too.
 
+## Two limits on a line
+
+- **A sentence has at most 2,000 words,** plain or in a record. They're counted as the page selects them,
+  so a full stop is one. A longer sentence in a save or a backup still loads, with its labels.
+- **Records go one on each line.** A line that begins with `[`, `{` and `"`, spaces aside, is refused as a
+  list of them.
+
+**Add sentences** counts the lines that it refuses, lists each with its number and reason, and takes the rest.
+
 ## Correcting a typo
 
 F2, or **Correct** on the open sentence, opens a field that holds the selected words. Enter puts what
@@ -49,7 +58,7 @@ Escape, or unchanged text, changes nothing, and typing there never labels.
 - **Declined and "on purpose" phrases** are carried in the same way. Where a label couldn't be carried,
   such a phrase is just forgotten.
 - **It's refused** if it has no words, or if a label begins or ends between two of the selected words.
-  A refusal says why, changes nothing, and leaves your typing in the field.
+  So is one that would add words and leave the sentence with more than 2,000. A refusal says why, changes nothing, and leaves your typing in the field.
 - **Other rules refuse it too.** It can't run into the next word so that a label would begin or end
   inside a word, as "le" for the "l'" before a labelled "Oréal" would. Nor can it have a line ending, or
   give the sentence exactly the text of another, since the export wouldn't come back as the same file.
@@ -61,8 +70,8 @@ Escape, or unchanged text, changes nothing, and typing there never labels.
 
     {"text":"Ada went home","entities":[{"start":0,"end":3,"label":"Person","text":"Ada"}]}
 
-- **Records.** A line that begins with `{` and `"`, spaces aside, is a record, and any other is a
-  plain sentence. A record's text is kept exactly, and with no "entities" it's a plain sentence.
+- **Records.** A line that begins with `{` and `"`, spaces aside, is a record, and any other but a
+  list of records is a plain sentence. A record's text is kept exactly, and with no "entities" it's a plain sentence.
   Other fields are ignored. A record is refused if it's malformed, or its text has no words or has a
   line ending. A malformed entity costs only itself.
 - **Positions.** An entity fits if it runs from the start of a word to the end of that word or a later
@@ -81,7 +90,7 @@ Escape, or unchanged text, changes nothing, and typing there never labels.
   sentences, no label or decision of yours is changed or removed.
 - **Read marks.** New sentences from records arrive read, unless you untick "Mark them as read". Plain
   sentences arrive unread.
-- **Before you add,** the dialog counts what will happen, and lists each refused record and each entity
+- **Before you add,** the dialog counts what will happen, and lists each refused line and each entity
   left out, with its line and the reason. One Undo takes it all back, new labels included.
 
 An export that's brought into an empty project, in its own unit, exports again as the same file.
@@ -118,10 +127,11 @@ labelled phrase, as "York" is of "New York".
 | Inconsistent phrases are listed | Of the phrases that were found, one is listed exactly when two of its compared places were treated differently. A place is "on purpose" only from when you say so, until you take that back, decline it or treat it another way, or a correction forgets it | Finding the places, choosing which to compare, and telling how each was treated |
 | An entity that's brought in is placed exactly, or reported | Each entity that was read either counts as left out, or is a label in a sentence with its record's text. Its words then start and end at its positions, and match any text of its own. Nothing else gains a label. An entity that's tried is taken if it fits, its name stands for a label, and nothing is in its way | Reading the lines and their JSON, that every entity is tried, which label it gets, new labels and their keys, guessing the unit, new sentences' order and read marks, and the dialog's counts and reasons |
 | Bringing work in spares yours | Your labels stay as they are. Each sentence that you keep stays where it is in the list, with the same text, read mark, declined phrases and "on purpose" phrases, and loses no label | That your sentences are kept unless Replace is ticked |
+| No line is too long, or dropped as too long without a reason | No sentence that's read from a paste has over 2,000 words, and no correction lengthens one beyond that. Every line with words is either read or refused. A plain one is read whole, and refused only if it has over 2,000 | Splitting a paste into lines, telling a record or a list from a plain line, that a record within the limit is taken, and that the dialog lists each refusal. That a longer sentence in a save still loads |
 | An export comes back as the same file | Nothing | On random projects in all three units, after random corrections, and on the sample through the page |
 | A correction changes only the selection | The text before and after the selection stays as it is. So do every other sentence, your labels, and the sentence's read mark and place in the list. A refusal changes nothing | That the new words are just what you typed, less the spaces at its ends, so that unchanged text changes nothing. That it lapses, and that proposals, Consistency, Phrases and the exports follow it |
 | A correction never adds a label or takes one off | Each labelled phrase keeps its label, and none is added. A label before or after the selection keeps exactly its own text, and one on or around it covers the corrected words. If a label can't be carried like that, the correction is refused. Declined and "on purpose" phrases are carried in the same way wherever they can be, and no others appear | |
-| A correction is refused only for the reasons under "Correcting a typo" | It's always refused if it has a line ending, or would repeat a sentence | That it's refused if it has no words, that a good correction is never refused, and which reason is given |
+| A correction is refused only for the reasons under "Correcting a typo" | It's always refused if it has a line ending, would repeat a sentence, or would lengthen one beyond 2,000 words | That it's refused if it has no words, that a good correction is never refused, and which reason is given |
 | Labels are unambiguous | No two share a key or a name, with space and underscore alike. A label with an allowed name and key is refused only for such a clash. No phrase keeps a label that was deleted. Adding, editing or deleting one keeps the others | |
 
 The tests also check the page's rules against simpler versions of them, on random projects: proposals
@@ -166,8 +176,8 @@ correction_model.tests.
 - "d's" and "l's" were once split after the apostrophe. A saved phrase with an edge there now has it
   before the apostrophe, so "vitamin d'" comes back as "vitamin d". No other saved phrase moves.
 - Blank lines and repeated plain sentences are skipped. Others are kept exactly as they were pasted. A
-  line ends at LF, CR, or Unicode's line or paragraph separator. But a separator doesn't cut a record
-  that's valid JSON with it, so a record with one in its text is refused whole.
+  line ends at LF, CR, or Unicode's line or paragraph separator. But a separator doesn't cut a record,
+  or a list of them, that's valid JSON with it, so a record with one in its text is refused whole.
 - In a record or an entity, a field that's read is malformed if it's null, is given twice, or has half a
   surrogate pair. A position may be written 4.0, but not "4". A refused record's entities aren't counted.
 - New labels are made, and get their keys, in the order that their first entities are taken, so a name
@@ -177,8 +187,8 @@ correction_model.tests.
   is left out, with its reason. A label there would end "on purpose", and bringing work in never removes
   a decision.
 - An export needn't come back the same if it has what only an edited or very old backup can hold: a text
-  that's there twice, a text with a line ending, or a label's name with a space at one end. Those are
-  merged, refused or left out, as in any other paste.
+  that's there twice, a text with a line ending or over 2,000 words, or a label's name with a space at one
+  end. Those are merged, refused or left out, as in any other paste.
 - Adding opens the first new sentence, or else the first to gain a label.
 - Cancel throws a paste away, with the choices about its records. Escape keeps both until a reload, and
   the next paste is added below it.

@@ -70,6 +70,7 @@ fn model_sentence(sentence: Sentence, selected: Span, typed: Str, texts: [Text])
   if text == line.text { return sentence }
   if typed.is_empty() or texts.has(text) { return none }
   var made = Sentence(text)
+  if made.line.words.size > 2000 and made.line.words.size > line.words.size { return none }
   made.decide(:set_read(sentence.is_read))
   for mark in sentence.marks {
     made.decide(:mark(Mark { ..mark, span: try model_place(mark.span, selected, line, made.line) }))

@@ -19,11 +19,12 @@ spec fn are_words_of(text: Str, words: [Word]) -> Bool {
 }
 
 pub fn Line.new(text: Str) -> Line {
-  claim result.text == text
+  claim result.text == text and result.words.size <= text.size
 
   var words = List<Word>(), at = 0
   while at < text.size {
     invariant are_words_of(text, words) and every it in words { it.end <= at }
+    invariant words.size <= at <= text.size
 
     word = if text.is_boundary(at) { first_word(text[at..]) } else { "" }
     if has_words(word) {

@@ -1,7 +1,7 @@
 // All of the analyst's work: her labels and her sentences.
 import unicode
 import ./labels { Label, LabelId, Labels }
-import ./line { has_words, is_gap }
+import ./line { is_gap }
 import ./rewording { Rewording, is_replaced }
 import ./sentence { Decision, Mark, Sentence, follows, follows_correction }
 import ./span { Span }
@@ -41,20 +41,15 @@ pub fn Project.without_sentences(self) -> Project {
   Project { labels: @labels, sentences: [] }
 }
 
-// The lines of a paste that aren't blank or repeats. They aren't trimmed, so positions in the
-// export also fit the file that they came from.
-pub fn Project.new_lines(self, pasted: Str) -> List<Text> {
+// The texts that aren't repeats.
+pub fn Project.new_lines(self, texts: [Str]) -> List<Text> {
   var seen = Set.of(@sentences.map(sentence => sentence.line.text))
   var lines = List<Text>()
-  for line in lines_with_words(pasted) {
+  for line in texts {
     if seen.add(line) { lines.push(line) }
   }
 
   lines
-}
-
-pub fn lines_with_words(pasted: Str) -> List<Str> {
-  unicode.split_where(pasted.trim_prefix("\u{feff}"), ends_line).filter(has_words)
 }
 
 pub fn ends_line(c: Char) -> Bool { c is '\n' | '\r' | '\u{2028}' | '\u{2029}' }
@@ -87,6 +82,7 @@ pub type CorrectionRefusal =
   | runs_into(Mark)
   // The sentence at this place has that text already.
   | repeats(Size)
+  | too_long
 
 // Puts what was entered in place of the selected words, and returns the corrected ones.
 pub fn Project.correct(edit self, at: Size, selected: Span, entered: Str) -> Span {
@@ -106,13 +102,16 @@ pub fn Project.correct(edit self, at: Size, selected: Span, entered: Str) -> Spa
       and follows_correction(before, selected, @sentences[at].value, result)
   }
 
-  // It's refused only if it has no words, a label has nowhere to go, or the export would suffer.
+  // It's refused only if it has no words, a label has nowhere to go, the export would suffer, or
+  // the sentence would grow beyond the limit.
   claim succeeds
     == (is_unchanged
       or (Rewording.of(before.line, selected, wanted) is some(change)
         and (every mark in before.marks {
           any moved: Span { change.carries(mark.span, moved) }
         })
+        and (change.after.words.size <= max_words
+          or change.after.words.size <= before.line.words.size)
         and not wanted.char_list().any(ends_line)
         and (every other in old @sentences { other.line.text != change.after.text })))
 
@@ -135,6 +134,10 @@ pub fn Project.correct(edit self, at: Size, selected: Span, entered: Str) -> Spa
 
   if sentence.marks.first_where(it => change.carry(it.span) is none) is some(mark) {
     fail CorrectionRefusal.runs_into(mark)
+  }
+
+  if change.after.words.size > max(max_words, sentence.line.words.size) {
+    fail CorrectionRefusal.too_long
   }
 
   // An export with either of these wouldn't come back as the same file.

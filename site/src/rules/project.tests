@@ -1,7 +1,13 @@
 import ./helpers { mark, person, place, product, project_of, texts_of, words }
+import ./records { read_paste }
+
+fn new_in(project: Project, pasted: Str) -> List<Text> {
+  lines = read_paste(pasted)
+  project.new_lines(lines.filter_map(line => line.text()))
+}
 
 test "a paste loses its blank lines and repeats, and nothing else" {
-  expect project_of(["old"]).new_lines(" one \r\n\n \u{7}\nold\ntwo\ntwo") == [" one ", "two"]
+  expect new_in(project_of(["old"]), " one \r\n\n \u{7}\nold\ntwo\ntwo") == [" one ", "two"]
 }
 
 test "deleting a label takes it off its phrases, and leaves the others" {
@@ -25,7 +31,7 @@ test "the search for an unread sentence goes round to the top" {
 
 test "any mix of line endings parts two sentences, and is left in neither" {
   for ending in texts_of(["\n", "\r", "\u{2028}", "\u{2029}"], each(1, 2, 3)) {
-    expect Project().new_lines("one {ending}two{ending}") == ["one ", "two"]
+    expect new_in(Project(), "one {ending}two{ending}") == ["one ", "two"]
   }
 }
 
@@ -89,4 +95,22 @@ test "a change of case or spacing alone is a correction" {
   entered = each("New York", "new  york")
   expect project.correct(0, words(0, 2), entered) == words(0, 2)
   expect project.sentences[0].line.text == entered
+}
+
+test "a correction can't lengthen a sentence beyond the limit, but one that's beyond it can be mended" {
+  (count, entered, is_taken) = each(
+    (1999, "a b c", true),
+    (2000, "a b c", false),
+    (2000, "a b", true),
+    (2500, "a b.", false),
+    (2500, "a b", true),
+    (2500, "a", true),
+  )
+
+  var project = project_of(["go ".repeat(count)])
+  if is_taken {
+    expect project.correct(0, words(0, 2), entered) succeeds
+  } else {
+    expect project.correct(0, words(0, 2), entered) fails CorrectionRefusal.too_long
+  }
 }

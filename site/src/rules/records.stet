@@ -10,7 +10,7 @@ pub data Given { start: Int, end: Int, label: Text, text: Text? = none }
 // `entities` is none if the record has no such field, and one of them is none if it's malformed.
 pub data Record { text: Text, entities: List<Given?>? }
 
-pub type Refusal = not_json | no_text | no_list | no_words | line_ending
+pub type Refusal = not_json | no_text | no_list | no_words | line_ending | record_list | too_long
 pub type Content = plain(Text) | record(Record) | refused(Refusal)
 
 // `number` counts from 1, and counts blank lines.
@@ -25,6 +25,11 @@ pub fn PastedLine.text(self) -> Str? {
   }
 }
 
+// A record that's malformed counts too, but not a line that's refused whatever it holds.
+pub fn PastedLine.is_record(self) -> Bool {
+  @content is not :plain(_) | :refused(:record_list | :too_long)
+}
+
 // An empty list of entities counts, since it says that the sentence has nothing to label.
 pub fn PastedLine.is_labelled(self) -> Bool {
   @content is :record(record) and record.entities is not none
@@ -34,10 +39,11 @@ pub fn PastedLine.entities(self) -> [Given?] {
   if @content is :record(record) and record.entities is some(entities) { entities } else { [] }
 }
 
+// Plain lines aren't trimmed, so positions in the export also fit the file that they came from.
 pub fn read_paste(pasted: Str) -> List<PastedLine> {
   // No sentence that comes in is too long.
   claim every it in result {
-    if it.text() is some(text) { Line(text).words.size <= max_words }
+    if it.text() is some(text) { is_within_limit(text) }
   }
 
   // No line with words goes missing, and a plain one is never cut short.
@@ -51,23 +57,43 @@ pub fn read_paste(pasted: Str) -> List<PastedLine> {
 
   var read = List<PastedLine>()
   for at, line in lines_of(pasted) {
-    if begins_record(line) {
-      read.push(PastedLine { number: at + 1, content: read_record(line) })
-    } else if has_words(line) {
-      read.push(PastedLine { number: at + 1, content: :plain(line) })
+    if has_words(line) {
+      read.push(PastedLine { number: at + 1, content: read_line(line) })
     }
   }
 
   read
 }
 
-// JSON needn't escape Unicode's separators, and cutting a record at one would make a sentence of
-// its tail.
+fn read_line(line: Str) -> Content {
+  claim if result is :record(record) { is_within_limit(record.text) }
+  claim if result is :plain(text) { text == line and is_within_limit(text) }
+
+  // A plain line is refused only if it really is too long.
+  claim result is :plain(_)
+    or begins_record(line)
+    or begins_list(line)
+    or (result == :refused(:too_long) and not is_within_limit(line))
+
+  if begins_record(line) { return read_record(line) }
+  if begins_list(line) { return :refused(:record_list) }
+  if is_too_long(line) { :refused(:too_long) } else { :plain(line) }
+}
+
+spec fn is_within_limit(text: Str) -> Bool {
+  if Line.new(text) returns line { line.words.size <= 2000 }
+}
+
+// Every word has a byte, so a short text's words needn't be found, which keeps typing quick.
+fn is_too_long(text: Str) -> Bool { text.size > max_words and Line(text).words.size > max_words }
+
+// JSON needn't escape Unicode's separators, and cutting a record or a list of them at one would
+// make a sentence of its tail.
 fn lines_of(pasted: Str) -> List<Text> {
   var lines = List<Text>()
   for line in pasted.trim_prefix("\u{feff}").replace("\r\n", "\n").replace("\r", "\n").split('\n') {
     parts = unicode.split_where(line, ends_line)
-    if parts.size > 1 and begins_record(line) and parsed(line) is not none {
+    if parts.size > 1 and (begins_record(line) or begins_list(line)) and parsed(line) is not none {
       lines.push(line)
     } else {
       for part in parts { lines.push(part) }
@@ -82,6 +108,10 @@ fn begins_record(line: Str) -> Bool {
   unicode.trim_where(rest, is_gap).starts_with("\"")
 }
 
+fn begins_list(line: Str) -> Bool {
+  begins_record(unicode.trim_where(line, is_gap).strip_prefix("[") else return false)
+}
+
 // A repeated name or deep nesting mustn't cost the record, if it's in a field that's ignored.
 fn parsed(line: Str) -> json.Doc? {
   options = json.Options { allow_duplicates: true, keep_deeper_raw: true }
@@ -93,6 +123,7 @@ fn read_record(line: Str) -> Content {
   text = text_field(doc.root(), "text") else return :refused(:no_text)
   if not has_words(text) { return :refused(:no_words) }
   if text.char_list().any(ends_line) { return :refused(:line_ending) }
+  if is_too_long(text) { return :refused(:too_long) }
   if doc.root().get("entities") is none { return :record(Record { text, entities: none }) }
   items = field(doc.root(), "entities")?.as_list() else return :refused(:no_list)
   :record(Record { text, entities: items.map(read_entity) })

@@ -1,5 +1,4 @@
 import ./helpers { texts_of }
-import ./project { lines_with_words }
 
 fn content_of(line: Str) -> Content {
   [only] = read_paste(line) else panic("that isn't one line")
@@ -12,9 +11,32 @@ test "a record begins with a brace and a quote, spaces aside" {
   expect content_of(
     each(`{"text":" a "}`, " \t\{ \"text\": \" a \"} ", "\u{a0}" + `{"text":" a "}`)
   ) == bare(" a ")
-  plain =
-    each(`{braces} are fine`, `{}`, `{`, `[{"text":"a"}]`, `"text"`, `a {"text":"a"}`, "Ada\tO")
+  plain = each(
+    `{braces} are fine`,
+    `{}`,
+    `{`,
+    `[{}]`,
+    `["a"]`,
+    `[[{"a"`,
+    `"text"`,
+    `a {"text":"a"}`,
+    "Ada\tO",
+  )
   expect content_of(plain) == :plain(plain)
+}
+
+test "a list of records is refused whole, even if it's cut off or has a separator in it" {
+  list = each(`[{"text":"a"}]`, " [\t\u{a0}\{ \"a", "[\{\"text\":\"a\u{2028}b\"}]")
+  expect content_of(list) == :refused(:record_list)
+}
+
+test "the limit counts the words that the page selects, and not bytes or spaces" {
+  (piece, count) =
+    each((".", 2000), ("東", 2000), ("👩‍🚀", 2000), ("Ada's  ", 1000), ("go \u{200e} ", 2000))
+  (full, over) = (piece.repeat(count), "{piece.repeat(count)}!")
+  expect content_of(full) == :plain(full) and content_of(over) == :refused(:too_long)
+  expect content_of(json.fill(`{"text":?}`, full)) == bare(full)
+  expect content_of(json.fill(`{"text":?}`, over)) == :refused(:too_long)
 }
 
 test "lines are numbered with the blank ones, whatever ends them" {
@@ -24,6 +46,10 @@ test "lines are numbered with the blank ones, whatever ends them" {
     PastedLine { number: 4, content: :plain("b") },
     PastedLine { number: 5, content: bare("c") },
   ]
+}
+
+fn lines_with_words(pasted: Str) -> List<Str> {
+  unicode.split_where(pasted.trim_prefix("\u{feff}"), ends_line).filter(has_words)
 }
 
 test "a paste with no records has the lines that it always had" {

@@ -26,7 +26,8 @@ pub live replaces = @to_replace == workspace.project
 live base = if @replaces { workspace.project.without_sentences() } else { workspace.project }
 
 pub live lines = read_paste(@draft)
-pub live has_records = @lines.any(line => line.content is not :plain(_))
+pub live refused = @lines.filter(line => line.content is :refused(_))
+pub live has_records = @lines.any(line => line.is_record())
 pub live unit = @chosen_unit else likeliest_unit(@lines)
 pub live others = other_names(@lines, @base.labels, @chosen_labels)
 
@@ -37,8 +38,18 @@ pub live counts = @intake.counts(@base)
 pub live labels_after = @intake.project.labels
 
 // Plain sentences can be counted without finding their words, which keeps typing quick.
-pub live new_count = if @has_records { @counts.new_sentences } else { @base.new_lines(@draft).size }
-pub live repeat_count = if @has_records { @intake.repeat_count } else { @lines.size - @new_count }
+pub live new_count = if @has_records {
+  @counts.new_sentences
+} else {
+  @base.new_lines(@lines.filter_map(line => line.text())).size
+}
+
+pub live repeat_count = if @has_records {
+  @intake.repeat_count
+} else {
+  @lines.size - @refused.size - @new_count
+}
+
 pub live can_add = @new_count > 0 or (@has_records and @counts.taken > 0)
 pub live is_sample = has_sample_sentences(workspace.project)
 

@@ -7,8 +7,10 @@ import ../state/workspace
 import ./record_choices { RecordChoices }
 
 pub view AddSentences() {
+  has_report = importing.has_records or not importing.refused.is_empty()
+
   <dialog.Dialog class="roomy" aria-label="New sentences" on.close={screens.close_dialog()}>
-    <form class.has-records={importing.has_records} on.submit={importing.finish()}>
+    <form class.has-report={has_report} on.submit={importing.finish()}>
       <h2>"Add sentences"</h2>
       <uploads.DropZone on.files={for file in value { importing.read_file(file) }}>
         <label>
@@ -30,7 +32,7 @@ pub view AddSentences() {
         if importing.lines.is_empty() { " This also takes the positions export, with its labels." }
       </p>
       <ReplaceChoice/>
-      if importing.has_records { <RecordChoices/> }
+      if has_report { <RecordChoices/> }
       <footer>
         <uploads.FileButton
           class="ghost"

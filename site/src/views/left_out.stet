@@ -1,8 +1,9 @@
-// Lists each record of a paste that's refused, and each entity that's left out, with the reason.
+// Lists each line of a paste that's refused, and each entity that's left out, with the reason.
 import fields
 import extra/data_table
 import ../rules/fitting { Misfit }
 import ../rules/intake { Intake, Placed, Reason }
+import ../rules/project { max_words }
 import ../rules/records { PastedLine, Refusal }
 import ../rules/sentence { Obstacle }
 import ../state/importing
@@ -15,7 +16,7 @@ pub view LeftOut() {
     data_table.column("line", "Line", width: 80, numeric: true),
     data_table.column("what", "Not brought in", sortable: false, also_shows: ["reason"]),
   ]
-  live entries = entries_of(importing.lines, importing.intake)
+  live entries = entries_of(importing.lines)
   live table = data_table.table(@entries, entry => entry.id, @columns)
   live is_long = @table.page_count > 1 or @table.shown_query.with_sort("") != data_table.Query {}
 
@@ -48,34 +49,43 @@ pub view LeftOut() {
   </section>
 }
 
-fn entries_of(lines: [PastedLine], intake: Intake) -> List<Entry> {
+// Only an entity calls for the intake, which is slow to work out for a long paste.
+fn entries_of(lines: [PastedLine]) -> List<Entry> {
   var entries = List<Entry>()
   for at, pasted in lines {
     line = pasted.number
     if pasted.content is :refused(why) {
-      entries.push(Entry { id: "{line}", line, what: "Record refused:", reason: refusal_text(why) })
+      what = if pasted.is_record() { "Record refused:" } else { "Line refused:" }
+      entries.push(Entry { id: "{line}", line, what, reason: refusal_text(why) })
     }
 
     for nth, entity in pasted.entities() {
-      :left_out(why) = intake.outcomes[at][nth] else continue
+      :left_out(why) = importing.intake.outcomes[at][nth] else continue
       what = match entity {
         some(given) => "{given.label}, {given.start} to {given.end}:"
         none => "Entity {nth + 1}:"
       }
 
-      entries.push(Entry { id: "{line}.{nth}", line, what, reason: reason_text(why, intake) })
+      entries.push(Entry {
+        id: "{line}.{nth}",
+        line,
+        what,
+        reason: reason_text(why, importing.intake),
+      })
     }
   }
 
   entries
 }
 
-table refusal_text(why: Refusal) -> Str {
+table refusal_text(why: Refusal) -> Text {
   :not_json    => "It isn’t valid JSON."
   :no_text     => "Its “text” is missing or malformed."
   :no_list     => "Its “entities” isn’t one list."
   :no_words    => "Its text has no words."
   :line_ending => "Its text has a line ending."
+  :record_list => "It’s a list of records. Put one record on each line."
+  :too_long    => "It’s too long. A sentence can have at most {max_words.with_commas()} words, counting punctuation."
 }
 
 fn reason_text(why: Reason, intake: Intake) -> Text {

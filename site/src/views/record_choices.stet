@@ -1,19 +1,22 @@
-// What Add sentences asks about a paste that has records, and what would come of it.
+// What Add sentences asks about a paste that has records or refused lines, and what would come of
+// it.
 import ../rules/positions { Unit }
 import ../state/importing
 import ./left_out { LeftOut }
 import ./name_choices { NameChoices }
 
 pub view RecordChoices() {
-  <label>
-    <input
-      type="checkbox"
-      checked={importing.marks_read}
-      on.change={importing.set_marks_read(checked)}
-    />
-    "Mark them as read"
-  </label>
-  <UnitChoice/>
+  if importing.has_records {
+    <label>
+      <input
+        type="checkbox"
+        checked={importing.marks_read}
+        on.change={importing.set_marks_read(checked)}
+      />
+      "Mark them as read"
+    </label>
+    <UnitChoice/>
+  }
   <Counts/>
   if not importing.others.is_empty() { <NameChoices/> }
   <LeftOut/>
@@ -45,22 +48,25 @@ view UnitChoice() {
 }
 
 view Counts() {
-  counts = importing.counts
-  refused = importing.lines.count(line => line.content is :refused(_))
+  refused = importing.refused
+  noun = if refused.all(line => line.is_record()) { "record" } else { "line" }
 
   <div role="status">
     <ul class="counts">
-      <Count count={counts.new_sentences} one="new sentence" many="new sentences"/>
-      <Count
-        count={counts.gaining.size}
-        one="of your sentences gains labels"
-        many="of your sentences gain labels"
-      />
-      <Count count={counts.taken} one="entity taken" many="entities taken"/>
-      <Count count={counts.already_there} one="already there" many="already there"/>
-      <Count count={counts.left_out} one="left out" many="left out"/>
-      if refused > 0 {
-        <Count count={refused} one="record refused" many="records refused"/>
+      <Count count={importing.new_count} one="new sentence" many="new sentences"/>
+      if importing.has_records {
+        counts = importing.counts
+        <Count
+          count={counts.gaining.size}
+          one="of your sentences gains labels"
+          many="of your sentences gain labels"
+        />
+        <Count count={counts.taken} one="entity taken" many="entities taken"/>
+        <Count count={counts.already_there} one="already there" many="already there"/>
+        <Count count={counts.left_out} one="left out" many="left out"/>
+      }
+      if not refused.is_empty() {
+        <Count count={refused.size} one="{noun} refused" many="{noun}s refused"/>
       }
     </ul>
   </div>
