@@ -7,7 +7,8 @@ import { extname, join } from "node:path";
 
 const types = { ".html": "text/html", ".js": "text/javascript", ".svg": "image/svg+xml" };
 
-const keyCodes = { Enter: 13, Escape: 27, End: 35, Home: 36, ArrowRight: 39, ArrowDown: 40, F2: 113 };
+const keyCodes = { Escape: 27, ArrowUp: 38, ArrowRight: 39 };
+const modifierBits = { Control: 2, Shift: 8 };
 
 async function serve(folder) {
   const server = createServer((request, response) => {
@@ -63,9 +64,9 @@ function pageFor(send, address) {
 
   async function press(...keys) {
     for (const written of keys) {
-      const key = written.replace("Shift+", "");
-      const event = { key, windowsVirtualKeyCode: keyCodes[key], modifiers: key === written ? 0 : 8 };
-      await send("Input.dispatchKeyEvent", { ...event, type: "keyDown", text: key === "Enter" ? "\r" : "" });
+      const [key, held] = written.split("+").reverse();
+      const event = { key, windowsVirtualKeyCode: keyCodes[key], modifiers: modifierBits[held] };
+      await send("Input.dispatchKeyEvent", { ...event, type: "keyDown" });
       await send("Input.dispatchKeyEvent", { ...event, type: "keyUp" });
       await settle();
     }
@@ -73,6 +74,12 @@ function pageFor(send, address) {
 
   async function click(selector) {
     await run((it) => document.querySelector(it).click(), selector);
+    await settle();
+  }
+
+  async function hover(selector) {
+    const box = await run((it) => document.querySelector(it).getBoundingClientRect().toJSON(), selector);
+    await send("Input.dispatchMouseEvent", { type: "mouseMoved", x: box.x + 5, y: box.y + box.height / 2 });
     await settle();
   }
 
@@ -88,7 +95,7 @@ function pageFor(send, address) {
 
   const texts = (selector) => run((it) => [...document.querySelectorAll(it)].map((found) => found.textContent), selector);
 
-  return { send, run, load, press, click, paste, texts };
+  return { send, run, load, press, click, hover, paste, texts };
 }
 
 // Serves the site in SITE, and gives `steps` a tab of a new browser, with nothing loaded yet.

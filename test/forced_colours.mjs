@@ -47,6 +47,14 @@ async function measureWords(picture, selector) {
   return words;
 }
 
+// This runs in the page, and gives each match a selector of its own.
+function selectorsOf(selector) {
+  const pathTo = (element) => element === document.body
+    ? "body"
+    : `${pathTo(element.parentElement)} > :nth-child(${[...element.parentElement.children].indexOf(element) + 1})`;
+  return [...document.querySelectorAll(selector)].map(pathTo);
+}
+
 function report(fault) {
   console.error(fault);
   process.exitCode = 1;
@@ -63,6 +71,17 @@ for (const scheme of ["light", "dark"]) {
     async function expectReadable(where, selector) {
       const faint = (await wordsIn(selector)).filter((word) => word.contrast < 4.5);
       if (faint.length > 0) report(`${scheme}, ${where}: can't read ${faint.map((it) => it.text).join(" ")}`);
+    }
+
+    // Whatever is current, pressed or selected has colours of its own, and may have more under the pointer.
+    async function expectAllReadable(where, within = "body") {
+      await expectReadable(where, within);
+      for (const state of ["[aria-current=true]", "[aria-pressed=true]", "[aria-selected=true]"]) {
+        for (const selector of await page.run(selectorsOf, `${within} ${state}`)) {
+          await page.hover(selector);
+          await expectReadable(`${where}, under the pointer`, selector);
+        }
+      }
     }
 
     await page.send("Emulation.setDeviceMetricsOverride", { width: 1280, height: 1000, deviceScaleFactor: 2, mobile: false });
@@ -83,5 +102,24 @@ for (const scheme of ["light", "dark"]) {
       const [darker, lighter] = [word.background, plain.background].sort((a, b) => a - b);
       if ((lighter + 0.05) / (darker + 0.05) < 3) report(`${scheme}: the selected ${word.text} doesn't stand out`);
     }
+
+    await expectAllReadable("Label");
+
+    // Sentence 5 has labels, one that's pressed, and warnings.
+    await page.press("ArrowUp", "ArrowUp", "1");
+    for (const place of [1, 2, 3, 4]) {
+      await page.click(`[role=tab]:nth-child(${place})`);
+      await expectAllReadable(`tab ${place}`);
+    }
+
+    await page.click("[role=tab]");
+    for (const key of [";", "?", "Control+k"]) {
+      await page.press(key);
+      await expectAllReadable(`the dialog for ${key}`, "dialog");
+      await page.press("Escape");
+    }
+
+    await page.paste(`[{"a"\n{"text":"Oslo","entities":[{"start":0,"end":9,"label":"LOC"}]}`);
+    await expectAllReadable("Add sentences", "dialog");
   });
 }
