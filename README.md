@@ -6,6 +6,7 @@ browser. It's written in Stet, whose pages are experimental, and has been tried 
 
     stet run --watch    # serves the page
     stet test           # checks the code and runs its tests
+    stet test --scripts # also runs test/, on the built page in Chromium
     stet prove          # proves its claims
     stet release        # writes the site to site/dist
 
@@ -118,6 +119,7 @@ labelled phrase, as "York" is of "New York".
 | "Use everywhere" and "Remove everywhere" skip no place | Of the places that were found, "Use everywhere" gives each compared one the chosen label, unless it would partly overlap another there. "Remove everywhere" leaves no compared one labelled. No other label changes | Finding the places, and the counts that are reported |
 | Selections snap to whole words | Words are in order, don't overlap, and never cut a code point | That no visible text is left out of the words, and that an accented letter or a joined emoji stays whole |
 | The open sentence reads as the list does | Nothing | Its order at three widths, and that each bracket is under just its own words, on random mixes of Latin, Hebrew, Arabic, numbers and signs |
+| She can see what a label's key would act on | Nothing | After random keys and scrolling, at three sizes. With forced colours, light and dark, that the selection stands out and every word on each tab can be read. Those colours are emulated, and weren't tried on Windows |
 | Phrases match whatever their case | Nothing | Every letter that has a case, and every four-character mix of apostrophes and the letters that split at one |
 | Proposals prefer the longest known phrase | A phrase is proposed only if it has a label somewhere that isn't "on purpose". It's never proposed in a read sentence, where it's already labelled or declined, across a label's edge, or inside a labelled phrase that it has never been labelled in. Everywhere else it's proposed, unless an overlapping proposal is at least as long. Proposals never overlap | Which label is proposed, and which of two equal rivals wins |
 | Proposals stay out of the export until accepted | A phrase gains a label only when that label is asked for, and only labelled phrases are exported | That only labelling, accepting, "Use everywhere" or bringing in a record asks for one |

@@ -55,3 +55,14 @@ kbd.inked {
   font-weight: 700;
   text-transform: uppercase;
 }
+
+/* The look takes whatever is current, pressed or selected out of a contrast theme's colors, to
+   highlight it. So there, no color of ours may show on it or inside it. */
+@media (forced-colors: active) {
+  [aria-current="true"], [aria-pressed="true"], [role="option"][aria-selected="true"] {
+    background: Highlight !important;
+    color: HighlightText !important;
+
+    * { background: none !important; color: inherit !important }
+  }
+}

@@ -54,6 +54,7 @@ function pageFor(send, address) {
 
   const settle = () => run(async () => {
     for (let frame = 0; frame < 3; frame++) await new Promise(requestAnimationFrame);
+    for (const animation of document.getAnimations()) animation.finish();
   });
 
   async function load() {

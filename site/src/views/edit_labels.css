@@ -5,5 +5,13 @@ strong { color: var(--ink) }
 .fields { display: grid; grid-template-columns: minmax(0, 1fr) 4rem; gap: 0.75rem }
 .fields input { width: 100%; min-width: 0 }
 
-.swatch { appearance: none; width: 1.5rem; height: 1.5rem; border: none; background: var(--ink) }
+.swatch {
+  appearance: none;
+  forced-color-adjust: none;
+  width: 1.5rem;
+  height: 1.5rem;
+  border: none;
+  background: var(--ink);
+}
+
 .swatch:checked { box-shadow: 0 0 0 2px var(--paper), 0 0 0 4px var(--ink) }

@@ -17,6 +17,14 @@
 .padded, .text, .space { padding-block: 0.1em }
 .selected .text, .selected:not(.ends-selection) .space { background: var(--highlighter) }
 
+@media (forced-colors: active) {
+  .selected .text, .selected:not(.ends-selection) .space {
+    forced-color-adjust: none;
+    background: Highlight;
+    color: HighlightText;
+  }
+}
+
 .bracket { color: var(--ink); pointer-events: none }
 .piece, .name { position: absolute; margin-top: calc(var(--lane) * var(--lane-height)) }
 
