@@ -205,3 +205,27 @@ test "joining a labelled word, a line ending and a repeated text are each refuse
     expect refusal(tab).starts_with(reason) and tab.value(field) == entered and saved(tab) == before
   }
 }
+
+test "Redo selects the corrected words, so a label's key labels all of them" {
+  tab = open_tab("/")
+  add_sentences(tab, ["Ada flew from Lodnon today"])
+  press_keys(tab, "end left")
+  correct(tab, "São Paulo")
+  tab.press("ctrl+z")
+  expect selected(tab) == "Lodnon"
+  tab.press("ctrl+shift+z")
+  expect selected(tab) == "São Paulo"
+  tab.press("2")
+  expect exported(tab)[0].contains(`[{"start":14,"end":23,"label":"Place","text":"São Paulo"}]`)
+}
+
+test "Redo of a correction to fewer words doesn't select the next one too" {
+  tab = open_tab("/")
+  add_sentences(tab, ["the the Kindle sold out"])
+  tab.press("shift+right")
+  correct(tab, "The")
+  tab.press("ctrl+z")
+  expect selected(tab) == "the the"
+  tab.press("ctrl+shift+z")
+  expect selected(tab) == "The"
+}
