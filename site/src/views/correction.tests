@@ -1,3 +1,4 @@
+import random
 import test_tabs { BrowserTab, css, open_blank_tab, open_tab }
 import ../driving {
   add_sentences, brackets, correct, downloaded, notice, open_consistency, press_keys, refusal,
@@ -228,4 +229,40 @@ test "Redo of a correction to fewer words doesn't select the next one too" {
   expect selected(tab) == "the the"
   tab.press("ctrl+shift+z")
   expect selected(tab) == "The"
+}
+
+fn cursor(tab: BrowserTab) -> Text {
+  last_word = tab.attribute(css(".ends-selection"), "id") else panic("each word has an id")
+  "{tab.texts(css(".stage h2"))[0]}: “{selected(tab)}”, up to {last_word}"
+}
+
+test "through a run of random changes, Undo selects what each began with, and Redo what it left" {
+  set_time_limit(300s)
+  tab = open_tab("/")
+  add_sentences(tab, ["Ada flew from l'Oréal to Rome, then home", "the the Kindle sold out"])
+  moves = ["left", "right", "right", "shift+left", "shift+right", "end", "up", "down"]
+  var rng = random.new(1), changes = List<(Text, Text)>()
+  for _ in 0..20 {
+    for _ in 0..3 { tab.press(moves[rng.below(moves.size)]) }
+    (before, stored) = (cursor(tab), saved(tab))
+    if rng.below(5) == 0 {
+      tab.press("2")
+    } else {
+      correct(tab, ["a", "b c", "7-X 🚚", "d'", ","][rng.below(5)])
+      if is_open(tab) { tab.press("escape") }
+    }
+
+    if saved(tab) != stored { changes.push((before, cursor(tab))) }
+  }
+
+  expect changes.size >= 10
+  for (before, _) in reverse changes {
+    tab.press("ctrl+z")
+    expect cursor(tab) == before
+  }
+
+  for (_, after) in changes {
+    press_keys(tab, "up home ctrl+shift+z")
+    expect cursor(tab) == after
+  }
 }
