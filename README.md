@@ -53,7 +53,8 @@ you typed in their place, without any spaces at its ends, and selects it. It may
 Escape, or unchanged text, changes nothing, and typing there never labels.
 
 - **What's kept.** No other sentence changes, and no text outside the selection. The sentence keeps its
-  place and its read mark. One Undo takes a correction back exactly.
+  place and its read mark. One Undo takes a correction back exactly, and selects the old words. Redo
+  selects the corrected ones.
 - **Labels** are never added or taken off. One on the selection, or around it, covers the corrected
   words. Those before and after it stay on their own words.
 - **Declined and "on purpose" phrases** are carried in the same way. Where a label couldn't be carried,

@@ -110,7 +110,7 @@ pub fn correct(entered: Str) {
   var project = workspace.project
   corrected = project.correct(@place, @selected, entered)
   if project == workspace.project { return }
-  workspace.commit(project)
+  workspace.commit(project, reworded: Selection.over(corrected))
   workspace.select(Selection.over(corrected))
   say("Corrected {was} to {quoted(corrected)}.")
 }

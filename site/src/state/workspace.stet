@@ -12,8 +12,9 @@ import ../rules/survey { Survey }
 
 pub data Cursor { sentence: Size = 0, selection: Selection = Selection {} }
 
-// Undo and Redo go back to where a change was made, so that she can see what they did.
-data Version { project: Project, made_at: Cursor = Cursor {} }
+// Undo and Redo go back to where a change was made, so that she can see what they did. A change to
+// the selected words leaves others in their place, which are `reworded`.
+data Version { project: Project, made_at: Cursor = Cursor {}, reworded: Selection? = none }
 
 const storage_key = "project"
 
@@ -149,9 +150,9 @@ fn go_to(wanted: Cursor) {
 pub fn reveal_selection() { @reveal_count += 1 }
 
 // Every change to the project comes through here, and is one step for Undo.
-pub fn commit(take changed: Project) {
+pub fn commit(take changed: Project, reworded: Selection? = none) {
   if changed == @project { return }
-  next = Version { project: changed, made_at: @cursor }
+  next = Version { project: changed, made_at: @cursor, reworded }
   @history.record(replace(edit @version, next))
   save()
 }
@@ -165,6 +166,6 @@ pub fn undo_change() {
 
 pub fn redo_change() {
   if not @history.redo(edit @version) { return }
-  go_to(@version.made_at)
+  go_to(Cursor { ..@version.made_at, selection: @version.reworded else @version.made_at.selection })
   save()
 }
