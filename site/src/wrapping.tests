@@ -1,6 +1,7 @@
 // Long phrases on a narrow screen.
 import test_tabs { BrowserTab, css, open_tab }
-import ./driving { add_sentences, correct, press_keys }
+import ./driving { add_sentences, correct, open_consistency, paste, press_keys }
+import ./rules/helpers { record }
 
 with test_tabs
 
@@ -30,4 +31,52 @@ test "a very long word fits a phone once it's labelled" {
   add_sentences(tab, ["Visit {village} today"])
   press_keys(tab, "right 2")
   expect_every_screen_fits(tab)
+}
+
+const boxes = "html, .screen, .bench, .words, .data-table, .preview, .toast, dialog, section, article, li, td, button, h2, h3, p:not(.sr-only)"
+
+fn expect_all_fits(tab: BrowserTab) {
+  for width in [320, 390, 700, 900, 1280] {
+    tab.resize(width, 844)
+    expect (width, tab.overflows_horizontally(css(boxes))) == (width, false)
+  }
+}
+
+test "wherever a phrase is shown, at any width, nothing is wider than what holds it" {
+  set_time_limit(300s)
+  long = each(village.repeat(3), "{address}/{village}", "ש".repeat(150))
+  tab = open_tab("/")
+  add_sentences(tab, ["{long} a b", "See {long}", "{long} too"])
+
+  // A notice, a refusal, and a correction's refusal.
+  press_keys(tab, "end left shift+home 3")
+  expect_all_fits(tab)
+  press_keys(tab, "end shift+left 1")
+  expect tab.count(css(".guidance.danger")) == 1
+  expect_all_fits(tab)
+  correct(tab, "c")
+  expect tab.count(css("dialog [role=alert]")) == 1
+  expect_all_fits(tab)
+
+  // A warning, with the contexts under it, and then each of the other screens.
+  press_keys(tab, "escape down right shift+end 2 down space 1")
+  expect tab.count(css(".disagreement")) == 1
+  expect_all_fits(tab)
+  tab.click("Phrases")
+  expect_all_fits(tab)
+  tab.click("Export")
+  expect_all_fits(tab)
+  tab.click("Every level")
+  expect_all_fits(tab)
+  open_consistency(tab)
+  expect_all_fits(tab)
+
+  // A toast, and the reason for leaving an entity out.
+  tab.click("Use everywhere: {long}, Place")
+  expect tab.has_text(css(".toast"), long)
+  expect_all_fits(tab)
+  tab.click("Label")
+  paste(tab, [record("See {long}", [("Person", 4, 4 + long.char_count()), (long, 0, 3)])])
+  expect tab.has_text(css(".left-out"), "“{long}” has another label")
+  expect_all_fits(tab)
 }
