@@ -42,7 +42,12 @@ h1, h2, h3, p { margin: 0 }
 }
 
 .column h2 { font-size: 1.25rem }
-.phrase { font: 700 1.3rem / 1.2 var(--font-text); overflow-wrap: anywhere }
+.phrase { font: 700 1.3rem / 1.2 var(--font-text) }
+
+/* A phrase may be far longer than a line, with nowhere to break. */
+.phrase, .guidance, .disagreement, .context .line, .row-link, .toast > span {
+  overflow-wrap: anywhere;
+}
 
 dialog.roomy { width: min(42rem, 100vw - 1.5rem); max-width: none }
 

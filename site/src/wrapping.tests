@@ -33,7 +33,7 @@ test "a very long word fits a phone once it's labelled" {
   expect_every_screen_fits(tab)
 }
 
-const boxes = "html, .screen, .bench, .words, .data-table, .preview, .toast, dialog, section, article, li, td, button, h2, h3, p:not(.sr-only)"
+const boxes = "html, .screen, .bench, .words, .data-table, .preview, .toast, dialog, .sheet, .group, li, td, button, h2, h3, p:not(.sr-only)"
 
 fn expect_all_fits(tab: BrowserTab) {
   for width in [320, 390, 700, 900, 1280] {
@@ -44,14 +44,15 @@ fn expect_all_fits(tab: BrowserTab) {
 
 test "wherever a phrase is shown, at any width, nothing is wider than what holds it" {
   set_time_limit(300s)
-  long = each(village.repeat(3), "{address}/{village}", "ש".repeat(150))
+  (long, back) =
+    each((village.repeat(3), "left"), ("{address}/{village}", "left"), ("ש".repeat(150), "right"))
   tab = open_tab("/")
   add_sentences(tab, ["{long} a b", "See {long}", "{long} too"])
 
   // A notice, a refusal, and a correction's refusal.
-  press_keys(tab, "end left shift+home 3")
+  press_keys(tab, "end {back} shift+home 3")
   expect_all_fits(tab)
-  press_keys(tab, "end shift+left 1")
+  press_keys(tab, "end shift+{back} 1")
   expect tab.count(css(".guidance.danger")) == 1
   expect_all_fits(tab)
   correct(tab, "c")
