@@ -230,3 +230,15 @@ test "a short word makes room for its name, also once that's been changed" {
   names = tab.bounding_boxes(css(".words .name"))
   expect brackets(tab) == "Somebody quite important Place" and not names[0].overlaps(names[1])
 }
+
+test "two short phrases of several words each have room for their names" {
+  tab = open_tab("/")
+  tab.resize(each(390, 1280), 844)
+  add_sentences(tab, ["We sell 7-X 8-Y today"])
+  press_keys(tab, "right right shift+right shift+right 3 right shift+right shift+right 3")
+  (names, pieces) = (tab.bounding_boxes(css(".words .name")), tab.bounding_boxes(css(".piece")))
+  expect brackets(tab) == "Product Product" and right(names[0]) < names[1].x
+  for at, name in names {
+    expect pieces[at].x <= name.x and right(name) <= right(pieces[at])
+  }
+}
