@@ -3,6 +3,7 @@ import random
 import test_tabs { BoundingBox, BrowserTab, css, open_blank_tab, open_tab }
 import ../driving { add_sentences, brackets, downloaded, press_keys, selected }
 import ../rules/helpers { mark, person, product, project_of }
+import ../rules/labels { Label }
 import ../rules/project { Project }
 import ../rules/saved { Saved }
 
@@ -240,5 +241,40 @@ test "two short phrases of several words each have room for their names" {
   expect brackets(tab) == "Product Product" and right(names[0]) < names[1].x
   for at, name in names {
     expect pieces[at].x <= name.x and right(name) <= right(pieces[at])
+  }
+}
+
+// Short phrases side by side, some inside others, with names of any length.
+fn crowded_project(seed: u64) -> Project {
+  var rng = random.new(seed), project = project_of([])
+  project.add_sentence(List.filled(2, mixed_project(seed).sentences[0].line.text).join(" "))
+  name = ["P", "Person", "Somebody quite important"][rng.below(3)]
+  project.put_label(Label { ..project.labels.get(person), name: "{name}" })
+  for _ in 0..20 {
+    from = rng.below(project.sentences[0].line.words.size)
+    project.decide(0, :mark(mark(from, from + 1 + rng.below(3), [person, product][rng.below(2)])))
+  }
+
+  project
+}
+
+test "each name is wholly under a piece of its own bracket, and touches no other name" {
+  set_time_limit(300s)
+  tab = open_tab("/")
+  for seed in 0..25 {
+    project = crowded_project(u64(seed))
+    show_first_sentence(tab, project)
+    for width in [800, 390, 320] {
+      tab.resize(width, 800)
+      expect not tab.overflows_horizontally(css(".words"))
+      names = tab.bounding_boxes(css(".words .name"))
+      for at, name in names { expect not names[..at].any(other => other.overlaps(name)) }
+      for made in project.sentences[0].marks {
+        bracket = ".bracket:has(#{name_id(made.span)})"
+        name = tab.bounding_box(css("{bracket} .name"))
+        expect tab.bounding_boxes(css("{bracket} .piece"))
+          .any(it => it.overlaps(name) and it.x <= name.x + 0.5 and right(name) <= right(it) + 0.5)
+      }
+    }
   }
 }
