@@ -119,7 +119,7 @@ labelled phrase, as "York" is of "New York".
 | No label is lost by accident | Labelling, declining and marking as read or "on purpose" take no label off another phrase. Deleting a label takes off only that one, and editing a label takes off none. Adding or deleting a sentence changes no other | |
 | "Use everywhere" and "Remove everywhere" skip no place | Of the places that were found, "Use everywhere" gives each compared one the chosen label, unless it would partly overlap another there. "Remove everywhere" leaves no compared one labelled. No other label changes | Finding the places, and the counts that are reported |
 | Selections snap to whole words | Words are in order, don't overlap, and never cut a code point | That no visible text is left out of the words, and that an accented letter or a joined emoji stays whole |
-| The open sentence reads as the list does | Nothing | Its order at three widths, and that each bracket is under just its own words, on random mixes of Latin, Hebrew, Arabic, numbers and signs |
+| The open sentence reads as the list does | Nothing | Its order at three widths, that each bracket is under just its own words, and that each name is under just its own bracket, on random mixes of Latin, Hebrew, Arabic, numbers and signs |
 | She can see what a label's key would act on | Nothing | After random keys and scrolling, at three sizes. With forced colours, light and dark, that the selection stands out and every word on each tab can be read. Those colours are emulated, and weren't tried on Windows |
 | Phrases match whatever their case | Nothing | Every letter that has a case, and every four-character mix of apostrophes and the letters that split at one |
 | Proposals prefer the longest known phrase | A phrase is proposed only if it has a label somewhere that isn't "on purpose". It's never proposed in a read sentence, where it's already labelled or declined, across a label's edge, or inside a labelled phrase that it has never been labelled in. Everywhere else it's proposed, unless an overlapping proposal is at least as long. Proposals never overlap | Which label is proposed, and which of two equal rivals wins |
@@ -165,7 +165,8 @@ correction_model.tests.
   Chinese, Japanese or Thai.
 - The open sentence has its words, numbers and punctuation in the list's order, whatever directions
   it mixes, and also when it wraps. A selection or a bracket covers exactly its own words, in several
-  pieces if need be. A bracket is named once, under its first piece with room, or else its widest.
+  pieces if need be. A bracket is named once, under its first piece with room. If none has room, the
+  phrase is widened at its end.
   The arrows go through the words in the text's own order, and the sentence's direction, which is
   that of its first letter, decides which goes forward. Drawing changes no word, label or export.
 - A context lines its phrase up between what comes before and after it, so each of those three parts

@@ -43,10 +43,38 @@ pub fn pieces_under(span: Span, drawn: [WordStrip]) -> List<Strip> {
   pieces
 }
 
+fn Strip.width(self) -> F64 { @end - @start }
+
+const name_gap = 4.0
+
+// For each name that has no piece with room, the word at its bracket's end and how much to widen
+// that. Widening an inner phrase widens those around it, so they wait to be measured again.
+pub fn room_to_add(
+  name_widths: Map<Span, F64>,
+  drawn: [WordStrip],
+  line_width: F64,
+) -> Map<Size, F64> {
+  var cramped = Map<Span, (Size, F64)>()
+  for span, name_width in name_widths {
+    wanted = min(name_width, line_width - name_gap)
+    pieces = pieces_under(span, drawn)
+    if pieces.any(piece => piece.width() >= wanted) { continue }
+    end = drawn.last_where(it => span.has(it.word)) else continue
+    cramped[span] = (end.word, wanted + name_gap - pieces[pieces.size - 1].width())
+  }
+
+  var room = Map<Size, F64>()
+  for span, (word, lacking) in cramped {
+    if not cramped.any((inner, _) => span.surrounds(inner)) { room[word] = lacking }
+  }
+
+  room
+}
+
 // A name goes under the first piece that has room for it, or else the widest, and stays on the
 // line.
 pub fn place_name(pieces: [Strip], name_width: F64, line_width: F64) -> Strip? {
-  piece = try pieces.min_by(it => max(name_width - (it.end - it.start), 0.0))
+  piece = try pieces.min_by(it => max(name_width - it.width(), 0.0))
   start = min(piece.start, line_width - name_width)
   Strip { bottom: piece.bottom, start, end: start + name_width }
 }

@@ -14,3 +14,17 @@ test "a name goes under the first piece with room, or else the widest, and stays
   (width, start) = each((10.0, 10.0), (20.0, 70.0), (50.0, 50.0))
   expect place_name(pieces, width, 100.0) == Strip { bottom: 1.0, start, end: start + width }
 }
+
+test "a phrase with no room for its name is widened at its end, and an inner one first" {
+  drawn = List.filled_by(4, word => WordStrip {
+    word,
+    strip: Strip { bottom: 1.0, start: F64(word) * 10.0, end: F64(word) * 10.0 + 10.0 },
+  })
+
+  var name_widths = Map<Span, F64>()
+  for (from, to, width) in [(0, 4, 50.0), (0, 2, 30.0), (2, 4, 20.0)] {
+    name_widths[Span { from, to }] = width
+  }
+
+  expect room_to_add(name_widths, drawn, 100.0).map((word, room) => (word, room)) == [(1, 14.0)]
+}

@@ -4,7 +4,7 @@
 // Any box among them, even an absolute one, can change that order. So the brackets are drawn apart
 // from the text, where its words are measured to be.
 import browser
-import ../rules/brackets { Bracket, Strip, WordStrip, pieces_under, place_name }
+import ../rules/brackets { Bracket, Strip, WordStrip, pieces_under, place_name, room_to_add }
 import ../rules/line { Line }
 import ../rules/selection { Selection }
 import ../rules/span { Span }
@@ -16,7 +16,7 @@ pub view Words(line: Line, brackets: [Bracket]) {
   // Where a first tap left the cursor, while a second may still finish its phrase.
   var first_tap: Cursor? = none
 
-  // These are measured from the screen, in pixels. A word's padding makes room for its name.
+  // These are measured from the screen, in pixels. A word's padding makes room for a name.
   var frame: HTMLElement? = none
   var line_width = 0.0
   var name_widths = Map<Span, F64>()
@@ -58,19 +58,24 @@ pub view Words(line: Line, brackets: [Bracket]) {
     run while @frame is some(frame)
     restart on line, brackets, workspace.project.labels, @line_width
 
+    @paddings.clear()
     await next_draw()
     spans = brackets.map(it => it.mark.span)
     @name_widths = Map.of(spans, span => (span, width_of(frame, "#{name_id(span)}")))
 
-    // A name runs on under the rest of its phrase, and only widens a phrase of one word.
-    @paddings.clear()
-    for span, name_width in @name_widths {
-      if span.length() > 1 { continue }
-      @paddings[span.from] = max(name_width - width_of(frame, "#word-{span.from} .text"), 0.0)
-    }
+    // Making room for one name can break another's phrase across two lines. Paddings only grow, so
+    // at worst one word of each phrase comes to hold its name alone.
+    loop {
+      strips = word_strips(frame)
+      room = room_to_add(@name_widths, strips, @line_width)
+      if room.is_empty() {
+        @drawn = strips
+        return
+      }
 
-    await next_draw()
-    @drawn = word_strips(frame)
+      for word, lacking in room { @paddings.get_or_insert(word, 0.0) += lacking }
+      await next_draw()
+    }
   }
 
   selected = workspace.cursor.selection.span()
@@ -80,7 +85,7 @@ pub view Words(line: Line, brackets: [Bracket]) {
     dir="auto"
     style.--lanes={(brackets.map(bracket => bracket.lane).max() else 0) + 1}
     on.mount={
-      @frame = element
+      (@frame, @line_width) = (element, element.get_bounding_client_rect().width)
       ResizeObserver(_ => @line_width = element.get_bounding_client_rect().width).observe(element)
     }
   >
