@@ -30,6 +30,10 @@ fn shows_selected(tab: BrowserTab, words: Str) -> Bool {
   selected(tab) == words and is_in_sight(tab, css(".selected .text"))
 }
 
+fn is_at_top(tab: BrowserTab) -> Bool {
+  tab.bounding_box(css(".desk")).y == tab.bounding_box(css(".screen")).y
+}
+
 test "on a phone, the sample opens at its top, and each sentence that's opened is in sight" {
   tab = open_at(390, 844)
   expect shows_selected(tab, "Zoë Martín") and is_in_sight(tab, css(".bench > .muted .link"))
@@ -147,10 +151,10 @@ test "nothing scrolls while the selection is in sight, or for the pointer" {
 test "on a phone, a list too short to scroll leaves the screen at its top" {
   tab = open_at(390, 844)
   add_sentences(tab, ["Oslo", "Rome", "Lima"])
-  card = tab.bounding_box(css(".stage"))
   press_keys(tab, "enter enter")
+  expect shows_selected(tab, "Lima") and is_at_top(tab)
   tab.reload()
-  expect shows_selected(tab, "Lima") and tab.bounding_box(css(".stage")) == card
+  expect shows_selected(tab, "Lima") and is_at_top(tab)
 }
 
 test "leaving the search by Escape comes back to the selection" {

@@ -1,4 +1,5 @@
 // All the sentences, with how far the analyst has got through them.
+import browser
 import icons { Icon }
 import ../state/editor
 import ../state/importing
@@ -14,10 +15,13 @@ pub view SentenceList() {
   task follow_open_sentence {
     restart on editor.place
 
-    // Revealing a row scrolls the screen too, which in one column would leave the sentence behind.
+    // In one column, scrolling the screen would leave the sentence behind. `reveal_row` always does
+    // that, and `scroll_to_row` does if the list has no scrolling of its own.
+    await next_draw()
+    list = document.query_selector("#sentences") else return
     if Window.matches_media("(width >= 52rem)") {
       Window.reveal_row("sentences", "{editor.place}")
-    } else {
+    } else if list.scroll_height > list.client_height {
       Window.scroll_to_row("sentences", "{editor.place}", 0.0)
     }
   }
