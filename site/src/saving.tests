@@ -1,6 +1,6 @@
 // What becomes of the work when the save changes behind a tab's back, or can't be written.
 import test_tabs { BrowserTab, css, open_tab }
-import ./driving { brackets, press_keys }
+import ./driving { add_sentences, brackets, press_keys }
 
 with test_tabs
 
@@ -104,4 +104,20 @@ test "no yes covers work that was done after the question was asked" {
   second.press("space")
   first.click(yes)
   expect brackets(second) == "Person Product? Product? Place?"
+}
+
+const on_the_sample = "Your saved work couldn’t be read, so this is the sample."
+const on_her_work = "The save in this browser couldn’t be read, but your work is still on the screen. Download a backup from Export before you go on."
+
+test "a save that's damaged under her own sentences isn't said to be the sample" {
+  tab = open_tab("/")
+  add_sentences(tab, ["Ada went home"])
+  tab.press("1")
+  tab.store(:unsent, "project", `{broken`)
+  expect tab.texts(css("#sentences .sentence")) == ["Ada went home"] and brackets(tab) == "Person"
+  expect tab.has_text(css(".alert"), on_her_work) and not tab.has_text(css("body"), "sample")
+  tab.click("Download the refused save")
+  expect tab.downloads()[0].text() == `{broken` and saved(tab) == `{broken`
+  tab.reload()
+  expect tab.is_visible("Sentence 7 of 14") and tab.has_text(css(".alert"), on_the_sample)
 }
