@@ -121,3 +121,23 @@ test "a save that's damaged under her own sentences isn't said to be the sample"
   tab.reload()
   expect tab.is_visible("Sentence 7 of 14") and tab.has_text(css(".alert"), on_the_sample)
 }
+
+test "the warning speaks of the sample just when none of her work is on the screen" {
+  set_time_limit(300s)
+  work = each("none", "undone", "a label", "only a label's name", "from another tab")
+  is_heard = each(true, false)
+  tab = open_tab("/")
+  match work {
+    "undone" => press_keys(tab, "space ctrl+z")
+    "a label" => tab.press("space")
+    "only a label's name" => press_keys(tab, "; o enter escape")
+    "from another tab" => tab.store(:unsent, "project", other_work)
+    else => {}
+  }
+
+  tab.hide()
+  tab.store(:unsent, "project", "garbled", is_heard: is_heard)
+  tab.show()
+  warning = if work is "none" | "undone" { on_the_sample } else { on_her_work }
+  expect tab.has_text(css(".alert"), warning) and saved(tab) == "garbled"
+}
