@@ -207,6 +207,9 @@ correction_model.tests.
 - A damaged save or backup is refused whole. The warning about a refused save has a button that
   downloads its text exactly as it was stored. Export has the same button for as long as that text is
   set aside, which outlasts more work and a reload. If there are several, each has its button.
+- If the save is damaged while a tab is open, that tab keeps what's on its screen. Unless that's the
+  untouched sample, the warning says that your work is still there, and advises a backup. The tab
+  doesn't save over the damage, and a reload shows the sample without asking.
 - A held key or a double click accepts, removes, finishes or deletes only once.
 - Where Shift and a digit type one of the page's own keys, such as "/" on a German keyboard, they
   do that and don't label.

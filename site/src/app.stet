@@ -58,7 +58,11 @@ view SaveWarning() {
     </p>
   } else if workspace.is_save_unreadable {
     <p class="alert warning row" role="alert">
-      "Your saved work couldn’t be read, so this is the sample."
+      if workspace.is_untouched_sample {
+        "Your saved work couldn’t be read, so this is the sample."
+      } else {
+        "The save in this browser couldn’t be read, but your work is still on the screen. Download a backup from Export before you go on."
+      }
       <RefusedSaveButton/>
     </p>
   }

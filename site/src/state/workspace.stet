@@ -57,6 +57,7 @@ pub live can_undo = @history.can_undo()
 pub live can_redo = @history.can_redo()
 pub live has_save_failed = @store.has_failed
 pub live is_save_unreadable = @store.is_unreadable
+pub live is_untouched_sample = @project == sample_project()
 
 // The slot keeps a copy of any text that this refuses, so a damaged save isn't written over.
 fn read_saved(text: Str) -> Saved? {
