@@ -27,7 +27,7 @@ your labels their names and keys under **Edit labels**.
 | Ctrl+Z, Ctrl+K, ? | Undoes, finds a command, and lists every key |
 
 Opening a sentence, a key that acts on it, Undo and Redo all leave the selection in view, or its moving
-end if it can't all fit. They scroll only if they must, and selecting with the pointer never does. The
+end if it can't all fit. Loading scrolls only if it must, and selecting with the pointer never does. The
 list follows the open sentence within its own box.
 
 - **Consistency** lines up the contexts of each phrase that has been treated in more than one way.
@@ -60,7 +60,8 @@ Escape, or unchanged text, changes nothing, and typing there never labels.
 - **Declined and "on purpose" phrases** are carried in the same way. Where a label couldn't be carried,
   such a phrase is just forgotten.
 - **It's refused** if it has no words, or if a label begins or ends between two of the selected words.
-  So is one that would add words and leave the sentence with more than 2,000. A refusal says why, changes nothing, and leaves your typing in the field.
+  So is one that would add words and leave the sentence with more than 2,000. A refusal says why, changes
+  nothing, and leaves your typing in the field.
 - **Other rules refuse it too.** It can't run into the next word so that a label would begin or end
   inside a word, as "le" for the "l'" before a labelled "Oréal" would. Nor can it have a line ending, or
   give the sentence exactly the text of another, since the export wouldn't come back as the same file.
@@ -73,9 +74,9 @@ Escape, or unchanged text, changes nothing, and typing there never labels.
     {"text":"Ada went home","entities":[{"start":0,"end":3,"label":"Person","text":"Ada"}]}
 
 - **Records.** A line that begins with `{` and `"`, spaces aside, is a record, and any other but a
-  list of records is a plain sentence. A record's text is kept exactly, and with no "entities" it's a plain sentence.
-  Other fields are ignored. A record is refused if it's malformed, or its text has no words or has a
-  line ending. A malformed entity costs only itself.
+  list of records is a plain sentence. A record's text is kept exactly, and with no "entities" it's a
+  plain sentence. Other fields are ignored. A record is refused if it's malformed, or its text has no
+  words or has a line ending. A malformed entity costs only itself.
 - **Positions.** An entity fits if it runs from the start of a word to the end of that word or a later
   one, and picks out its own "text", if it has one. One that doesn't fit is left out, never moved.
 - **The unit.** Until you choose one, it's the one in which most entities fit, with ties going to
@@ -121,6 +122,7 @@ labelled phrase, as "York" is of "New York".
 | Selections snap to whole words | Words are in order, don't overlap, and never cut a code point | That no visible text is left out of the words, and that an accented letter or a joined emoji stays whole |
 | The open sentence reads as the list does | Nothing | Its order at three widths, that each bracket is under just its own words, and that each name is under just its own bracket, on random mixes of Latin, Hebrew, Arabic, numbers and signs |
 | She can see what a label's key would act on | Nothing | After random keys and scrolling, at three sizes. With forced colours, light and dark, that the selection stands out and every word on each tab can be read. Those colours are emulated, and weren't tried on Windows |
+| A long phrase wraps | Nothing | In each place that shows a phrase, at five widths |
 | Phrases match whatever their case | Nothing | Every letter that has a case, and every four-character mix of apostrophes and the letters that split at one |
 | Proposals prefer the longest known phrase | A phrase is proposed only if it has a label somewhere that isn't "on purpose". It's never proposed in a read sentence, where it's already labelled or declined, across a label's edge, or inside a labelled phrase that it has never been labelled in. Everywhere else it's proposed, unless an overlapping proposal is at least as long. Proposals never overlap | Which label is proposed, and which of two equal rivals wins |
 | Proposals stay out of the export until accepted | A phrase gains a label only when that label is asked for, and only labelled phrases are exported | That only labelling, accepting, "Use everywhere" or bringing in a record asks for one |
@@ -143,7 +145,9 @@ correction_model.tests.
 
 ## What was decided where the brief is silent
 
-- Phrases match whatever their case or spacing, so "US" matches "us". "São" doesn't match "Sao".
+- Phrases match whatever their case or spacing, so "US" matches "us", and "Use everywhere" reaches both.
+  "São" doesn't match "Sao". The two apostrophes match, but hyphens that only look alike don't, so
+  "Coca-Cola" isn't proposed where it has U+2010 or the non-breaking U+2011.
   Turkish İ and ı both count as i. A space does matter where it changes the words, so "l' Oréal"
   doesn't match "l'Oréal", nor "O' Brien" "O'Brien".
 - A phrase is proposed only while at least one of its labels isn't "on purpose". Otherwise it stands
@@ -151,18 +155,22 @@ correction_model.tests.
   is still compared. "Compare again" on its label, or an ordinary label anywhere, brings its
   proposals back.
 - A proposal takes the label that its phrase has most often, not counting "on purpose". A tie goes to
-  the label in the earliest sentence, and there to the one given first. Of two rivals of one length,
-  the leftmost is proposed.
+  the label in the earliest sentence, and there to the one given first. For that, a label that's "on
+  purpose" does count. Of two rivals of one length, the leftmost is proposed.
 - "York" inside a labelled "New York" is neither proposed nor counted as a miss, until it has been
-  labelled inside that phrase somewhere.
+  labelled inside that phrase somewhere. So Consistency doesn't point out a label that takes in a word
+  too many, even if that's only punctuation: "Paris." and "Paris" are two phrases.
 - A missing label counts as a different treatment once its sentence is read, or it's declined.
-- "On purpose" covers the places that were listed, so a later difference is pointed out again.
+- "On purpose" covers the places that were listed, so a later difference is pointed out again. It stays
+  on a place whose words are corrected, even to another phrase. It doesn't stop a proposal: untick Read,
+  and a phrase that was left unlabelled on purpose is proposed there. Accepting that ends "on purpose".
 - "Use everywhere" reaches every compared place of the phrase, except those where the label would
   partly overlap another. "Remove everywhere" reaches them all.
 - Two labels may differ only in case, as "Place" and "place" do, and they export as two.
 - Punctuation, emoji, a final "'s" and a "d'" or "l'" that leads a word are words of their own, in
   either case, so "L'Oréal" is two. So is each character of a script that has no spaces, such as
-  Chinese, Japanese or Thai.
+  Chinese, Japanese or Thai. No other apostrophe splits a word, so "İstanbul'da", "dell'Italia",
+  "qu'Emmanuel" and "Ada'll" are one each, and so is the "'S" of a quoted 'S Club 7'.
 - The open sentence has its words, numbers and punctuation in the list's order, whatever directions
   it mixes, and also when it wraps. A selection or a bracket covers exactly its own words, in several
   pieces if need be. A bracket is named once, under its first piece with room. If none has room, the
@@ -174,8 +182,9 @@ correction_model.tests.
 - Neither the list nor the open sentence obeys invisible direction controls, so text that relies on
   them may be drawn in another order than where it came from.
 - Characters that can't be seen, such as soft hyphens and direction marks, are never words, and are
-  ignored in matching. A direction mark inside a word splits it, as a space does. They stay in the
-  text, and count in its positions. A saved phrase with one as its first or last word comes back
+  ignored in matching. But a direction mark or a word joiner (U+2060) inside a word splits it, as a
+  space does, so that word no longer matches and isn't proposed. They stay in the text, and count in its
+  positions. A saved phrase with one as its first or last word comes back
   without it, and a saved phrase or line that has nothing else is dropped.
 - "d's" and "l's" were once split after the apostrophe. A saved phrase with an edge there now has it
   before the apostrophe, so "vitamin d'" comes back as "vitamin d". No other saved phrase moves.
@@ -184,6 +193,9 @@ correction_model.tests.
   or a list of them, that's valid JSON with it, so a record with one in its text is refused whole.
 - In a record or an entity, a field that's read is malformed if it's null, is given twice, or has half a
   surrogate pair. A position may be written 4.0, but not "4". A refused record's entities aren't counted.
+- The dialog doesn't ask when two units fit equally well, even on different words. It takes the guess.
+- A record's new sentence arrives read even if its entities were all left out. Only the dialog says that
+  they were.
 - New labels are made, and get their keys, in the order that their first entities are taken, so a name
   with none taken holds no key. Each is spelled as its name first was. A name with a space at either end
   isn't allowed, and isn't trimmed. A choice of one of your labels lapses if that's deleted or renamed.
@@ -210,6 +222,11 @@ correction_model.tests.
 - If the save is damaged while a tab is open, that tab keeps what's on its screen. Unless that's the
   untouched sample, the warning says that your work is still there, and advises a backup. The tab
   doesn't save over the damage, and a reload shows the sample without asking.
+- Clearing the site's data also turns an open tab into the sample, at once and with no message.
+- Export's choices last until a reload, which goes back to characters and includes unread sentences. The
+  positions file has the same name in every unit, and doesn't say which it's in.
+- A label's key is a letter from A to Z or a digit, and goes by what's typed. So on a Russian layout, digits
+  label and letters don't.
 - A held key or a double click accepts, removes, finishes or deletes only once.
 - Where Shift and a digit type one of the page's own keys, such as "/" on a German keyboard, they
   do that and don't label.
@@ -226,7 +243,8 @@ site/src/rules has the types, functions and claims, with no vars or views. Start
 A paste goes through records.stet, then fitting.stet and naming.stet, which intake.stet puts together.
 A correction starts at `Project.correct`, and rewording.stet finds where each phrase goes.
 site/src/state has the vars and what changes them, and site/src/views draws them. The browser lays
-out the open sentence, and views/words.stet measures it to place the brackets.
+out the open sentence, and views/words.stet measures it to place the brackets. The scripts in test/
+are for what a page test can't do: forced colours, and timing the largest lines.
 
 The page uses Stet's look, icons, tabs, dialogs, toasts, tooltips, shortcuts, uploads, data table and
 code view. The contexts of a phrase aren't a data table, since they're lines of text with nothing
