@@ -165,3 +165,13 @@ test "leaving the search by Escape comes back to the selection" {
   tab.press("escape")
   expect shows_selected(tab, "and")
 }
+
+test "labelling by its button moves nothing, however many names need room" {
+  tab = open_at(1366, 650)
+  add_sentences(tab, ["{"a b ".repeat(150)}Oslo"])
+  press_keys(tab, "3 right 1 end")
+  tab.scroll_by(css(".bench"), 0.0, 3000.0)
+  card = tab.bounding_box(css(".stage"))
+  tab.fire_event("Label as Place", "click")
+  expect shows_selected(tab, "Oslo") and tab.bounding_box(css(".stage")) == card
+}

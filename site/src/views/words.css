@@ -3,7 +3,7 @@
   --below: calc(var(--lanes) * var(--lane-height) + 0.3rem);
   position: relative;
   padding-top: 0.75rem;
-  min-height: 10.5rem;
+  min-height: max(10.5rem, var(--held-height));
   font: clamp(1.35rem, 2.4vw, 1.9rem) / calc(1.35em + var(--below)) var(--font-text);
   overflow-wrap: anywhere;
   hyphens: none;

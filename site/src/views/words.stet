@@ -23,6 +23,9 @@ pub view Words(line: Line, brackets: [Bracket]) {
   var paddings = Map<Size, F64>()
   var drawn = List<WordStrip>()
 
+  // Without its paddings the text may be shorter, which would pull back a screen that's scrolled.
+  var held_height = 0.0
+
   fn choose(word: Size, extends: Bool) {
     anchor = if extends { workspace.cursor.selection.anchor } else { word }
     workspace.select_by_pointer(Selection { anchor, head: word })
@@ -58,18 +61,20 @@ pub view Words(line: Line, brackets: [Bracket]) {
     run while @frame is some(frame)
     restart on line, brackets, workspace.project.labels, @line_width
 
+    @held_height = frame.get_bounding_client_rect().height
     @paddings.clear()
     await next_draw()
     spans = brackets.map(it => it.mark.span)
     @name_widths = Map.of(spans, span => (span, width_of(frame, "#{name_id(span)}")))
 
-    // Making room for one name can break another's phrase across two lines. Paddings only grow, so
-    // at worst one word of each phrase comes to hold its name alone.
+    // Making room for one name can break another's phrase across two lines. Paddings only grow, and
+    // none grows once it's as wide as the line, so this ends whatever the browser makes of them.
     loop {
       strips = word_strips(frame)
-      room = room_to_add(@name_widths, strips, @line_width)
+      var room = room_to_add(@name_widths, strips, @line_width)
+      room.retain((word, _) => (@paddings.get(word) else 0.0) < @line_width)
       if room.is_empty() {
-        @drawn = strips
+        (@drawn, @held_height) = (strips, 0.0)
         return
       }
 
@@ -84,6 +89,7 @@ pub view Words(line: Line, brackets: [Bracket]) {
     class="words"
     dir="auto"
     style.--lanes={(brackets.map(bracket => bracket.lane).max() else 0) + 1}
+    style.--held-height="{@held_height}px"
     on.mount={
       (@frame, @line_width) = (element, element.get_bounding_client_rect().width)
       ResizeObserver(_ => @line_width = element.get_bounding_client_rect().width).observe(element)
