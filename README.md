@@ -237,6 +237,16 @@ correction_model.tests.
   the project while the question is open.
 - Undo goes back 200 steps, and starts over after a reload or a change in another tab.
 
+## Known limits
+
+- If the save is damaged while a tab is open, your next change there swaps the warning for "Another tab
+  has saved different work". That names the wrong cause, though its advice to download a backup is right.
+- Redo of a paste or a deletion selects by the word numbers that were selected before it, so it can land
+  on arbitrary words. They're in view.
+- A sentence of over 2,000 words in an old save or backup loads slowly: about 6 seconds at 6,000 words.
+- With forced colours, the list and the contexts don't show which words are labelled, since that's only
+  a tint.
+
 ## The code
 
 site/src/rules has the types, functions and claims, with no vars or views. Start at sentence.stet.
