@@ -1,5 +1,5 @@
 import test_tabs { css, open_tab }
-import ./driving { brackets, downloaded, press_keys }
+import ./driving { brackets, downloaded, press_keys, store }
 
 with test_tabs
 
@@ -54,7 +54,7 @@ test "a failed save is reported, and the next one catches up" {
 
 test "a damaged save is reported, and set aside" {
   tab = open_tab("/")
-  tab.store(:unsent, "project", "garbled")
+  store(tab, "garbled")
   tab.reload()
   expect tab.has_text(css(".alert"), "couldn’t be read")
   tab.press("space")

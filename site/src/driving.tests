@@ -1,5 +1,16 @@
 // What the page tests share.
-import test_tabs { BrowserTab, css }
+import json
+import test_tabs { BrowserTab, css, open_blank_tab }
+import ./rules/project { Project }
+import ./rules/saved { Saved }
+
+pub fn open_touch_screen(width: Int, height: Int) -> BrowserTab {
+  tab = open_blank_tab()
+  tab.add_touch_screen()
+  tab.resize(width, height)
+  tab.visit("/")
+  tab
+}
 
 pub fn press_keys(tab: BrowserTab, keys: Str) {
   for key in keys.words() { tab.press(key) }
@@ -45,4 +56,23 @@ pub fn open_consistency(tab: BrowserTab) { tab.click(css("[role=tab]:nth-child(2
 pub fn downloaded(tab: BrowserTab) -> Text {
   tab.click("Download")
   tab.downloads().last()?.text() else panic("nothing was downloaded")
+}
+
+// The text of the save that's in the browser.
+pub fn saved(tab: BrowserTab) -> Text? { tab.stored(:unsent, "project") }
+
+// Replaces or erases the save from outside the tab, as another tab would.
+pub fn store(tab: BrowserTab, text: Text?, is_heard: Bool = true) {
+  tab.store(:unsent, "project", text, is_heard: is_heard)
+}
+
+pub fn store_project(tab: BrowserTab, project: Project) { store(tab, saved_text(project)) }
+
+pub fn saved_text(project: Project) -> Text { json.encode(Saved.of(project)) }
+
+// This stops at the question, whose yes is "Restore".
+pub fn choose_backup(tab: BrowserTab, contents: [u8]) {
+  tab.click("Export")
+  tab.add_file("backup.json", "application/json", contents)
+  tab.type(css("input[type=file]"), "backup.json")
 }

@@ -1,21 +1,11 @@
 // Whether she can see the selection, with no scrolling by hand.
-import json
 import random
-import test_tabs { BrowserTab, css, open_blank_tab, wait }
-import ./driving { add_sentences, press_keys, selected }
+import test_tabs { BrowserTab, css, wait }
+import ./driving { add_sentences, open_touch_screen, press_keys, selected, store_project }
 import ./rules/helpers { mark, place, project_of }
 import ./rules/labels { Label }
-import ./rules/saved { Saved }
 
 with test_tabs
-
-fn open_at(width: Int, height: Int) -> BrowserTab {
-  tab = open_blank_tab()
-  tab.add_touch_screen()
-  tab.resize(width, height)
-  tab.visit("/")
-  tab
-}
 
 // Whether all of the target is inside the window, under the header and clear of its column's edges.
 fn is_in_sight(tab: BrowserTab, target: Str, column: Str = css(".bench")) -> Bool {
@@ -35,7 +25,7 @@ fn is_at_top(tab: BrowserTab) -> Bool {
 }
 
 test "on a phone, the sample opens at its top, and each sentence that's opened is in sight" {
-  tab = open_at(390, 844)
+  tab = open_touch_screen(390, 844)
   expect shows_selected(tab, "Zoë Martín") and is_in_sight(tab, css(".bench > .muted .link"))
   tab.tap("Done, next")
   expect shows_selected(tab, "Pixel 9")
@@ -46,7 +36,7 @@ test "on a phone, the sample opens at its top, and each sentence that's opened i
 }
 
 test "in one column, the selection is in sight after Enter and the up and down arrows" {
-  tab = open_at(800, 900)
+  tab = open_touch_screen(800, 900)
   for (key, words) in [("enter", "Pixel 9"), ("down", "kindle"), ("up", "Pixel 9")] {
     tab.press(key)
     expect shows_selected(tab, words)
@@ -56,7 +46,7 @@ test "in one column, the selection is in sight after Enter and the up and down a
 test "the list follows the open sentence, and doesn't push it out of sight" {
   set_time_limit(120s)
   width = each(1280, 800)
-  tab = open_at(width, 800)
+  tab = open_touch_screen(width, 800)
   lines = List.filled_by(300, n => "Order{n + 1} left on Friday")
   add_sentences(tab, [lines.join("\n")])
   for _ in 0..40 { tab.press("down") }
@@ -69,7 +59,7 @@ test "the list follows the open sentence, and doesn't push it out of sight" {
 const clause = "The quick brown fox jumped over a lazy dog near Paris, which was lovely"
 
 test "in a long text, the view follows End and Home" {
-  tab = open_at(1366, 650)
+  tab = open_touch_screen(1366, 650)
   add_sentences(tab, [List.filled(8, clause).join(" ")])
   tab.press("end")
   expect shows_selected(tab, "lovely")
@@ -87,7 +77,7 @@ fn store_long_texts(tab: BrowserTab) {
   project.put_label(Label { ..project.labels.get(place), name: "Somewhere worth a visit" })
   project.decide(0, :mark(mark(0, 1, place)))
   project.decide(0, :set_read(true))
-  tab.store(:unsent, "project", json.encode(Saved.of(project)))
+  store_project(tab, project)
   tab.reload()
 }
 
@@ -103,7 +93,7 @@ fn selected_ends(tab: BrowserTab) -> List<Text> {
 test "wherever she has scrolled to, a key leaves the selection in sight, or else its moving end" {
   set_time_limit(300s)
   (width, height, seed) = each((390, 844, 1), (800, 500, 2), (1366, 650, 3))
-  tab = open_at(width, height)
+  tab = open_touch_screen(width, height)
   store_long_texts(tab)
   expect shows_selected(tab, "Paris")
   var rng = random.new(u64(seed))
@@ -131,7 +121,7 @@ test "wherever she has scrolled to, a key leaves the selection in sight, or else
 }
 
 test "nothing scrolls while the selection is in sight, or for the pointer" {
-  tab = open_at(390, 844)
+  tab = open_touch_screen(390, 844)
   store_long_texts(tab)
   press_keys(tab, "down home")
   tab.scroll_by(css(".bench"), 0.0, -3000.0)
@@ -149,7 +139,7 @@ test "nothing scrolls while the selection is in sight, or for the pointer" {
 }
 
 test "on a phone, a list too short to scroll leaves the screen at its top" {
-  tab = open_at(390, 844)
+  tab = open_touch_screen(390, 844)
   add_sentences(tab, ["Oslo", "Rome", "Lima"])
   press_keys(tab, "enter enter")
   expect shows_selected(tab, "Lima") and is_at_top(tab)
@@ -158,7 +148,7 @@ test "on a phone, a list too short to scroll leaves the screen at its top" {
 }
 
 test "leaving the search by Escape comes back to the selection" {
-  tab = open_at(390, 844)
+  tab = open_touch_screen(390, 844)
   store_long_texts(tab)
   press_keys(tab, "home /")
   expect not shows_selected(tab, "and")
@@ -167,7 +157,7 @@ test "leaving the search by Escape comes back to the selection" {
 }
 
 test "labelling by its button moves nothing, however many names need room" {
-  tab = open_at(1366, 650)
+  tab = open_touch_screen(1366, 650)
   add_sentences(tab, ["{"a b ".repeat(150)}Oslo"])
   press_keys(tab, "3 right 1 end")
   tab.scroll_by(css(".bench"), 0.0, 3000.0)

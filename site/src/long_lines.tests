@@ -1,9 +1,9 @@
 // Lines that are too long to be a sentence, and sentences that were saved before there was a limit.
-import json
 import test_tabs { css, open_tab }
-import ./driving { add, correct, downloaded, listed, paste, refusal, selected }
+import ./driving {
+  add, choose_backup, correct, downloaded, listed, paste, refusal, saved_text, selected,
+}
 import ./rules/helpers { mark, place, project_of, record }
-import ./rules/saved { Saved }
 
 with test_tabs
 
@@ -64,9 +64,7 @@ test "a longer sentence in a backup is restored, reloaded and exported with its 
   var project = project_of([text])
   project.decide(0, :mark(mark(2499, 2500, place)))
   tab = open_tab("/")
-  tab.click("Export")
-  tab.add_file("backup.json", "application/json", json.encode(Saved.of(project)).bytes)
-  tab.type(css("input[type=file]"), "backup.json")
+  choose_backup(tab, saved_text(project))
   tab.click("Restore")
   tab.reload()
   tab.click("Export")

@@ -1,16 +1,14 @@
 // What becomes of the work when the save changes behind a tab's back, or can't be written.
 import test_tabs { BrowserTab, css, open_tab }
-import ./driving { add_sentences, brackets, press_keys }
+import ./driving { add_sentences, brackets, choose_backup, press_keys, saved, store }
 
 with test_tabs
 
 const other_work = `{"labels":[],"sentences":[{"text":"Pasted in another tab"}]}`
 
-fn saved(tab: BrowserTab) -> Text? { tab.stored(:unsent, "project") }
-
 test "a tab that slept through another's work doesn't save over it" {
   tab = open_tab("/")
-  tab.store(:unsent, "project", other_work, is_heard: false)
+  store(tab, other_work, is_heard: false)
   tab.press("space")
   expect saved(tab) == other_work
 }
@@ -36,7 +34,7 @@ test "whatever order things happen in, neither tab's work is lost in silence" {
   press_keys(tab, "space space space ctrl+z")
   tab.set_storage_full(false)
   if sleeps { tab.hide() }
-  tab.store(:unsent, "project", other_work, is_heard: is_heard)
+  store(tab, other_work, is_heard: is_heard)
   if sleeps { tab.show() }
 
   // A tab with nothing to lose catches up as soon as it can know.
@@ -48,7 +46,7 @@ test "whatever order things happen in, neither tab's work is lost in silence" {
     expect (saved(tab) else "").contains("is_read") == (change == "enter")
     expect not tab.has_text(css("body"), "has stopped saving")
   } else {
-    tab.store(:unsent, "project", other_work.replace("Pasted", "Typed"))
+    store(tab, other_work.replace("Pasted", "Typed"))
     expect brackets(tab).starts_with("Person ") or tab.is_visible("7 of 14 read")
     expect tab.has_text(css(".alert"), "has stopped saving")
   }
@@ -57,7 +55,7 @@ test "whatever order things happen in, neither tab's work is lost in silence" {
 test "a save that was erased unnoticed is written again" {
   tab = open_tab("/")
   tab.press("space")
-  tab.store(:unsent, "project", none, is_heard: false)
+  store(tab, none, is_heard: false)
   tab.press("backspace")
   tab.reload()
   expect brackets(tab) == "Person Place? Product? Place?"
@@ -67,7 +65,7 @@ test "the browser asks before leaving just when there's work that isn't saved" {
   set_time_limit(120s)
   (is_full, is_overtaken) = each((false, false), (true, false), (false, true))
   tab = open_tab("/")
-  if is_overtaken { tab.store(:unsent, "project", other_work, is_heard: false) }
+  if is_overtaken { store(tab, other_work, is_heard: false) }
   tab.set_storage_full(is_full)
   tab.press("space")
   tab.reload()
@@ -89,9 +87,7 @@ fn Question.ask(self, tab: BrowserTab) -> Text {
       "Delete"
     }
     :restore_backup => {
-      tab.click("Export")
-      tab.add_file("backup.json", "application/json", other_work)
-      tab.type(css("input[type=file]"), "backup.json")
+      choose_backup(tab, other_work)
       "Restore"
     }
   }
@@ -113,7 +109,7 @@ test "a save that's damaged under her own sentences isn't said to be the sample"
   tab = open_tab("/")
   add_sentences(tab, ["Ada went home"])
   tab.press("1")
-  tab.store(:unsent, "project", `{broken`)
+  store(tab, `{broken`)
   expect tab.texts(css("#sentences .sentence")) == ["Ada went home"] and brackets(tab) == "Person"
   expect tab.has_text(css(".alert"), on_her_work) and not tab.has_text(css("body"), "sample")
   tab.click("Download the refused save")
@@ -131,12 +127,12 @@ test "the warning speaks of the sample just when none of her work is on the scre
     "undone" => press_keys(tab, "space ctrl+z")
     "a label" => tab.press("space")
     "only a label's name" => press_keys(tab, "; o enter escape")
-    "from another tab" => tab.store(:unsent, "project", other_work)
+    "from another tab" => store(tab, other_work)
     else => {}
   }
 
   tab.hide()
-  tab.store(:unsent, "project", "garbled", is_heard: is_heard)
+  store(tab, "garbled", is_heard: is_heard)
   tab.show()
   warning = if work is "none" | "undone" { on_the_sample } else { on_her_work }
   expect tab.has_text(css(".alert"), warning) and saved(tab) == "garbled"

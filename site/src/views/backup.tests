@@ -1,13 +1,7 @@
 import test_tabs { BrowserTab, css, open_tab }
-import ../driving { brackets, press_keys }
+import ../driving { brackets, choose_backup, press_keys, store }
 
 with test_tabs
-
-fn choose_backup(tab: BrowserTab, contents: [u8]) {
-  tab.click("Export")
-  tab.add_file("backup.json", "application/json", contents)
-  tab.type(css("input[type=file]"), "backup.json")
-}
 
 test "a backup carries the work to another browser" {
   tab = open_tab("/")
@@ -42,7 +36,7 @@ test "a refused save is downloaded as it was stored, also after more work and a 
   cut_word = `{ "labels": [], "sentences": [{"text": "Zoë 🚚", "declined": [[0, 1]]}] }`
   damaged = each("garbled", "", "\u{feff} é\r\n\u{0}", cut_word)
   tab = open_tab("/")
-  tab.store(:unsent, "project", damaged)
+  store(tab, damaged)
   tab.reload()
   expect refused_file(tab, ".alert") == damaged.bytes
   tab.press("space")
@@ -61,13 +55,13 @@ test "Export offers no refused save at first, and then each one, with the latest
   tab.click("Export")
   expect not tab.is_visible(refused_button)
   for damaged in ["first", "second"] {
-    tab.store(:unsent, "project", damaged)
+    store(tab, damaged)
     expect refused_file(tab, "main") == damaged.bytes
   }
 
   tab.reload()
   tab.press("space")
-  tab.store(:unsent, "project", "third")
+  store(tab, "third")
   tab.reload()
   expect refused_file(tab, ".alert") == "third".bytes
   tab.press("space")
@@ -80,7 +74,7 @@ test "Export offers no refused save at first, and then each one, with the latest
 
 test "a refused save is in reach when there's no room to set it aside" {
   tab = open_tab("/")
-  tab.store(:unsent, "project", "garbled")
+  store(tab, "garbled")
   tab.reload()
   tab.set_storage_full(true)
   tab.press("space")
@@ -93,7 +87,7 @@ test "a tab offers the save that another has set aside" {
   (first, second) = (open_tab("/"), open_tab("/"))
   first.click("Export")
   expect not first.is_visible(refused_button)
-  second.store(:unsent, "project", "garbled", is_heard: false)
+  store(second, "garbled", is_heard: false)
   second.reload()
   second.press("space")
   expect refused_file(first, "main") == "garbled".bytes

@@ -1,8 +1,8 @@
 import random
-import test_tabs { BrowserTab, css, open_blank_tab, open_tab }
+import test_tabs { BrowserTab, css, open_tab }
 import ../driving {
-  add_sentences, brackets, correct, downloaded, notice, open_consistency, press_keys, refusal,
-  selected,
+  add_sentences, brackets, correct, downloaded, notice, open_consistency, open_touch_screen,
+  press_keys, refusal, saved, selected,
 }
 
 with test_tabs
@@ -12,8 +12,6 @@ const field = "Correct the selected words"
 fn is_open(tab: BrowserTab) -> Bool { tab.count(css("#corrected")) == 1 }
 
 fn sentences(tab: BrowserTab) -> List<Text> { tab.texts(css("#sentences .sentence")) }
-
-fn saved(tab: BrowserTab) -> Text? { tab.stored(:unsent, "project") }
 
 // The lines of the export, after making this choice on its screen.
 fn exported(tab: BrowserTab, choice: Str = "Characters") -> List<Text> {
@@ -119,10 +117,7 @@ test "a declined phrase stays declined, and is still compared" {
 }
 
 test "on a phone, the button opens a field that's in view, with its refusal and Cancel" {
-  tab = open_blank_tab()
-  tab.add_touch_screen()
-  tab.resize(390, 800)
-  tab.visit("/")
+  tab = open_touch_screen(390, 800)
   tab.tap(css(".word .text", text: "storm"))
   tab.tap("Correct")
   expect tab.value(field) == "storm"

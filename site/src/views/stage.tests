@@ -1,8 +1,7 @@
-import json
 import test_tabs { css, open_tab }
-import ../driving { brackets, notice, press_keys, selected }
+import ../driving { brackets, notice, press_keys, saved, selected, store_project }
 import ../rules/labels { Label, LabelKey }
-import ../rules/saved { Saved, SavedSentence }
+import ../rules/project { Project }
 
 with test_tabs
 
@@ -98,10 +97,14 @@ test "a label's digit works with Shift still down from selecting" {
 test "every key that a label can have labels, with Shift or without" {
   set_time_limit(120s)
   keys = List.filled_by(128, code => "{Char(code)}").filter_map(text => LabelKey.of(text))
-  labels = keys.map(key => Label { id: key[0], name: "Key {key}", shortcut: key, color: 1 })
-  saved = Saved { labels, sentences: [SavedSentence { text: "Oslo" }] }
+  var project = Project()
+  for key in keys {
+    project.put_label(Label { id: key[0], name: "Key {key}", shortcut: key, color: 1 })
+  }
+
+  project.add_sentence("Oslo")
   tab = open_tab("/")
-  tab.store(:unsent, "project", json.encode(saved))
+  store_project(tab, project)
   held = each("", "shift+")
   for key in keys {
     tab.press("{held}{key}")
@@ -123,6 +126,6 @@ test "a double click decides no more than a single one" {
   once.click(button)
   twice.double_click(button)
   expect brackets(twice) == brackets(once)
-  expect twice.stored(:unsent, "project") == once.stored(:unsent, "project")
+  expect saved(twice) == saved(once)
   expect not twice.is_disabled("Undo")
 }

@@ -1,11 +1,11 @@
-import json
 import random
-import test_tabs { BoundingBox, BrowserTab, css, open_blank_tab, open_tab }
-import ../driving { add_sentences, brackets, downloaded, press_keys, selected }
+import test_tabs { BoundingBox, BrowserTab, css, open_tab }
+import ../driving {
+  add_sentences, brackets, downloaded, open_touch_screen, press_keys, selected, store_project,
+}
 import ../rules/helpers { mark, person, product, project_of }
 import ../rules/labels { Label }
 import ../rules/project { Project }
-import ../rules/saved { Saved }
 
 with test_tabs
 
@@ -32,9 +32,7 @@ test "a drag doesn't carry on into another sentence" {
 }
 
 test "two taps choose a phrase, unless the first word was labelled in between" {
-  tab = open_blank_tab()
-  tab.add_touch_screen()
-  tab.visit("/")
+  tab = open_touch_screen(1280, 800)
   tab.tap(word("survived"))
   tab.tap(word("storm"))
   expect selected(tab) == "survived a storm"
@@ -105,7 +103,7 @@ fn mixed_project(seed: u64) -> Project {
 
 // Opening a tab takes seconds, so the drawn projects take turns in one.
 fn show_first_sentence(tab: BrowserTab, project: Project) {
-  tab.store(:unsent, "project", json.encode(Saved.of(project)))
+  store_project(tab, project)
   tab.press("up")
 }
 
