@@ -1,5 +1,5 @@
 import test_tabs { css, open_tab }
-import ./driving { brackets, downloaded, press_keys, store }
+import ./driving { add_sentences, brackets, downloaded, open_screen, press_keys, store }
 
 with test_tabs
 
@@ -64,8 +64,8 @@ test "a damaged save is reported, and set aside" {
 test "every screen fits a phone" {
   tab = open_tab("/")
   tab.resize(390, 800)
-  for place in 1..=4 {
-    tab.click(css("[role=tab]:nth-child({place})"))
+  for number in 1..=4 {
+    open_screen(tab, number)
     expect not tab.overflows_horizontally(css(".screen"))
     expect not tab.overflows_horizontally(css("html"))
   }
@@ -75,8 +75,7 @@ test "a thousand sentences are proposed in, accepted and exported" {
   set_time_limit(120s)
   lines = List.filled_by(1000, n => "Order {n} for Zoë left the São Paulo depot 🚚 late on Friday.")
   tab = open_tab("/")
-  tab.paste(css("#sentence"), lines.join("\n"))
-  tab.click(css("dialog .primary"))
+  add_sentences(tab, lines)
   press_keys(tab, "right right right 1 right right right shift+right 2 enter")
   for _ in 0..5 { press_keys(tab, "space space enter") }
   tab.click("Accept 994: Zoë, Proposed as Person")

@@ -4,6 +4,8 @@ import test_tabs { BrowserTab, css, open_blank_tab }
 import ./rules/project { Project }
 import ./rules/saved { Saved }
 
+pub const paste_field = "One sentence on each line"
+
 pub fn open_touch_screen(width: Int, height: Int) -> BrowserTab {
   tab = open_blank_tab()
   tab.add_touch_screen()
@@ -17,12 +19,12 @@ pub fn press_keys(tab: BrowserTab, keys: Str) {
 }
 
 // The first paste replaces the sample.
-pub fn add_sentences(tab: BrowserTab, sentences: [Str]) {
-  paste(tab, sentences)
+pub fn add_sentences(tab: BrowserTab, lines: [Text]) {
+  paste(tab, lines)
   add(tab)
 }
 
-pub fn paste(tab: BrowserTab, lines: [Str]) { tab.paste(css("#sentence"), lines.join("\n")) }
+pub fn paste(tab: BrowserTab, lines: [Text]) { tab.paste(css("#sentence"), lines.join("\n")) }
 
 pub fn add(tab: BrowserTab) { tab.click(css("dialog .primary")) }
 
@@ -50,12 +52,29 @@ pub fn brackets(tab: BrowserTab) -> Text { tab.texts(css(".words .name")).join("
 
 pub fn notice(tab: BrowserTab) -> Text { tab.texts(css(".guidance")).join("") }
 
-pub fn open_consistency(tab: BrowserTab) { tab.click(css("[role=tab]:nth-child(2)")) }
+// The list's sentences.
+pub fn sentences(tab: BrowserTab) -> List<Text> { tab.texts(css("#sentences .sentence")) }
+
+// This counts from 1. A tab can't always be found by its name, since Consistency's has a count.
+pub fn open_screen(tab: BrowserTab, number: Int) {
+  tab.click(css("[role=tab]:nth-child({number})"))
+}
+
+pub fn open_consistency(tab: BrowserTab) { open_screen(tab, 2) }
 
 // Downloads the export that's showing.
 pub fn downloaded(tab: BrowserTab) -> Text {
   tab.click("Download")
   tab.downloads().last()?.text() else panic("nothing was downloaded")
+}
+
+// The lines of the export, after making any choice of format on its screen.
+pub fn exported(tab: BrowserTab, choice: Str? = none) -> List<Text> {
+  tab.click("Export")
+  if choice is some(format) { tab.click(format) }
+  file = downloaded(tab)
+  tab.click("Label")
+  file.lines().map(line => Text(line))
 }
 
 // The text of the save that's in the browser.

@@ -48,7 +48,7 @@ test "the list follows the open sentence, and doesn't push it out of sight" {
   width = each(1280, 800)
   tab = open_touch_screen(width, 800)
   lines = List.filled_by(300, n => "Order{n + 1} left on Friday")
-  add_sentences(tab, [lines.join("\n")])
+  add_sentences(tab, lines)
   for _ in 0..40 { tab.press("down") }
   expect shows_selected(tab, "Order41")
   (row, list) = (css("#sentences [aria-current=true]"), css("#sentences"))

@@ -1,7 +1,7 @@
 // Lines that are too long to be a sentence, and sentences that were saved before there was a limit.
 import test_tabs { css, open_tab }
 import ./driving {
-  add, choose_backup, correct, downloaded, listed, paste, refusal, saved_text, selected,
+  add, choose_backup, correct, exported, listed, paste, refusal, saved_text, selected, sentences,
 }
 import ./rules/helpers { mark, place, project_of, record }
 
@@ -20,7 +20,7 @@ test "a list of records is refused with its line, and the other lines are added"
   expect tab.is_visible("Add 2 sentences") and tab.is_visible("1 line refused")
   expect listed(tab) == ["1 | {one_on_each}"]
   add(tab)
-  expect tab.texts(css("#sentences .sentence")) == [`[1] Bob stayed`, `[{"a"}]`]
+  expect sentences(tab) == [`[1] Bob stayed`, `[{"a"}]`]
 }
 
 test "a thousand records on one line can't be added" {
@@ -67,7 +67,5 @@ test "a longer sentence in a backup is restored, reloaded and exported with its 
   choose_backup(tab, saved_text(project))
   tab.click("Restore")
   tab.reload()
-  tab.click("Export")
-  expect downloaded(tab).lines()
-    == [record(text, [("Place", 7497, 7502)]).replace(`}]`, `,"text":"Paris"}]`)]
+  expect exported(tab) == [record(text, [("Place", 7497, 7502)]).replace(`}]`, `,"text":"Paris"}]`)]
 }

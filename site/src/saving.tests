@@ -1,6 +1,8 @@
 // What becomes of the work when the save changes behind a tab's back, or can't be written.
 import test_tabs { BrowserTab, css, open_tab }
-import ./driving { add_sentences, brackets, choose_backup, press_keys, saved, store }
+import ./driving {
+  add_sentences, brackets, choose_backup, paste, press_keys, saved, sentences, store,
+}
 
 with test_tabs
 
@@ -78,7 +80,7 @@ type Question = replace_sentences | delete_label | restore_backup
 fn Question.ask(self, tab: BrowserTab) -> Text {
   match self {
     :replace_sentences => {
-      tab.paste(css("#sentence"), "Lima")
+      paste(tab, ["Lima"])
       "Add 1 sentence"
     }
     :delete_label => {
@@ -110,7 +112,7 @@ test "a save that's damaged under her own sentences isn't said to be the sample"
   add_sentences(tab, ["Ada went home"])
   tab.press("1")
   store(tab, `{broken`)
-  expect tab.texts(css("#sentences .sentence")) == ["Ada went home"] and brackets(tab) == "Person"
+  expect sentences(tab) == ["Ada went home"] and brackets(tab) == "Person"
   expect tab.has_text(css(".alert"), on_her_work) and not tab.has_text(css("body"), "sample")
   tab.click("Download the refused save")
   expect tab.downloads()[0].text() == `{broken` and saved(tab) == `{broken`

@@ -1,6 +1,6 @@
 // Long phrases on a narrow screen.
 import test_tabs { BrowserTab, css, open_tab }
-import ./driving { add_sentences, correct, open_consistency, paste, press_keys }
+import ./driving { add_sentences, correct, open_consistency, open_screen, paste, press_keys }
 import ./rules/helpers { record }
 
 with test_tabs
@@ -9,8 +9,8 @@ const address = "https://en.wikipedia.org/wiki/List_of_tropical_storms_in_Brazil
 const village = "Llanfairpwllgwyngyllgogerychwyrndrobwllllantysiliogogogoch"
 
 fn expect_every_screen_fits(tab: BrowserTab) {
-  for place in [1, 2, 3, 4, 1] {
-    tab.click(css("[role=tab]:nth-child({place})"))
+  for number in [1, 2, 3, 4, 1] {
+    open_screen(tab, number)
     expect not tab.overflows_horizontally(css("html, .screen, .sheet"))
   }
 }

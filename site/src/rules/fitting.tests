@@ -1,5 +1,5 @@
 import json
-import ./helpers { SampleSentence, generated_project, words }
+import ./helpers { SampleSentence, generated_project, record, words }
 import ./positions { Example, position_line }
 import ./records { read_paste }
 
@@ -50,18 +50,16 @@ test "an exported entity fits the words that it was written for" (sample: Sample
     == sentence.marks.sorted_by(it => it.span.order()).map(it => Fit.fits(it.span))
 }
 
-fn record(text: Str, start: Int, end: Int) -> Text {
-  json.fill(`{"text":?,"entities":[{"start":?,"end":?,"label":"A"}]}`, text, start, end) + "\n"
-}
-
 test "the likeliest unit is the one that most entities fit, then characters, then UTF-16" {
-  (points, utf16, bytes) = (record("🚚 Ada", 2, 5), record("🚚 Ada", 3, 6), record("🚚 Ada", 5, 8))
+  points = record("🚚 Ada", [("A", 2, 5)])
+  utf16 = record("🚚 Ada", [("A", 3, 6)])
+  bytes = record("🚚 Ada", [("A", 5, 8)])
   (pasted, unit) = each(
     (Text("no records"), Unit.code_points),
-    (record("Ada", 0, 3), Unit.code_points),
-    (bytes + utf16 + points, Unit.code_points),
-    (bytes + utf16, Unit.utf16),
-    (points + utf16 + bytes + bytes, Unit.bytes),
+    (record("Ada", [("A", 0, 3)]), Unit.code_points),
+    ([bytes, utf16, points].join("\n"), Unit.code_points),
+    ([bytes, utf16].join("\n"), Unit.utf16),
+    ([points, utf16, bytes, bytes].join("\n"), Unit.bytes),
   )
 
   expect likeliest_unit(read_paste(pasted)) == unit

@@ -1,5 +1,7 @@
 import test_tabs { css, open_tab, wait }
-import ../driving { add_sentences, brackets, downloaded, open_consistency, press_keys, selected }
+import ../driving {
+  add_sentences, brackets, downloaded, exported, open_consistency, paste, press_keys, selected,
+}
 
 with test_tabs
 
@@ -62,7 +64,7 @@ test "a double click settles one phrase" {
 
 test "a place that would partly overlap is left as it is, and reported" {
   tab = open_tab("/")
-  tab.paste(css("#sentence"), "Ada King\nAda King Street")
+  paste(tab, ["Ada King", "Ada King Street"])
   tab.click("Add 2 sentences")
   press_keys(tab, "shift+right 1 enter end shift+left 2 enter")
   open_consistency(tab)
@@ -73,7 +75,7 @@ test "a place that would partly overlap is left as it is, and reported" {
 
 test "a long group shows its first contexts, and the rest on request" {
   tab = open_tab("/")
-  tab.paste(css("#sentence"), List.filled_by(7, n => "Oslo {n}").join("\n"))
+  paste(tab, List.filled_by(7, n => "Oslo {n}"))
   tab.click("Add 7 sentences")
   press_keys(tab, "2" + " enter".repeat(7))
   open_consistency(tab)
@@ -84,7 +86,7 @@ test "a long group shows its first contexts, and the rest on request" {
 
 test "a name with an apostrophe is proposed and compared, whatever its case" {
   tab = open_tab("/")
-  tab.paste(css("#sentence"), "L'Oréal opened a lab\nbest l'oréal shampoo")
+  paste(tab, ["L'Oréal opened a lab", "best l'oréal shampoo"])
   tab.click("Add 2 sentences")
   press_keys(tab, "shift+right 3 enter")
   expect brackets(tab) == "Product?" and selected(tab) == "l' oréal"
@@ -103,8 +105,7 @@ test "Use everywhere goes on past a place that it has to leave" {
   expect tab.is_visible(
     "Changed “New York” in 1 place. Left 1 that would partly overlap another label."
   )
-  tab.click("Export")
-  expect downloaded(tab).lines() == [
+  expect exported(tab) == [
     `{"text":"New York is big","entities":[{"start":0,"end":8,"label":"Place","text":"New York"}]}`,
     `{"text":"New York Times Square","entities":[{"start":4,"end":14,"label":"Product","text":"York Times"}]}`,
     `{"text":"I love New York","entities":[{"start":7,"end":15,"label":"Place","text":"New York"}]}`,

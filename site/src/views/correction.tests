@@ -1,8 +1,8 @@
 import random
 import test_tabs { BrowserTab, css, open_tab }
 import ../driving {
-  add_sentences, brackets, correct, downloaded, notice, open_consistency, open_touch_screen,
-  press_keys, refusal, saved, selected,
+  add_sentences, brackets, correct, exported, notice, open_consistency, open_touch_screen,
+  press_keys, refusal, saved, selected, sentences,
 }
 
 with test_tabs
@@ -10,17 +10,6 @@ with test_tabs
 const field = "Correct the selected words"
 
 fn is_open(tab: BrowserTab) -> Bool { tab.count(css("#corrected")) == 1 }
-
-fn sentences(tab: BrowserTab) -> List<Text> { tab.texts(css("#sentences .sentence")) }
-
-// The lines of the export, after making this choice on its screen.
-fn exported(tab: BrowserTab, choice: Str = "Characters") -> List<Text> {
-  tab.click("Export")
-  tab.click(choice)
-  file = downloaded(tab)
-  tab.click("Label")
-  file.lines().map(line => Text(line))
-}
 
 test "a correction is selected, moves the labels after it, and is undone in one step" {
   tab = open_tab("/")
@@ -36,7 +25,7 @@ test "a correction is selected, moves the labels after it, and is undone in one 
   expect exported(tab, "UTF-8 bytes") == [line.replace(`36,"end":44`, `37,"end":45`)]
   tab.press("ctrl+z")
   expect selected(tab) == "Lodnon" and saved(tab) == before
-  expect exported(tab)
+  expect exported(tab, "Characters")
     == [line.replace("São Paulo", "Lodnon").replace(`36,"end":44`, `33,"end":41`)]
   tab.press("ctrl+shift+z")
   expect exported(tab) == [line]

@@ -1,5 +1,5 @@
 import test_tabs { css, open_tab }
-import ../driving { press_keys }
+import ../driving { paste_field, press_keys }
 
 with test_tabs
 
@@ -25,7 +25,7 @@ test "the palette, the search and the dialogs are all in reach of the keyboard" 
 
 test "a key opens each form, and isn't typed into it" {
   tab = open_tab("/")
-  (key, field) = each(("=", "One sentence on each line"), (";", "Name"))
+  (key, field) = each(("=", paste_field), (";", "Name"))
   tab.press(key)
   expect tab.is_focused(field) and tab.value(field) == ""
 }

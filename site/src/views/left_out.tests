@@ -1,6 +1,7 @@
 import test_tabs { BrowserTab, css, open_tab }
 import ../driving {
   add, add_sentences, brackets, counts, downloaded, listed, open_consistency, paste, press_keys,
+  sentences,
 }
 import ../rules/helpers { record }
 
@@ -53,7 +54,7 @@ test "refused records are listed by their lines, and the rest is added" {
     "3 | Record refused: Its text has a line ending.",
   ]
   add(tab)
-  expect tab.texts(css("#sentences .sentence")) == [`{braces} are fine`, "Ada went home"]
+  expect sentences(tab) == [`{braces} are fine`, "Ada went home"]
   expect tab.is_visible("0 of 2 read")
 }
 
@@ -97,7 +98,7 @@ test "two thousand records are reported on a phone, added, and saved" {
   lines = List.filled_by(2000, at => record("Ada bought a Kindle in Paris {at + 1}", entities))
   tab = open_tab("/")
   tab.resize(390, 800)
-  paste(tab, [lines.join("\n")])
+  paste(tab, lines)
   expect counts(tab) == "2,000 0 4,000 0 2,000" and fits_across(tab)
   button = tab.bounding_box("Add 2,000 sentences")
   expect button.y + button.height <= 800

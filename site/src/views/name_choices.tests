@@ -77,7 +77,7 @@ test "Tab reaches every name in a long list, and a choice with no key left doesn
   set_time_limit(120s)
   lines = List.filled_by(50, at => record("a {at}", [("N{at}", 0, 1)]))
   tab = open_tab("/")
-  paste(tab, [lines.join("\n")])
+  paste(tab, lines)
   tab.focus("Label for N0")
   for _ in 1..50 { tab.press("tab") }
   expect tab.is_focused("Label for N49")

@@ -1,12 +1,11 @@
 import test_tabs { css, open_tab }
 import ../driving {
-  add, add_sentences, brackets, counts, downloaded, open_consistency, paste, press_keys,
+  add, add_sentences, brackets, counts, downloaded, open_consistency, paste, paste_field,
+  press_keys,
 }
 import ../rules/helpers { record }
 
 with test_tabs
-
-const field = "One sentence on each line"
 
 const astronaut =
   `{"text":"👩‍🚀 Zoë met Ada","entities":[{"start":6,"end":9,"label":"Person","text":"Zoë"}]}`
@@ -100,7 +99,7 @@ test "the guess follows the paste until she chooses, even if she chooses the gue
   paste(tab, [record("Ada", [("Person", 0, 3)])])
   chooses = each(true, false)
   if chooses { tab.click("Characters") }
-  tab.type(field, astronaut)
+  tab.type(paste_field, astronaut)
   expect tab.is_checked(if chooses { "Characters" } else { "UTF-16 units" })
 }
 
@@ -120,7 +119,7 @@ test "a paste is asked nothing more until it has a record" {
   tab = open_tab("/")
   paste(tab, ["Ada", "\{braces}", "Ada"])
   expect not tab.is_visible("Mark them as read") and counts(tab) == ""
-  tab.type(field, "Ada\nAda\n{record("Ada", [])}")
+  tab.type(paste_field, "Ada\nAda\n{record("Ada", [])}")
   expect tab.is_visible("Mark them as read") and counts(tab) == "1 0 0 0 0"
   expect tab.is_visible("1 repeat will be skipped.")
 }

@@ -1,5 +1,5 @@
 import test_tabs { css, open_tab }
-import ../driving { brackets, notice, press_keys, saved, selected, store_project }
+import ../driving { brackets, notice, paste, press_keys, saved, selected, store_project }
 import ../rules/labels { Label, LabelKey }
 import ../rules/project { Project }
 
@@ -82,7 +82,7 @@ test "a double click finishes only one sentence" {
 
 test "the left arrow goes forwards in a sentence that's written from right to left" {
   tab = open_tab("/")
-  tab.paste(css("#sentence"), "زار محمد دبي")
+  paste(tab, ["زار محمد دبي"])
   tab.click("Add 1 sentence")
   tab.press("left")
   expect selected(tab) == "محمد"
