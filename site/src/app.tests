@@ -1,5 +1,5 @@
 import test_tabs { css, open_tab }
-import ./driving { add_sentences, brackets, downloaded, open_screen, press_keys, store }
+import ./driving { add_sentences, brackets, downloaded, press_keys, store }
 
 with test_tabs
 
@@ -59,16 +59,6 @@ test "a damaged save is reported, and set aside" {
   expect tab.has_text(css(".alert"), "couldn’t be read")
   tab.press("space")
   expect tab.stored(:unsent, "project.unread") == "garbled"
-}
-
-test "every screen fits a phone" {
-  tab = open_tab("/")
-  tab.resize(390, 800)
-  for number in 1..=4 {
-    open_screen(tab, number)
-    expect not tab.overflows_horizontally(css(".screen"))
-    expect not tab.overflows_horizontally(css("html"))
-  }
 }
 
 test "a thousand sentences are proposed in, accepted and exported" {

@@ -95,3 +95,13 @@ pub fn choose_backup(tab: BrowserTab, contents: [u8]) {
   tab.add_file("backup.json", "application/json", contents)
   tab.type(css("input[type=file]"), "backup.json")
 }
+
+const boxes = "html, .screen, .bench, .words, .data-table, .left-out, .preview, .toast, dialog, dialog ul, .sheet, .group, li, td, button, h2, h3, p:not(.sr-only)"
+
+// Whether nothing is wider than what holds it. A dialog floats, so it's held against the window.
+pub fn fits_across(tab: BrowserTab) -> Bool {
+  if tab.overflows_horizontally(css(boxes)) { return false }
+  if not tab.is_visible(css("dialog")) { return true }
+  dialog = tab.bounding_box(css("dialog"))
+  0 <= dialog.x and dialog.x + dialog.width <= tab.bounding_box(css("html")).width
+}

@@ -1,8 +1,6 @@
 // What becomes of the work when the save changes behind a tab's back, or can't be written.
 import test_tabs { BrowserTab, css, open_tab }
-import ./driving {
-  add_sentences, brackets, choose_backup, paste, press_keys, saved, sentences, store,
-}
+import ./driving { add_sentences, brackets, choose_backup, paste, press_keys, saved, sentences, store }
 
 with test_tabs
 

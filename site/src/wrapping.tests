@@ -1,6 +1,8 @@
-// Long phrases on a narrow screen.
+// Narrow screens, and long phrases on them.
 import test_tabs { BrowserTab, css, open_tab }
-import ./driving { add_sentences, correct, open_consistency, open_screen, paste, press_keys }
+import ./driving {
+  add_sentences, correct, fits_across, open_consistency, open_screen, paste, press_keys,
+}
 import ./rules/helpers { record }
 
 with test_tabs
@@ -8,11 +10,17 @@ with test_tabs
 const address = "https://en.wikipedia.org/wiki/List_of_tropical_storms_in_Brazil"
 const village = "Llanfairpwllgwyngyllgogerychwyrndrobwllllantysiliogogogoch"
 
-fn expect_every_screen_fits(tab: BrowserTab) {
+fn expect_fits_on_every_screen(tab: BrowserTab) {
   for number in [1, 2, 3, 4, 1] {
     open_screen(tab, number)
-    expect not tab.overflows_horizontally(css("html, .screen, .sheet"))
+    expect fits_across(tab)
   }
+}
+
+test "every screen fits a phone" {
+  tab = open_tab("/")
+  tab.resize(390, 800)
+  expect_fits_on_every_screen(tab)
 }
 
 test "a long web address fits a phone, once corrected and once labelled" {
@@ -20,9 +28,9 @@ test "a long web address fits a phone, once corrected and once labelled" {
   tab.resize(390, 844)
   tab.click(css(".word .text", text: "storm"))
   correct(tab, address)
-  expect_every_screen_fits(tab)
+  expect_fits_on_every_screen(tab)
   tab.press("2")
-  expect_every_screen_fits(tab)
+  expect_fits_on_every_screen(tab)
 }
 
 test "a very long word fits a phone once it's labelled" {
@@ -30,15 +38,13 @@ test "a very long word fits a phone once it's labelled" {
   tab.resize(390, 844)
   add_sentences(tab, ["Visit {village} today"])
   press_keys(tab, "right 2")
-  expect_every_screen_fits(tab)
+  expect_fits_on_every_screen(tab)
 }
 
-const boxes = "html, .screen, .bench, .words, .data-table, .preview, .toast, dialog, .sheet, .group, li, td, button, h2, h3, p:not(.sr-only)"
-
-fn expect_all_fits(tab: BrowserTab) {
+fn expect_fits_every_width(tab: BrowserTab) {
   for width in [320, 390, 700, 900, 1280] {
     tab.resize(width, 844)
-    expect (width, tab.overflows_horizontally(css(boxes))) == (width, false)
+    expect (width, fits_across(tab)) == (width, true)
   }
 }
 
@@ -51,33 +57,33 @@ test "wherever a phrase is shown, at any width, nothing is wider than what holds
 
   // A notice, a refusal, and a correction's refusal.
   press_keys(tab, "end {back} shift+home 3")
-  expect_all_fits(tab)
+  expect_fits_every_width(tab)
   press_keys(tab, "end shift+{back} 1")
   expect tab.count(css(".guidance.danger")) == 1
-  expect_all_fits(tab)
+  expect_fits_every_width(tab)
   correct(tab, "c")
   expect tab.count(css("dialog [role=alert]")) == 1
-  expect_all_fits(tab)
+  expect_fits_every_width(tab)
 
   // A warning, with the contexts under it, and then each of the other screens.
   press_keys(tab, "escape down right shift+end 2 down space 1")
   expect tab.count(css(".disagreement")) == 1
-  expect_all_fits(tab)
+  expect_fits_every_width(tab)
   tab.click("Phrases")
-  expect_all_fits(tab)
+  expect_fits_every_width(tab)
   tab.click("Export")
-  expect_all_fits(tab)
+  expect_fits_every_width(tab)
   tab.click("Every level")
-  expect_all_fits(tab)
+  expect_fits_every_width(tab)
   open_consistency(tab)
-  expect_all_fits(tab)
+  expect_fits_every_width(tab)
 
   // A toast, and the reason for leaving an entity out.
   tab.click("Use everywhere: {long}, Place")
   expect tab.has_text(css(".toast"), long)
-  expect_all_fits(tab)
+  expect_fits_every_width(tab)
   tab.click("Label")
   paste(tab, [record("See {long}", [("Person", 4, 4 + long.char_count()), (long, 0, 3)])])
   expect tab.has_text(css(".left-out"), "“{long}” has another label")
-  expect_all_fits(tab)
+  expect_fits_every_width(tab)
 }

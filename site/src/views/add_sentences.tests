@@ -1,7 +1,5 @@
 import test_tabs { css, open_tab }
-import ../driving {
-  add_sentences, brackets, exported, notice, paste, paste_field, press_keys, sentences,
-}
+import ../driving { add_sentences, brackets, exported, notice, paste, paste_field, press_keys, sentences }
 
 with test_tabs
 

@@ -1,7 +1,5 @@
 import test_tabs { css, open_tab, wait }
-import ../driving {
-  add_sentences, brackets, downloaded, exported, open_consistency, paste, press_keys, selected,
-}
+import ../driving { add_sentences, brackets, downloaded, exported, open_consistency, paste, press_keys, selected }
 
 with test_tabs
 

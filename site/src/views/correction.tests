@@ -1,8 +1,8 @@
 import random
 import test_tabs { BrowserTab, css, open_tab }
 import ../driving {
-  add_sentences, brackets, correct, exported, notice, open_consistency, open_touch_screen,
-  press_keys, refusal, saved, selected, sentences,
+  add_sentences, brackets, correct, exported, fits_across, notice, open_consistency,
+  open_touch_screen, press_keys, refusal, saved, selected, sentences,
 }
 
 with test_tabs
@@ -122,7 +122,7 @@ test "on a phone, the button opens a field that's in view, with its refusal and 
     expect box.y >= 0.0 and box.y + box.height <= 800.0
   }
 
-  expect ["html", ".screen", "dialog"].all(it => not tab.overflows_horizontally(css("{it}")))
+  expect fits_across(tab)
   tab.tap("Cancel")
   expect not is_open(tab) and tab.is_disabled("Undo")
   tab.tap("Correct")

@@ -1,7 +1,7 @@
-import test_tabs { BrowserTab, css, open_tab }
+import test_tabs { css, open_tab }
 import ../driving {
-  add, add_sentences, brackets, counts, downloaded, listed, open_consistency, paste, press_keys,
-  sentences,
+  add, add_sentences, brackets, counts, downloaded, fits_across, listed, open_consistency, paste,
+  press_keys, sentences,
 }
 import ../rules/helpers { record }
 
@@ -85,13 +85,6 @@ test "a phrase that's unlabelled on purpose stays so" {
   expect tab.is_disabled("Add 0 sentences")
 }
 
-fn fits_across(tab: BrowserTab) -> Bool {
-  box = tab.bounding_box(css("dialog"))
-  0 <= box.x
-    and box.x + box.width <= 390
-    and ["html", "dialog", ".left-out"].all(it => not tab.overflows_horizontally(css("{it}")))
-}
-
 test "two thousand records are reported on a phone, added, and saved" {
   set_time_limit(120s)
   entities = [("Person", 0, 3), ("Product", 13, 19), ("Place", 23, 27)]
@@ -122,7 +115,6 @@ test "long names and words don't overflow a phone" {
   tab.resize(390, 800)
   paste(tab, [record(long, [(long, 0, 80), (long[..24], 0, 80), ("Place", 0, 80)])])
   expect listed(tab).size == 2 and fits_across(tab)
-  expect not tab.overflows_horizontally(css("dialog fieldset ul"))
 }
 
 test "records are brought in from the keyboard alone" {

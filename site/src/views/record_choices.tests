@@ -1,8 +1,5 @@
 import test_tabs { css, open_tab }
-import ../driving {
-  add, add_sentences, brackets, counts, downloaded, open_consistency, paste, paste_field,
-  press_keys,
-}
+import ../driving { add, add_sentences, brackets, counts, downloaded, open_consistency, paste, paste_field, press_keys }
 import ../rules/helpers { record }
 
 with test_tabs

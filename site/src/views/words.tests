@@ -1,7 +1,8 @@
 import random
 import test_tabs { BoundingBox, BrowserTab, css, open_tab }
 import ../driving {
-  add_sentences, brackets, downloaded, open_touch_screen, press_keys, selected, store_project,
+  add_sentences, brackets, downloaded, fits_across, open_touch_screen, press_keys, selected,
+  store_project,
 }
 import ../rules/helpers { mark, person, product, project_of }
 import ../rules/labels { Label }
@@ -192,7 +193,7 @@ test "a Latin name in an Arabic sentence gets one bracket, and the sentence fits
 
   tab.resize(390, 800)
   expect tab.bounding_box(word("أمس")).y > tab.bounding_box(word("Pixel")).y
-  expect not tab.overflows_horizontally(css("html, .screen, .words"))
+  expect fits_across(tab)
   tab.click("Export")
   expect downloaded(tab).contains(`[{"start":7,"end":18,"label":"Product","text":"Pixel 9 Pro"}]`)
 }
