@@ -1,10 +1,61 @@
-// What becomes of the work when the save changes behind a tab's back, or can't be written.
+// What's saved, and what becomes of the work when the save changes behind a tab's back, or can't be
+// written.
 import test_tabs { BrowserTab, css, open_tab }
-import ./driving { add_sentences, brackets, choose_backup, paste, press_keys, saved, sentences, store }
+import ./driving {
+  add_sentences, brackets, choose_backup, paste, press_keys, saved, sentences, store,
+}
 
 with test_tabs
 
 const other_work = `{"labels":[],"sentences":[{"text":"Pasted in another tab"}]}`
+
+test "what's accepted and declined outlasts a reload" {
+  tab = open_tab("/")
+  tab.press("space")
+  tab.press("backspace")
+  tab.reload()
+  expect brackets(tab) == "Person Place? Product? Place?"
+}
+
+test "what's undone or redone is saved too" {
+  tab = open_tab("/")
+  (keys, first) = each(("space ctrl+z", "Person? "), ("space ctrl+z ctrl+shift+z", "Person "))
+  press_keys(tab, keys)
+  tab.reload()
+  expect brackets(tab).starts_with(first)
+}
+
+test "two tabs keep each other's work, and neither can undo it" {
+  (first, second) = (open_tab("/"), open_tab("/"))
+  first.press("space")
+  second.press(",")
+  second.press("space")
+  expect brackets(first) == "Person Product? Product? Place" and brackets(second) == brackets(first)
+  expect first.is_disabled("Undo")
+  second.click("Undo")
+  expect brackets(first) == "Person Product? Product? Place?" and second.is_disabled("Undo")
+}
+
+test "a failed save is reported, and the next one catches up" {
+  tab = open_tab("/")
+  tab.set_storage_full(true)
+  tab.press("space")
+  expect tab.has_text(css(".alert"), "couldn’t save")
+  tab.set_storage_full(false)
+  tab.press("backspace")
+  expect tab.count(css(".alert.danger")) == 0
+  tab.reload()
+  expect brackets(tab) == "Person Place? Product? Place?"
+}
+
+test "a damaged save is reported, and set aside" {
+  tab = open_tab("/")
+  store(tab, "garbled")
+  tab.reload()
+  expect tab.has_text(css(".alert"), "couldn’t be read")
+  tab.press("space")
+  expect tab.stored(:unsent, "project.unread") == "garbled"
+}
 
 test "a tab that slept through another's work doesn't save over it" {
   tab = open_tab("/")
