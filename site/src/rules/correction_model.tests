@@ -2,7 +2,7 @@
 // and the text before it, and never adds up positions.
 import json
 import ./export_file { ExportFile }
-import ./helpers { SampleSentence, Small, WordPlace, generated_project }
+import ./helpers { GeneratedSentence, Small, WordIndex, generated_project }
 import ./intake { Choices, Intake }
 import ./line { Line }
 import ./project { Project }
@@ -21,11 +21,11 @@ table Piece | text: Str {
   accent    | "\u{308}"
 }
 
-data SampleCorrection { from: WordPlace, extra_words: Small, pieces: [Piece?; 3] }
+data GeneratedCorrection { from: WordIndex, extra_words: Small, pieces: [Piece?; 3] }
 
-fn SampleCorrection.entered(self) -> Text { @pieces.map(it => it?.text else "").join("") }
+fn GeneratedCorrection.entered(self) -> Text { @pieces.map(it => it?.text else "").join("") }
 
-fn SampleCorrection.selected(self, line: Line) -> Span {
+fn GeneratedCorrection.selected(self, line: Line) -> Span {
   last = line.words.size - 1
   Span { from: min(@from, last), to: min(@from + @extra_words, last) + 1 }
 }
@@ -88,39 +88,39 @@ fn model_sentence(sentence: Sentence, selected: Span, typed: Str, texts: [Text])
 }
 
 test "corrections agree with a plain model" (
-  hers: [SampleSentence; 2],
-  drawn: [SampleCorrection; 4],
+  hers: [GeneratedSentence; 2],
+  drawn: [GeneratedCorrection; 4],
 ) {
   var project = generated_project(hers)
-  for sample in drawn {
+  for correction in drawn {
     var expected = project.sentences.map(it => it.value)
-    selected = sample.selected(expected[1].line)
+    selected = correction.selected(expected[1].line)
     texts = expected.map(it => it.line.text)
-    made = model_sentence(expected[1], selected, sample.entered().trim(), texts)
+    made = model_sentence(expected[1], selected, correction.entered().trim(), texts)
     if made is some(sentence) { expected[1] = sentence }
-    corrected: Span? = project.correct(1, selected, sample.entered()) catch _ { none }
+    corrected: Span? = project.correct(1, selected, correction.entered()) catch _ { none }
     expect (corrected is none) == (made is none)
     expect project.sentences.map(it => it.value) == expected
     if corrected is some(span) {
-      expect expected[1].line.phrase(span).contains(sample.entered().trim())
+      expect expected[1].line.phrase(span).contains(correction.entered().trim())
     }
   }
 }
 
 test "corrected work is saved as it is, and its export comes back as the same file" (
-  hers: SampleSentence,
-  drawn: [SampleCorrection; 4],
+  hers: GeneratedSentence,
+  drawn: [GeneratedCorrection; 4],
 ) {
   // The last sentence is one short correction away from being a repeat.
   var project = generated_project([hers])
   project.add_sentence("new")
   project.add_sentence(",")
-  for sample in drawn {
+  for correction in drawn {
     for at in [0, 2] {
       _ = project.correct(
         at,
-        sample.selected(project.sentences[at].line),
-        sample.entered(),
+        correction.selected(project.sentences[at].line),
+        correction.entered(),
       ) catch _ {
         continue
       }

@@ -1,12 +1,12 @@
 import json
-import ./helpers { SampleSentence, generated_project, mark, place, project_of }
+import ./helpers { GeneratedSentence, generated_project, mark, place, project_of }
 import ./positions { Example }
 
 test "a file of positions has a line for each sentence that was asked for" (
-  samples: [SampleSentence; 3],
+  generated: [GeneratedSentence; 3],
   only_read: Bool,
 ) {
-  project = generated_project(samples)
+  project = generated_project(generated)
   wanted = project.sentences.filter(it => it.is_read or not only_read)
   lines = ExportFile(project, :positions(:code_points), only_read).contents
     .lines()

@@ -1,5 +1,5 @@
 import json
-import ./helpers { SampleSentence, generated_project, record, words }
+import ./helpers { GeneratedSentence, generated_project, record, words }
 import ./positions { Example, position_line }
 import ./records { read_paste }
 
@@ -41,8 +41,8 @@ test "no unit can cut an emoji or take an accent off" {
   }
 }
 
-test "an exported entity fits the words that it was written for" (sample: SampleSentence) {
-  project = generated_project([sample])
+test "an exported entity fits the words that it was written for" (generated: GeneratedSentence) {
+  project = generated_project([generated])
   (sentence, unit) = (project.sentences[0].value, each(Unit.all))
   ruler = Ruler(sentence.line, unit)
   expect json.decode<Example>(position_line(sentence, project.labels, unit)).entities

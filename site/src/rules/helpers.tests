@@ -28,39 +28,43 @@ pub fn project_of(texts: [Str]) -> Project {
 }
 
 // Generated projects have few words and short sentences, so that their phrases often meet.
-pub table SampleWord | text: Str {
-  plain              | "new "
-  capital            | "NEW\u{a0} "
-  accented           | "Zoe\u{308} "
-  emoji              | "👩‍🚀"
-  comma              | ","
+pub table GeneratedWord | text: Str {
+  plain                 | "new "
+  capital               | "NEW\u{a0} "
+  accented              | "Zoe\u{308} "
+  emoji                 | "👩‍🚀"
+  comma                 | ","
 }
 
 pub type Small = Int where 0 <= it <= 2
-pub type WordPlace = Int where 0 <= it <= 5
+pub type WordIndex = Int where 0 <= it <= 5
 
 // A run of words is labelled, or else declined or passed over, and may be made an exception.
-pub data SampleDecision {
-  from: WordPlace,
+pub data GeneratedDecision {
+  from: WordIndex,
   extra_words: Small,
   label: Small?,
   is_declined: Bool,
   is_exception: Bool,
 }
 
-pub data SampleSentence { words: [SampleWord; 7], decisions: [SampleDecision?; 6], is_read: Bool }
+pub data GeneratedSentence {
+  words: [GeneratedWord; 7],
+  decisions: [GeneratedDecision?; 6],
+  is_read: Bool,
+}
 
-pub fn generated_project(samples: [SampleSentence]) -> Project {
+pub fn generated_project(generated: [GeneratedSentence]) -> Project {
   var project = project_of([])
-  for at, sample in samples {
-    project.add_sentence(sample.words.map(word => word.text).join(""))
-    project.decide(at, :set_read(sample.is_read))
-    for made in sample.decisions.filter_map(it => it) {
+  for at, sentence in generated {
+    project.add_sentence(sentence.words.map(word => word.text).join(""))
+    project.decide(at, :set_read(sentence.is_read))
+    for made in sentence.decisions.filter_map(it => it) {
       span = words(made.from, made.from + 1 + made.extra_words)
       if made.label is some(label) { project.decide(at, :mark(Mark { span, label: label + 1 })) }
 
       // Neither the page nor a backup can name words beyond the end for these.
-      if span.to > sample.words.size { continue }
+      if span.to > sentence.words.size { continue }
       if made.label is none and made.is_declined { project.decide(at, :decline(span)) }
       if made.is_exception { project.decide(at, :set_exception(span, true)) }
     }

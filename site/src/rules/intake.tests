@@ -1,5 +1,5 @@
 import ./export_file { ExportFile }
-import ./helpers { SampleSentence, generated_project, mark, person, place, project_of, record }
+import ./helpers { GeneratedSentence, generated_project, mark, person, place, project_of, record }
 import ./labels { Label }
 import ./naming { Choice, other_names }
 import ./records { read_paste }
@@ -65,10 +65,10 @@ test "names are left out once the keys run out, unless she leaves others out" {
 }
 
 test "an export that's brought into an empty project exports as the same file" (
-  samples: [SampleSentence; 3],
+  generated: [GeneratedSentence; 3],
   has_labels: Bool,
 ) {
-  var project = generated_project(samples)
+  var project = generated_project(generated)
   project.put_label(Label { id: person, name: "Job title", shortcut: "j", color: 1 })
   project.put_label(Label { id: place, name: "Lieu_dit É", shortcut: "l", color: 2 })
   project.add_sentence("\u{feff} " + `{"text":"a\n"}` + "\t\u{0}\u{85}\u{fffd} ")

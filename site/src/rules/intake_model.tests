@@ -1,6 +1,6 @@
 // A slow, plain account of bringing work in, from the README's rules.
 import json
-import ./helpers { SampleSentence, Small, WordPlace, generated_project, person }
+import ./helpers { GeneratedSentence, Small, WordIndex, generated_project, person }
 import ./intake { Choices, Intake }
 import ./line { Line }
 import ./naming { Choice, other_names }
@@ -10,19 +10,19 @@ import ./records { read_paste }
 import ./sentence { Mark, Sentence }
 import ./span { Span }
 
-table SampleName | text: Str | means: Str {
-  hers           | "Place"   | "Place"
-  mapped         | "PER"     | "Person"
-  fresh          | "ORG"     | "ORG"
-  unwanted       | "LOC"     | ""
-  not_allowed    | "a/b"     | ""
+table GeneratedName | text: Str | means: Str {
+  hers              | "Place"   | "Place"
+  mapped            | "PER"     | "Person"
+  fresh             | "ORG"     | "ORG"
+  unwanted          | "LOC"     | ""
+  not_allowed       | "a/b"     | ""
 }
 
 type Slip = exact | early_end | own_text | wrong_text | other_unit
-data SampleEntity { from: WordPlace, extra_words: Small, name: SampleName, slip: Slip }
+data GeneratedEntity { from: WordIndex, extra_words: Small, name: GeneratedName, slip: Slip }
 
 // `text` is one of the project's two sentences, or a third.
-data SampleLine { text: Small, entities: [SampleEntity; 4]? }
+data GeneratedLine { text: Small, entities: [GeneratedEntity; 4]? }
 
 data Offer { start: Int, end: Int, label: Text, text: Text? }
 Offer is json.Json
@@ -40,14 +40,14 @@ fn positions_of(span: Span, line: Line, unit: Unit) -> (Int, Int) {
   (length_in(unit, line.text[..start]), length_in(unit, line.text[..end]))
 }
 
-fn offer_of(sample: SampleEntity, line: Line, unit: Unit) -> Offer {
-  span = Span { from: sample.from, to: min(sample.from + 1 + sample.extra_words, line.words.size) }
-  (start, end) = positions_of(span, line, if sample.slip == :other_unit { :utf16 } else { unit })
+fn offer_of(entity: GeneratedEntity, line: Line, unit: Unit) -> Offer {
+  span = Span { from: entity.from, to: min(entity.from + 1 + entity.extra_words, line.words.size) }
+  (start, end) = positions_of(span, line, if entity.slip == :other_unit { :utf16 } else { unit })
   Offer {
     start,
-    end: if sample.slip == :early_end { end - 1 } else { end },
-    label: sample.name.text,
-    text: match sample.slip {
+    end: if entity.slip == :early_end { end - 1 } else { end },
+    label: entity.name.text,
+    text: match entity.slip {
       :own_text => line.phrase(span)
       :wrong_text => "new"
       else => none
@@ -88,8 +88,8 @@ fn model_outcome(edit sentence: Sentence, edit names: List<Text>, span: Span?, n
 }
 
 test "bringing work in agrees with a plain model" (
-  hers: [SampleSentence; 2],
-  drawn: [SampleLine; 4],
+  hers: [GeneratedSentence; 2],
+  drawn: [GeneratedLine; 4],
   unit: Unit,
   marks_read: Bool,
 ) {
@@ -98,15 +98,15 @@ test "bringing work in agrees with a plain model" (
   var sentences = base.sentences.map(it => it.value)
   var names: List<Text> = ["Person", "Place", "Product"]
   var pasted = "", outcomes = List<Text>()
-  for sample in drawn {
-    text = texts[sample.text]
+  for generated in drawn {
+    text = texts[generated.text]
     if not sentences.any(it => it.line.text == text) {
       var fresh = Sentence(text)
-      fresh.decide(:set_read(marks_read and sample.entities is not none))
+      fresh.decide(:set_read(marks_read and generated.entities is not none))
       sentences.push(fresh)
     }
 
-    entities = sample.entities else {
+    entities = generated.entities else {
       pasted.add("{text}\n")
       continue
     }

@@ -1,7 +1,7 @@
-import ./helpers { SampleSentence, generated_project, mark, person, place, project_of, words }
+import ./helpers { GeneratedSentence, generated_project, mark, person, place, project_of, words }
 
-test "a search finds what comparing every run of words would" (samples: [SampleSentence; 3]) {
-  project = generated_project(samples)
+test "a search finds what comparing every run of words would" (generated: [GeneratedSentence; 3]) {
+  project = generated_project(generated)
   known = project.sentences.flat_map(it => it.marks.map(made => it.line.key(made.span)))
   for sentence in project.sentences {
     var expected = List<Span>()

@@ -1,8 +1,8 @@
 import unicode
-import ./helpers { SampleSentence, generated_project, person, project_of, texts_of, words }
+import ./helpers { GeneratedSentence, generated_project, person, project_of, texts_of, words }
 
-test "a project comes back as it was saved" (samples: [SampleSentence; 2]) {
-  var project = generated_project(samples)
+test "a project comes back as it was saved" (generated: [GeneratedSentence; 2]) {
+  var project = generated_project(generated)
   project.decide(0, :decline(words(1, 3)))
   project.decide(0, :set_exception(words(1, 3), true))
   expect restored_from(json.encode(Saved.of(project))) == project

@@ -1,5 +1,5 @@
 import ./helpers {
-  SampleSentence, generated_project, mark, person, place, product, project_of, words,
+  GeneratedSentence, generated_project, mark, person, place, product, project_of, words,
 }
 import ./phrase { Outcome }
 
@@ -58,8 +58,8 @@ test "treating a phrase alike spares exceptions, proposals and the labels that i
     == [:labelled(person), :labelled(person), :other_edges, :labelled(product), :proposed(person)]
 }
 
-test "every label and every proposal is listed once" (samples: [SampleSentence; 3]) {
-  project = generated_project(samples)
+test "every label and every proposal is listed once" (generated: [GeneratedSentence; 3]) {
+  project = generated_project(generated)
   survey = Survey(project)
   listed =
     survey.phrases.values().flat_map(phrase => phrase.groups().flat_map(it => it.occurrences))

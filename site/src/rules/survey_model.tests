@@ -1,6 +1,6 @@
 // A slow, plain model of what's proposed and what's inconsistent, written from README.md. It uses
 // none of the functions that Survey does, not even those on spans, so that no slip is in both.
-import ./helpers { SampleSentence, Small, generated_project, mark, words }
+import ./helpers { GeneratedSentence, Small, generated_project, mark, words }
 import ./labels { LabelId }
 import ./phrase { Occurrence, Treatment }
 import ./project { Project }
@@ -132,20 +132,22 @@ fn by_first_place(phrases: [List<Occurrence>]) -> List<List<Occurrence>> {
   phrases.sorted_by(it => (it[0].sentence, it[0].span.from, it[0].span.to))
 }
 
-test "the proposals are the model's" (samples: [SampleSentence; 4]) {
-  project = generated_project(samples)
+test "the proposals are the model's" (generated: [GeneratedSentence; 4]) {
+  project = generated_project(generated)
   model = Model(project)
   proposed = model.proposed()
   expect Survey(project).proposals == List.filled_by(
-    samples.size,
+    generated.size,
     at => proposed
       .filter(run => run.sentence == at)
       .map(run => mark(run.from, run.to, model.usual_label(run))),
   )
 }
 
-test "the known phrases and the inconsistent ones are the model's" (samples: [SampleSentence; 4]) {
-  project = generated_project(samples)
+test "the known phrases and the inconsistent ones are the model's" (
+  generated: [GeneratedSentence; 4],
+) {
+  project = generated_project(generated)
   (survey, expected) = (Survey(project), Model(project).phrases())
   expect by_first_place(survey.phrases.values().map(it => it.occurrences)) == expected
   expect by_first_place(survey.inconsistent().map(it => it.occurrences))
@@ -155,10 +157,10 @@ test "the known phrases and the inconsistent ones are the model's" (samples: [Sa
 // The places are found afresh, so this also covers any that the survey missed, or that settling
 // made.
 test "once a phrase is settled, the model finds no compared place that was skipped" (
-  samples: [SampleSentence; 3],
+  generated: [GeneratedSentence; 3],
   chosen: Small?,
 ) {
-  (before, label) = (generated_project(samples), chosen.map(it => it + 1))
+  (before, label) = (generated_project(generated), chosen.map(it => it + 1))
   for phrase in Survey(before).inconsistent() {
     var after = copy before
     outcome = phrase.treat_alike(edit after, label)

@@ -1,4 +1,4 @@
-import ./helpers { SampleSentence, generated_project, mark, place, product, project_of }
+import ./helpers { GeneratedSentence, generated_project, mark, place, product, project_of }
 
 test "neighbours each begin afresh, and a nested phrase follows its outer one" {
   var project = project_of(["The New York Times: Oslo Rome"])
@@ -29,8 +29,8 @@ fn read_back(lines: Str) -> List<(Int, Int, Text)> {
   phrases
 }
 
-test "joined tags read back as exactly the labelled phrases" (sample: SampleSentence) {
-  project = generated_project([sample])
+test "joined tags read back as exactly the labelled phrases" (generated: GeneratedSentence) {
+  project = generated_project([generated])
   sentence = project.sentences[0].value
   expected: List<(Int, Int, Text)> = sentence.marks.map(
     it => (Int(it.span.from), Int(it.span.to), "{project.labels.get(it.label).name}")
@@ -38,8 +38,10 @@ test "joined tags read back as exactly the labelled phrases" (sample: SampleSent
   expect read_back(tag_lines(sentence, project.labels, :joined)).sorted() == expected.sorted()
 }
 
-test "outermost tags read back as the phrases that are inside no other" (sample: SampleSentence) {
-  project = generated_project([sample])
+test "outermost tags read back as the phrases that are inside no other" (
+  generated: GeneratedSentence,
+) {
+  project = generated_project([generated])
   sentence = project.sentences[0].value
   all: List<(Int, Int, Text)> = sentence.marks.map(
     it => (Int(it.span.from), Int(it.span.to), "{project.labels.get(it.label).name}")
