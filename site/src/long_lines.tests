@@ -1,6 +1,8 @@
 // Lines that are too long to be a sentence, and sentences that were saved before there was a limit.
 import test_tabs { css, open_tab }
-import ./driving { add, choose_backup, correct, exported, listed, paste, refusal, saved_text, selected, sentences }
+import ./driving {
+  add, choose_backup, correct, exported, listed, paste, refusal, saved_text, selected, sentences,
+}
 import ./rules/helpers { mark, place, project_of, record }
 
 with test_tabs

@@ -2,7 +2,7 @@
 // written.
 import test_tabs { BrowserTab, css, open_tab }
 import ./driving {
-  add_sentences, brackets, choose_backup, paste, press_keys, saved, sentences, store,
+  add_sentences, brackets, choose_backup, exported, paste, press_keys, saved, sentences, store,
 }
 
 with test_tabs
@@ -167,6 +167,20 @@ test "a save that's damaged under her own sentences isn't said to be the sample"
   expect tab.downloads()[0].text() == `{broken` and saved(tab) == `{broken`
   tab.reload()
   expect tab.is_visible("Sentence 7 of 14") and tab.has_text(css(".alert"), on_the_sample)
+}
+
+// README.md gives this warning as a known limit, since it names the wrong cause.
+test "a change after the save is damaged stays on the screen, and isn't saved over the damage" {
+  tab = open_tab("/")
+  add_sentences(tab, ["Ada went home"])
+  tab.press("1")
+  store(tab, `{broken`)
+  press_keys(tab, "end 2")
+  expect tab.texts(css(".alert"))[0].starts_with("Another tab has saved different work")
+  expect saved(tab) == `{broken`
+  expect exported(tab) == [
+    `{"text":"Ada went home","entities":[{"start":0,"end":3,"label":"Person","text":"Ada"},{"start":9,"end":13,"label":"Place","text":"home"}]}`,
+  ]
 }
 
 test "the warning speaks of the sample just when none of her work is on the screen" {

@@ -1,6 +1,8 @@
 // Narrow screens, and long phrases on them.
 import test_tabs { BrowserTab, css, open_tab }
-import ./driving { add_sentences, correct, fits_across, open_consistency, open_screen, paste, press_keys }
+import ./driving {
+  add_sentences, correct, fits_across, open_consistency, open_screen, paste, press_keys,
+}
 import ./rules/helpers { record }
 
 with test_tabs

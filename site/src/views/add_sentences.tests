@@ -1,5 +1,7 @@
 import test_tabs { css, open_tab }
-import ../driving { add_sentences, brackets, exported, notice, paste, paste_field, press_keys, sentences }
+import ../driving {
+  add_sentences, brackets, exported, notice, paste, paste_field, press_keys, sentences,
+}
 
 with test_tabs
 
@@ -100,4 +102,13 @@ test "Cancel throws a paste away, and Escape keeps it" {
   add_sentences(tab, ["Ada went home"])
   expect sentences(tab).join("|")
     == if cancels { "Ada went home" } else { "wrong text|Ada went home" }
+}
+
+test "a file that isn't UTF-8 is refused, and the paste stays as it was" {
+  tab = open_tab("/")
+  paste(tab, ["Oslo"])
+  tab.add_file("latin-1.txt", "text/plain", ['Z', 0xfc, 'r', 'i', 'c', 'h'])
+  tab.type(css("dialog input[type=file]"), "latin-1.txt")
+  expect tab.is_visible("That file couldn’t be read as UTF-8 text.")
+  expect tab.value(paste_field) == "Oslo" and tab.is_visible("Add 1 sentence")
 }

@@ -1,5 +1,5 @@
 import test_tabs { BrowserTab, css, open_tab }
-import ../driving { brackets, choose_backup, press_keys, store }
+import ../driving { add_sentences, brackets, choose_backup, press_keys, selected, sentences, store }
 
 with test_tabs
 
@@ -14,6 +14,21 @@ test "a backup carries the work to another browser" {
   laptop.click("Restore")
   laptop.click("Label")
   expect brackets(laptop) == "Person Place? Product? Place?"
+}
+
+test "restoring asks first, opens the first unread sentence, and is one step for Undo" {
+  tab = open_tab("/")
+  add_sentences(tab, ["Oslo"])
+  tab.press("2")
+  choose_backup(tab, `{"labels":[],"sentences":[{"text":"Rome","is_read":true},{"text":"Lima"}]}`)
+  expect tab.is_visible("It has 2 sentences, and replaces the sentences and labels here.")
+  tab.click("Restore")
+  tab.click("Label")
+  expect tab.is_visible("Sentence 2 of 2") and selected(tab) == "Lima"
+  tab.press("ctrl+z")
+  expect sentences(tab) == ["Oslo"] and brackets(tab) == "Place"
+  tab.reload()
+  expect sentences(tab) == ["Oslo"] and brackets(tab) == "Place"
 }
 
 test "a file that isn't a backup changes nothing" {

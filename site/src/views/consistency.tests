@@ -1,5 +1,8 @@
 import test_tabs { css, open_tab, wait }
-import ../driving { add_sentences, brackets, downloaded, exported, open_consistency, paste, press_keys, selected }
+import ../driving {
+  add_sentences, brackets, downloaded, exported, open_consistency, paste, press_keys, selected,
+}
+import ../rules/helpers { record }
 
 with test_tabs
 
@@ -80,6 +83,23 @@ test "a long group shows its first contexts, and the rest on request" {
   expect tab.texts(css(".context .place")) == ["2", "3", "4", "5", "6", "1"]
   tab.click("Show all 6")
   expect tab.texts(css(".context .place")) == ["2", "3", "4", "5", "6", "7", "1"]
+}
+
+test "a long list shows its first twenty phrases, and the rest on request" {
+  towns = List.filled_by(21, at => "Town{at + 10}")
+  var records = List<Text>()
+  for town in towns {
+    records.push(record("{town} won", [("Person", 0, 6)]))
+    records.push(record("{town} is near", [("Place", 0, 6)]))
+  }
+
+  tab = open_tab("/")
+  add_sentences(tab, records)
+  open_consistency(tab)
+  expect tab.is_visible("21 phrases are treated in more than one way")
+  expect tab.texts(css("h3")) == towns[..20]
+  tab.click("Show more phrases")
+  expect tab.texts(css("h3")) == towns and not tab.is_visible("Show more phrases")
 }
 
 test "a name with an apostrophe is proposed and compared, whatever its case" {

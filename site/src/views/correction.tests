@@ -1,6 +1,9 @@
 import random
 import test_tabs { BrowserTab, css, open_tab }
-import ../driving { add_sentences, brackets, correct, exported, fits_across, notice, open_consistency, open_touch_screen, press_keys, refusal, saved, selected, sentences }
+import ../driving {
+  add_sentences, brackets, correct, exported, fits_across, notice, open_consistency,
+  open_touch_screen, press_keys, refusal, saved, selected, sentences,
+}
 
 with test_tabs
 

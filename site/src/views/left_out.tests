@@ -1,5 +1,8 @@
 import test_tabs { css, open_tab }
-import ../driving { add, add_sentences, brackets, counts, downloaded, fits_across, listed, open_consistency, paste, press_keys, sentences }
+import ../driving {
+  add, add_sentences, brackets, counts, downloaded, fits_across, listed, open_consistency, paste,
+  press_keys, sentences,
+}
 import ../rules/helpers { record }
 
 with test_tabs

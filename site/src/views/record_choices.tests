@@ -1,5 +1,8 @@
 import test_tabs { css, open_tab }
-import ../driving { add, add_sentences, brackets, counts, downloaded, open_consistency, paste, paste_field, press_keys }
+import ../driving {
+  add, add_sentences, brackets, counts, downloaded, listed, open_consistency, paste, paste_field,
+  press_keys,
+}
 import ../rules/helpers { record }
 
 with test_tabs
@@ -129,4 +132,26 @@ test "what another tab labels while the dialog is open is met too" {
   expect counts(first) == "0 1 1 0 1"
   add(first)
   expect brackets(second) == "Person Place"
+}
+
+test "repeats are counted alike with records or without, and a refusal is of a record or a line" {
+  tab = open_tab("/")
+  add_sentences(tab, ["Oslo"])
+  paste(tab, ["Oslo", "Rome", "Rome"])
+  expect tab.is_visible("2 repeats will be skipped.") and tab.is_visible("Add 1 sentence")
+  expect counts(tab) == "" and not tab.is_visible("Mark them as read")
+
+  tab.press("escape")
+  paste(tab, [`{"text":"cut off`])
+  expect tab.is_visible("2 repeats will be skipped.") and tab.is_visible("Add 1 sentence")
+  expect tab.is_visible("Mark them as read")
+  expect tab.texts(css(".counts li")).last() == "1 record refused"
+
+  tab.press("escape")
+  paste(tab, [`[{"text":"Lima"}]`])
+  expect tab.texts(css(".counts li")).last() == "2 lines refused"
+  expect listed(tab) == [
+    "4 | Record refused: It isn’t valid JSON.",
+    "5 | Line refused: It’s a list of records. Put one record on each line.",
+  ]
 }

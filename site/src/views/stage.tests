@@ -1,5 +1,7 @@
 import test_tabs { css, open_tab }
-import ../driving { brackets, notice, paste, press_keys, saved, selected, store_project }
+import ../driving {
+  add_sentences, brackets, notice, paste, press_keys, saved, selected, store_project,
+}
 import ../rules/labels { Label, LabelKey }
 import ../rules/project { Project }
 
@@ -63,6 +65,33 @@ test "Undo and Redo go back to the sentence that changed" {
   expect tab.is_visible("Sentence 7 of 14") and brackets(tab) == "Person? Product? Product? Place?"
   press_keys(tab, "up ctrl+shift+z")
   expect brackets(tab) == "Person Place? Product Product Place"
+}
+
+test "a key with nothing to act on says so, and is no step for Undo" {
+  tab = open_tab("/")
+  add_sentences(tab, ["Ada went home"])
+  for (key, reason) in [
+    ("space", "Nothing is proposed in this sentence."),
+    ("backspace", "Select a labelled or proposed phrase first."),
+    ("shift+space", "Nothing is proposed in this sentence."),
+  ] {
+    tab.press(key)
+    expect notice(tab) == reason
+  }
+
+  tab.press("ctrl+z")
+  expect tab.is_visible("Sentence 7 of 14")
+}
+
+test "deleting a sentence opens the next, and Undo goes back to it with its label" {
+  tab = open_tab("/")
+  add_sentences(tab, ["Oslo", "Rome", "Lima"])
+  press_keys(tab, "down 2")
+  tab.click("Delete this sentence")
+  expect notice(tab) == "Deleted sentence 2. Undo brings it back."
+  expect tab.is_visible("Sentence 2 of 2") and selected(tab) == "Lima"
+  tab.press("ctrl+z")
+  expect tab.is_visible("Sentence 2 of 3") and selected(tab) == "Rome" and brackets(tab) == "Place"
 }
 
 test "Enter presses a button that was tabbed to, but not one that was clicked" {

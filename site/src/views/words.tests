@@ -1,6 +1,9 @@
 import random
 import test_tabs { BoundingBox, BrowserTab, css, open_tab }
-import ../driving { add_sentences, brackets, downloaded, fits_across, open_touch_screen, press_keys, selected, store_project }
+import ../driving {
+  add_sentences, brackets, downloaded, fits_across, open_touch_screen, press_keys, selected,
+  store_project,
+}
 import ../rules/helpers { mark, person, product, project_of }
 import ../rules/labels { Label }
 import ../rules/project { Project }
