@@ -69,8 +69,10 @@ pub fn Intake.new(base: Project, lines: [PastedLine], choices: Choices) -> Intak
     if not places.has(text) {
       places[text] = project.sentences.size
       project.add_sentence(text)
-      if line.is_labelled() and choices.marks_read { project.decide(places[text], :set_read(true)) }
-    } else if not line.is_labelled() {
+      if line.has_entity_list() and choices.marks_read {
+        project.decide(places[text], :set_read(true))
+      }
+    } else if not line.has_entity_list() {
       repeat_count += 1
     }
 

@@ -25,13 +25,12 @@ pub fn PastedLine.text(self) -> Str? {
   }
 }
 
-// A record that's malformed counts too, but not a line that's refused whatever it holds.
-pub fn PastedLine.is_record(self) -> Bool {
-  @content is not :plain(_) | :refused(:record_list | :too_long)
-}
+// Whether the line is refused for being a malformed record. Otherwise it's refused as a line, as
+// one that's too long is, whether or not it's a record.
+pub fn Refusal.is_bad_record(self) -> Bool { self is not :record_list | :too_long }
 
-// An empty list of entities counts, since it says that the sentence has nothing to label.
-pub fn PastedLine.is_labelled(self) -> Bool {
+// Even an empty list says something, which is that the sentence has nothing to label.
+pub fn PastedLine.has_entity_list(self) -> Bool {
   @content is :record(record) and record.entities is not none
 }
 

@@ -27,7 +27,9 @@ live base = if @replaces { workspace.project.without_sentences() } else { worksp
 
 pub live lines = read_paste(@draft)
 pub live refused = @lines.filter(line => line.content is :refused(_))
-pub live has_records = @lines.any(line => line.is_record())
+pub live has_records = @lines.any(
+  line => line.content is :record(_) or (line.content is :refused(why) and why.is_bad_record())
+)
 pub live unit = @chosen_unit else likeliest_unit(@lines)
 pub live others = other_names(@lines, @base.labels, @chosen_labels)
 

@@ -55,7 +55,7 @@ fn entries_of(lines: [PastedLine]) -> List<Entry> {
   for at, pasted in lines {
     line = pasted.number
     if pasted.content is :refused(why) {
-      what = if pasted.is_record() { "Record refused:" } else { "Line refused:" }
+      what = if why.is_bad_record() { "Record refused:" } else { "Line refused:" }
       entries.push(Entry { id: "{line}", line, what, reason: refusal_text(why) })
     }
 

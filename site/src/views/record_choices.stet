@@ -49,7 +49,11 @@ view UnitChoice() {
 
 view Counts() {
   refused = importing.refused
-  noun = if refused.all(line => line.is_record()) { "record" } else { "line" }
+  noun = if refused.all(line => line.content is :refused(why) and why.is_bad_record()) {
+    "record"
+  } else {
+    "line"
+  }
 
   <div role="status">
     <ul class="counts">
