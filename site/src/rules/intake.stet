@@ -19,8 +19,6 @@ pub data Intake {
   project: Project,
   // There's a list for each line, with an outcome for each of its entities.
   outcomes: List<List<Outcome>>,
-  // The plain sentences that are skipped, since their text is there already.
-  repeat_count: Int,
 }
 
 pub fn Intake.new(base: Project, lines: [PastedLine], choices: Choices) -> Intake {
@@ -40,7 +38,7 @@ pub fn Intake.new(base: Project, lines: [PastedLine], choices: Choices) -> Intak
     }
   }
 
-  var project = base, outcomes = List<List<Outcome>>(), repeat_count = 0
+  var project = base, outcomes = List<List<Outcome>>()
   var places = Map<Text, Size>()
   for at, sentence in reverse base.sentences {
     invariant are_places_in(places, base)
@@ -72,14 +70,12 @@ pub fn Intake.new(base: Project, lines: [PastedLine], choices: Choices) -> Intak
       if line.has_entity_list() and choices.marks_read {
         project.decide(places[text], :set_read(true))
       }
-    } else if not line.has_entity_list() {
-      repeat_count += 1
     }
 
     outcomes.push(bring_all(edit project, places[text], line.entities(), choices))
   }
 
-  Intake { project, outcomes, repeat_count }
+  Intake { project, outcomes }
 }
 
 fn bring_all(
@@ -218,33 +214,5 @@ spec fn is_true_of(
 spec fn are_places_in(places: Map<Text, Size>, project: Project) -> Bool {
   every text, at in places {
     at < project.sentences.size and project.sentences[at].line.text == text
-  }
-}
-
-pub data Counts {
-  new_sentences: Int,
-  // The places of her own sentences that gain labels, in the order of the paste.
-  gaining: List<Size>,
-  taken: Int,
-  already_there: Int,
-  left_out: Int,
-}
-
-pub fn Intake.counts(self, base: Project) -> Counts {
-  var gaining = Set<Size>()
-  for outcomes in @outcomes {
-    for outcome in outcomes {
-      if outcome is :taken(placed) and placed.sentence < base.sentences.size {
-        gaining.add(placed.sentence)
-      }
-    }
-  }
-
-  Counts {
-    new_sentences: @project.sentences.size - base.sentences.size,
-    gaining: gaining.keys(),
-    taken: @outcomes.sum(line => line.count(it => it is :taken(_))),
-    already_there: @outcomes.sum(line => line.count(it => it is :already_there(_))),
-    left_out: @outcomes.sum(line => line.count(it => it is :left_out(_))),
   }
 }

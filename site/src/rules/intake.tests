@@ -19,8 +19,7 @@ fn intake_of(
 }
 
 test "a record adds to a sentence of hers or an earlier line, whose read mark stays" {
-  base = project_of(["Ada", "Rome", "Oslo"])
-  intake = intake_of(base, [
+  intake = intake_of(project_of(["Ada", "Rome", "Oslo"]), [
     record("Rome", [("Place", 0, 4)]),
     "Lima",
     record("Lima", [("Place", 0, 4)]),
@@ -40,10 +39,6 @@ test "a record adds to a sentence of hers or an earlier line, whose read mark st
     ("Bo", true, [mark(0, 1, person)]),
     ("Rome ", true, []),
   ]
-
-  expect intake.counts(base)
-    == Counts { new_sentences: 3, gaining: [1], taken: 3, already_there: 2, left_out: 1 }
-  expect intake.repeat_count == 2
 }
 
 test "a name with no entity taken makes no label, and holds no key" {

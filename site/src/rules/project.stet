@@ -41,17 +41,6 @@ pub fn Project.without_sentences(self) -> Project {
   Project { labels: @labels, sentences: [] }
 }
 
-// The texts that aren't repeats.
-pub fn Project.new_lines(self, texts: [Str]) -> List<Text> {
-  var seen = Set.of(@sentences.map(sentence => sentence.line.text))
-  var lines = List<Text>()
-  for line in texts {
-    if seen.add(line) { lines.push(line) }
-  }
-
-  lines
-}
-
 pub fn ends_line(c: Char) -> Bool { c is '\n' | '\r' | '\u{2028}' | '\u{2029}' }
 
 pub fn Project.decide(edit self, at: Size, decision: Decision) {

@@ -1,14 +1,4 @@
-import ./helpers { mark, person, place, product, project_of, texts_of, words }
-import ./records { read_paste }
-
-fn new_in(project: Project, pasted: Str) -> List<Text> {
-  lines = read_paste(pasted)
-  project.new_lines(lines.filter_map(line => line.text()))
-}
-
-test "a paste loses its blank lines and repeats, and nothing else" {
-  expect new_in(project_of(["old"]), " one \r\n\n \u{7}\nold\ntwo\ntwo") == [" one ", "two"]
-}
+import ./helpers { mark, person, place, product, project_of, words }
 
 test "deleting a label takes it off its phrases, and leaves the others" {
   var project = project_of(["Ada in Rome"])
@@ -27,12 +17,6 @@ test "the search for an unread sentence goes round to the top" {
   project.decide(0, :set_read(true))
   project.decide(2, :set_read(true))
   expect project.next_unread(0) is none and Project().next_unread(0) is none
-}
-
-test "any mix of line endings parts two sentences, and is left in neither" {
-  for ending in texts_of(["\n", "\r", "\u{2028}", "\u{2029}"], each(1, 2, 3)) {
-    expect new_in(Project(), "one {ending}two{ending}") == ["one ", "two"]
-  }
 }
 
 test "a correction carries labels and decisions, and forgets a decision that it splits" {

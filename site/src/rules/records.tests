@@ -48,6 +48,13 @@ test "lines are numbered with the blank ones, whatever ends them" {
   ]
 }
 
+test "any mix of line endings parts two sentences, and is left in neither" {
+  for ending in texts_of(["\n", "\r", "\u{2028}", "\u{2029}"], each(1, 2, 3)) {
+    expect read_paste("one {ending}two{ending}").map(it => it.content)
+      == [Content.plain("one "), Content.plain("two")]
+  }
+}
+
 fn lines_with_words(pasted: Str) -> List<Str> {
   unicode.split_where(pasted.trim_prefix("\u{feff}"), ends_line).filter(has_words)
 }

@@ -1,9 +1,10 @@
 // Sentences on their way into the project.
 import widgets/toasts
 import ../rules/fitting { likeliest_unit }
-import ../rules/intake { Choices, Intake }
+import ../rules/intake { Choices }
 import ../rules/naming { Choice, other_names }
 import ../rules/positions { Unit }
+import ../rules/preview { Preview }
 import ../rules/project { Project }
 import ../rules/records { read_paste }
 import ../rules/sample { has_sample_sentences }
@@ -26,33 +27,12 @@ pub live replaces = @to_replace == workspace.project
 live base = if @replaces { workspace.project.without_sentences() } else { workspace.project }
 
 pub live lines = read_paste(@draft)
-pub live refused = @lines.filter(line => line.content is :refused(_))
-pub live has_records = @lines.any(
-  line => line.content is :record(_) or (line.content is :refused(why) and why.is_bad_record())
-)
 pub live unit = @chosen_unit else likeliest_unit(@lines)
 pub live others = other_names(@lines, @base.labels, @chosen_labels)
 
-pub live intake =
-  Intake(@base, @lines, Choices { unit: @unit, others: @others, marks_read: @marks_read })
+pub live preview =
+  Preview(@base, @lines, Choices { unit: @unit, others: @others, marks_read: @marks_read })
 
-pub live counts = @intake.counts(@base)
-pub live labels_after = @intake.project.labels
-
-// Plain sentences can be counted without finding their words, which keeps typing quick.
-pub live new_count = if @has_records {
-  @counts.new_sentences
-} else {
-  @base.new_lines(@lines.filter_map(line => line.text())).size
-}
-
-pub live repeat_count = if @has_records {
-  @intake.repeat_count
-} else {
-  @lines.size - @refused.size - @new_count
-}
-
-pub live can_add = @new_count > 0 or (@has_records and @counts.taken > 0)
 pub live is_sample = has_sample_sentences(workspace.project)
 
 pub fn begin() {
@@ -95,9 +75,8 @@ pub fn cancel() {
 }
 
 pub fn finish() {
-  if not @can_add { return }
-  first_changed = if @new_count > 0 { @base.sentences.size } else { @counts.gaining[0] }
-  workspace.commit(@intake.project)
+  first_changed = @preview.first_changed else return
+  workspace.commit(@preview.added())
   forget_draft()
   workspace.open(first_changed)
   screens.show(:label)

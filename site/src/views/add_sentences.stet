@@ -7,7 +7,8 @@ import ../state/workspace
 import ./record_choices { RecordChoices }
 
 pub view AddSentences() {
-  has_report = importing.has_records or not importing.refused.is_empty()
+  counts = importing.preview.counts
+  has_report = importing.preview.has_records or not importing.preview.omissions.is_empty()
 
   <dialog.Dialog class="roomy" aria-label="New sentences" on.close={screens.close_dialog()}>
     <form class.has-report={has_report} on.submit={importing.finish()}>
@@ -24,8 +25,8 @@ pub view AddSentences() {
         </label>
       </uploads.DropZone>
       <p class="muted tally">
-        if importing.repeat_count > 0 {
-          "{importing.repeat_count.with_noun("repeat", "repeats")} will be skipped."
+        if counts.repeats > 0 {
+          "{counts.repeats.with_noun("repeat", "repeats")} will be skipped."
         } else {
           "Paste them here, or drop a text file. They never leave this browser."
         }
@@ -42,11 +43,11 @@ pub view AddSentences() {
           "Choose a file"
         </uploads.FileButton>
         <button type="button" on.click={importing.cancel()}>"Cancel"</button>
-        <button class="primary" disabled={not importing.can_add}>
-          if importing.new_count == 0 and importing.can_add {
-            "Add {importing.counts.taken.with_noun("entity", "entities")}"
+        <button class="primary" disabled={importing.preview.first_changed is none}>
+          if counts.new_sentences == 0 and counts.taken > 0 {
+            "Add {counts.taken.with_noun("entity", "entities")}"
           } else {
-            "Add {importing.new_count.with_noun("sentence", "sentences")}"
+            "Add {counts.new_sentences.with_noun("sentence", "sentences")}"
           }
         </button>
       </footer>

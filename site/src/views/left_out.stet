@@ -2,9 +2,10 @@
 import fields
 import extra/data_table
 import ../rules/fitting { Misfit }
-import ../rules/intake { Intake, Placed, Reason }
+import ../rules/intake { Placed, Reason }
+import ../rules/preview { Omission, Preview }
 import ../rules/project { max_words }
-import ../rules/records { PastedLine, Refusal }
+import ../rules/records { Refusal }
 import ../rules/sentence { Obstacle }
 import ../state/importing
 
@@ -16,7 +17,7 @@ pub view LeftOut() {
     data_table.column("line", "Line", width: 80, numeric: true),
     data_table.column("what", "Not brought in", sortable: false, also_shows: ["reason"]),
   ]
-  live entries = entries_of(importing.lines)
+  live entries = importing.preview.omissions.map(it => entry_for(it, importing.preview))
   live table = data_table.table(@entries, entry => entry.id, @columns)
   live is_long = @table.page_count > 1 or @table.shown_query.with_sort("") != data_table.Query {}
 
@@ -49,33 +50,22 @@ pub view LeftOut() {
   </section>
 }
 
-// Only an entity calls for the intake, which is slow to work out for a long paste.
-fn entries_of(lines: [PastedLine]) -> List<Entry> {
-  var entries = List<Entry>()
-  for at, pasted in lines {
-    line = pasted.number
-    if pasted.content is :refused(why) {
+fn entry_for(omission: Omission, preview: Preview) -> Entry {
+  line = omission.line_number
+  match omission.what {
+    :line(why) => {
       what = if why.is_bad_record() { "Record refused:" } else { "Line refused:" }
-      entries.push(Entry { id: "{line}", line, what, reason: refusal_text(why) })
+      Entry { id: "{line}", line, what, reason: refusal_text(why) }
     }
-
-    for nth, entity in pasted.entities() {
-      :left_out(why) = importing.intake.outcomes[at][nth] else continue
+    :entity(nth, entity, why) => {
       what = match entity {
         some(given) => "{given.label}, {given.start} to {given.end}:"
         none => "Entity {nth + 1}:"
       }
 
-      entries.push(Entry {
-        id: "{line}.{nth}",
-        line,
-        what,
-        reason: reason_text(why, importing.intake),
-      })
+      Entry { id: "{line}.{nth}", line, what, reason: reason_text(why, preview) }
     }
   }
-
-  entries
 }
 
 table refusal_text(why: Refusal) -> Text {
@@ -88,7 +78,7 @@ table refusal_text(why: Refusal) -> Text {
   :too_long    => "It’s too long. A sentence can have at most {max_words.with_commas()} words, counting punctuation."
 }
 
-fn reason_text(why: Reason, intake: Intake) -> Text {
+fn reason_text(why: Reason, preview: Preview) -> Text {
   match why {
     :malformed =>
       "It needs whole numbers for “start” and “end”, and text for “label” and any “text”."
@@ -96,7 +86,7 @@ fn reason_text(why: Reason, intake: Intake) -> Text {
     :unnamed(:not_wanted) => "You chose to leave this name out."
     :unnamed(:not_allowed) => "A label can’t have this name."
     :unnamed(:no_key) => "No key is left for a new label."
-    :blocked(placed, obstacle) => obstacle_text(placed, obstacle, intake)
+    :blocked(placed, obstacle) => obstacle_text(placed, obstacle, preview)
   }
 }
 
@@ -113,12 +103,12 @@ fn misfit_text(misfit: Misfit) -> Text {
   }
 }
 
-fn obstacle_text(placed: Placed, obstacle: Obstacle, intake: Intake) -> Text {
-  line = intake.project.sentences[placed.sentence].line
+fn obstacle_text(placed: Placed, obstacle: Obstacle, preview: Preview) -> Text {
+  line = preview.line_of(placed)
   quoted = "“{line.phrase(placed.mark.span)}”"
   match obstacle {
     :overlap(other) => "{quoted} would partly overlap “{line.phrase(other.span)}”."
-    :other_label(id) => "{quoted} has another label, {intake.project.labels.get(id).name}."
+    :other_label(id) => "{quoted} has another label, {preview.labels().get(id).name}."
     :declined => "You declined {quoted} here."
     :on_purpose(span) => "“{line.phrase(span)}” is unlabelled here on purpose."
   }

@@ -14,7 +14,7 @@ pub view NameChoices() {
 
 view NameRow(tag: Text) {
   other = importing.others.get(tag) else return
-  meaning = meaning_of(other.name, importing.others, importing.labels_after)
+  meaning = meaning_of(other.name, importing.others, importing.preview.labels())
 
   <li>
     <div>
@@ -56,7 +56,7 @@ fn choice_for(option: Str) -> Choice {
 fn note(other: OtherName, meaning: Meaning) -> Text {
   if other.choice != :new_label { return "" }
   match meaning {
-    :label(label) if importing.labels_after.has(label.id) => "Its key will be {label.shortcut}."
+    :label(label) if importing.preview.labels().has(label.id) => "Its key will be {label.shortcut}."
     :label(_) => "None of its entities is taken, so it won’t be made."
     :left_out(:no_key) => "No key is left for a new label."
     :left_out(_) => "A label can’t have this name."

@@ -6,7 +6,7 @@ import ./left_out { LeftOut }
 import ./name_choices { NameChoices }
 
 pub view RecordChoices() {
-  if importing.has_records {
+  if importing.preview.has_records {
     <label>
       <input
         type="checkbox"
@@ -48,20 +48,15 @@ view UnitChoice() {
 }
 
 view Counts() {
-  refused = importing.refused
-  noun = if refused.all(line => line.content is :refused(why) and why.is_bad_record()) {
-    "record"
-  } else {
-    "line"
-  }
+  (counts, refused) = (importing.preview.counts, importing.preview.refusals())
+  noun = if refused.all(why => why.is_bad_record()) { "record" } else { "line" }
 
   <div role="status">
     <ul class="counts">
-      <Count count={importing.new_count} one="new sentence" many="new sentences"/>
-      if importing.has_records {
-        counts = importing.counts
+      <Count count={counts.new_sentences} one="new sentence" many="new sentences"/>
+      if importing.preview.has_records {
         <Count
-          count={counts.gaining.size}
+          count={counts.gaining}
           one="of your sentences gains labels"
           many="of your sentences gain labels"
         />
