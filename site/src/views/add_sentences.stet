@@ -4,7 +4,7 @@ import widgets/dialog
 import ../state/importing
 import ../state/screens
 import ../state/workspace
-import ./record_choices { RecordChoices }
+import ./paste_report { PasteReport }
 
 pub view AddSentences() {
   counts = importing.preview.counts
@@ -33,7 +33,7 @@ pub view AddSentences() {
         if importing.lines.is_empty() { " This also takes the positions export, with its labels." }
       </p>
       <ReplaceChoice/>
-      if has_report { <RecordChoices/> }
+      if has_report { <PasteReport/> }
       <footer>
         <uploads.FileButton
           class="ghost"

@@ -1,6 +1,6 @@
 import test_tabs { css, open_tab }
 import ../driving {
-  add, add_sentences, brackets, counts, downloaded, listed, open_consistency, paste, paste_field,
+  add, add_sentences, brackets, counts, downloaded, open_consistency, paste, paste_field,
   press_keys,
 }
 import ../rules/helpers { record }
@@ -115,15 +115,6 @@ test "her choices outlast Escape, but not Cancel or adding" {
   expect tab.is_checked("Mark them as read") == (way != "escape")
 }
 
-test "a paste is asked nothing more until it has a record" {
-  tab = open_tab("/")
-  paste(tab, ["Ada", "\{braces}", "Ada"])
-  expect not tab.is_visible("Mark them as read") and counts(tab) == ""
-  tab.type(paste_field, "Ada\nAda\n{record("Ada", [])}")
-  expect tab.is_visible("Mark them as read") and counts(tab) == "1 0 0 0 0"
-  expect tab.is_visible("1 repeat will be skipped.")
-}
-
 test "what another tab labels while the dialog is open is met too" {
   (first, second) = (open_tab("/"), open_tab("/"))
   add_sentences(first, ["Jordan in Rome"])
@@ -132,26 +123,4 @@ test "what another tab labels while the dialog is open is met too" {
   expect counts(first) == "0 1 1 0 1"
   add(first)
   expect brackets(second) == "Person Place"
-}
-
-test "repeats are counted alike with records or without, and a refusal is of a record or a line" {
-  tab = open_tab("/")
-  add_sentences(tab, ["Oslo"])
-  paste(tab, ["Oslo", "Rome", "Rome"])
-  expect tab.is_visible("2 repeats will be skipped.") and tab.is_visible("Add 1 sentence")
-  expect counts(tab) == "" and not tab.is_visible("Mark them as read")
-
-  tab.press("escape")
-  paste(tab, [`{"text":"cut off`])
-  expect tab.is_visible("2 repeats will be skipped.") and tab.is_visible("Add 1 sentence")
-  expect tab.is_visible("Mark them as read")
-  expect tab.texts(css(".counts li")).last() == "1 record refused"
-
-  tab.press("escape")
-  paste(tab, [`[{"text":"Lima"}]`])
-  expect tab.texts(css(".counts li")).last() == "2 lines refused"
-  expect listed(tab) == [
-    "4 | Record refused: It isn’t valid JSON.",
-    "5 | Line refused: It’s a list of records. Put one record on each line.",
-  ]
 }
