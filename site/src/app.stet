@@ -48,16 +48,14 @@ view Page() {
 }
 
 view SaveWarning() {
-  if workspace.has_diverged {
-    <p class="alert danger" role="alert">
+  match workspace.save_problem {
+    some(:diverged) => <p class="alert danger" role="alert">
       "Another tab has saved different work, so this one has stopped saving. Download a backup from Export if you need what’s here, and then reload."
     </p>
-  } else if workspace.has_save_failed {
-    <p class="alert danger" role="alert">
+    some(:failed) => <p class="alert danger" role="alert">
       "This browser couldn’t save your latest work. Download a backup from Export before you leave."
     </p>
-  } else if workspace.is_save_unreadable {
-    <p class="alert warning row" role="alert">
+    some(:unreadable) => <p class="alert warning row" role="alert">
       if workspace.is_untouched_sample {
         "Your saved work couldn’t be read, so this is the sample."
       } else {
@@ -65,5 +63,6 @@ view SaveWarning() {
       }
       <RefusedSaveButton/>
     </p>
+    none => {}
   }
 }

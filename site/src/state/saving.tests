@@ -1,7 +1,7 @@
 // What's saved, and what becomes of the work when the save changes behind a tab's back, or can't be
 // written.
 import test_tabs { BrowserTab, css, open_tab }
-import ./driving {
+import ../driving {
   add_sentences, brackets, choose_backup, exported, paste, press_keys, saved, sentences, store,
 }
 
