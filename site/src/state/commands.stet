@@ -3,6 +3,7 @@ import page
 import widgets/shortcuts { Command, Keys }
 import ../rules/labels { LabelId, LabelKey }
 import ../rules/selection { Step }
+import ./cursor
 import ./editor
 import ./importing
 import ./screens { Dialog, Screen }
@@ -84,7 +85,7 @@ pub fn hear(event: KeyEvent) {
   run(wanted)
 
   // A key that leaves the selection alone may still act on it, or add a bracket that moves it.
-  if not anywhere.any(it => it.id == wanted) { workspace.reveal_selection() }
+  if not anywhere.any(it => it.id == wanted) { cursor.reveal_selection() }
 }
 
 pub fn hear_click(wanted: Action, event: PointerEvent) {

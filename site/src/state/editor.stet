@@ -4,15 +4,16 @@ import ../rules/labels { LabelId }
 import ../rules/selection { Selection, Step }
 import ../rules/sentence { Decision, Mark, Sentence }
 import ../rules/span { Span }
-import ./workspace { Cursor }
+import ./cursor { Cursor }
+import ./workspace
 
 pub data Notice { text: Text, is_refusal: Bool }
 
 // The latest notice, with the cursor and the sentence as they were when it was given.
 var said: (Notice, Cursor, Sentence)? = none
 
-pub live place = workspace.cursor.sentence
-pub live selected = workspace.cursor.selection.span()
+pub live place = cursor.current.sentence
+pub live selected = cursor.current.selection.span()
 
 // Nothing draws or edits the blank sentence, which stands in while the project is empty.
 pub live sentence = workspace.project.sentences.get(@place)?.value else Sentence("")
@@ -25,28 +26,28 @@ pub live enclosing: Bracket? =
 
 // A notice goes as soon as anything moves or changes, since it may no longer be true.
 pub live notice: Notice? = match @said {
-  some((given, cursor, sentence)) if cursor == workspace.cursor and sentence == @sentence => given
+  some((given, at, sentence)) if at == cursor.current and sentence == @sentence => given
   else => none
 }
 
 pub fn move(step: Step) {
-  workspace.select(workspace.cursor.selection.moved(step, @sentence.line.words.size))
+  cursor.select(cursor.current.selection.moved(step, @sentence.line.words.size))
 }
 
 pub fn extend(step: Step) {
-  workspace.select(workspace.cursor.selection.extended(step, @sentence.line.words.size))
+  cursor.select(cursor.current.selection.extended(step, @sentence.line.words.size))
 }
 
 pub fn select_next_phrase() {
-  workspace.select(workspace.cursor.selection.next_of(@brackets.map(it => it.mark.span)))
+  cursor.select(cursor.current.selection.next_of(@brackets.map(it => it.mark.span)))
 }
 
 pub fn select_previous_phrase() {
-  workspace.select(workspace.cursor.selection.previous_of(@brackets.map(it => it.mark.span)))
+  cursor.select(cursor.current.selection.previous_of(@brackets.map(it => it.mark.span)))
 }
 
 fn select_next_proposal() {
-  workspace.select(workspace.cursor.selection.next_of(@proposals.map(it => it.span)))
+  cursor.select(cursor.current.selection.next_of(@proposals.map(it => it.span)))
 }
 
 pub fn label_selection(label: LabelId) {
@@ -96,7 +97,7 @@ pub fn finish_sentence() {
   next = workspace.project.next_unread(@place)
     else return say("Every sentence has been read. Check Consistency, and then export.")
 
-  workspace.open(next)
+  cursor.open(next)
   if passed_over > 0 {
     say(
       "Sentence {number} is read, with {passed_over.with_noun("proposal", "proposals")} not accepted."
@@ -111,7 +112,7 @@ pub fn correct(entered: Str) {
   corrected = project.correct(@place, @selected, entered)
   if project == workspace.project { return }
   workspace.commit(project, reworded: Selection.over(corrected))
-  workspace.select(Selection.over(corrected))
+  cursor.select(Selection.over(corrected))
   say("Corrected {was} to {quoted(corrected)}.")
 }
 
@@ -120,7 +121,7 @@ pub fn delete_sentence() {
   var project = workspace.project
   project.remove_sentence(deleted)
   workspace.commit(project)
-  workspace.open(@place)
+  cursor.open(@place)
   say("Deleted sentence {deleted + 1}. Undo brings it back.")
 }
 
@@ -133,7 +134,7 @@ fn decide(decisions: [Decision]) {
 }
 
 fn say(text: Str, is_refusal: Bool = false) {
-  @said = (Notice { text, is_refusal }, workspace.cursor, @sentence)
+  @said = (Notice { text, is_refusal }, cursor.current, @sentence)
 }
 
 fn refuse(text: Str) { say(text, is_refusal: true) }

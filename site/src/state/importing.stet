@@ -8,6 +8,7 @@ import ../rules/preview { Preview }
 import ../rules/project { Project }
 import ../rules/records { read_paste }
 import ../rules/sample { has_sample_sentences }
+import ./cursor
 import ./screens
 import ./workspace
 
@@ -78,7 +79,7 @@ pub fn finish() {
   first_changed = @preview.first_changed else return
   workspace.commit(@preview.added())
   forget_draft()
-  workspace.open(first_changed)
+  cursor.open(first_changed)
   screens.show(:label)
   screens.close_dialog()
 }

@@ -1,6 +1,7 @@
 // Which screen is showing, and which dialog is over it.
 import ../rules/phrase { Occurrence }
 import ../rules/selection { Selection }
+import ./cursor
 import ./workspace
 
 pub table Screen | title: Str {
@@ -31,8 +32,8 @@ pub fn show(screen: Screen) { @current = screen }
 
 pub fn show_occurrence(occurrence: Occurrence) {
   @current = :label
-  workspace.open(occurrence.sentence)
-  workspace.select(Selection.over(occurrence.span))
+  cursor.open(occurrence.sentence)
+  cursor.select(Selection.over(occurrence.span))
   focus_sentence()
 }
 

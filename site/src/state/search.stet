@@ -1,5 +1,6 @@
 // What's typed in "Find a sentence", and the sentences that it finds.
 import text_search
+import ./cursor
 import ./editor
 import ./screens
 import ./workspace
@@ -24,9 +25,9 @@ task end_search {
 pub fn set_text(typed: Str) { @text = typed }
 
 pub fn open_next() {
-  if @found.first_where(at => at > editor.place) is some(next) { workspace.open(next) }
+  if @found.first_where(at => at > editor.place) is some(next) { cursor.open(next) }
 }
 
 pub fn open_previous() {
-  if @found.last_where(at => at < editor.place) is some(previous) { workspace.open(previous) }
+  if @found.last_where(at => at < editor.place) is some(previous) { cursor.open(previous) }
 }

@@ -5,6 +5,7 @@ import uploads
 import widgets/toasts
 import ../rules/saved { Saved, restored_from }
 import ../state/asking { confirm_loss }
+import ../state/cursor
 import ../state/screens
 import ../state/workspace
 
@@ -54,6 +55,6 @@ action restore(file: File) {
   detail = "It has {project.sentences.size.with_noun("sentence", "sentences")}, and replaces the sentences and labels here."
   if await confirm_loss("Restore this backup?", detail, "Restore") {
     workspace.commit(project)
-    workspace.open_first_unread()
+    cursor.open_first_unread()
   }
 }

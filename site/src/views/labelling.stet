@@ -2,6 +2,7 @@
 import browser
 import icons { Icon }
 import page
+import ../state/cursor
 import ../state/importing
 import ../state/workspace
 import ./elsewhere { Elsewhere }
@@ -26,11 +27,11 @@ pub view LabelScreen() {
 
 view KeepSelectionInSight() {
   task scroll_to_selection {
-    restart on workspace.reveal_count
+    restart on cursor.reveal_count
 
     // By then the focus has moved, and the words have made room for their brackets' names.
     _ = await Window.next_frame()
-    selection = workspace.cursor.selection
+    selection = cursor.current.selection
     (anchor, head) = ("#word-{selection.anchor}", "#word-{selection.head}")
     if is_in_sight("{anchor} .text") and is_in_sight("{head} .text") { return }
 

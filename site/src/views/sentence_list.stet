@@ -1,6 +1,7 @@
 // All the sentences, with how far the analyst has got through them.
 import browser
 import icons { Icon }
+import ../state/cursor
 import ../state/editor
 import ../state/importing
 import ../state/screens
@@ -45,7 +46,7 @@ pub view SentenceList() {
       on.keydown.escape={
         search.set_text("")
         screens.focus_sentence()
-        workspace.reveal_selection()
+        cursor.reveal_selection()
       }
     />
     if search.found.is_empty() { <p class="muted">"No sentence has those words."</p> }
@@ -56,7 +57,7 @@ pub view SentenceList() {
 }
 
 fn open(at: Int) {
-  workspace.open(at)
+  cursor.open(at)
   screens.focus_sentence()
 }
 

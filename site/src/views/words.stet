@@ -8,7 +8,8 @@ import ../rules/brackets { Bracket, Strip, WordStrip, pieces_under, place_name, 
 import ../rules/line { Line }
 import ../rules/selection { Selection }
 import ../rules/span { Span }
-import ../state/workspace { Cursor }
+import ../state/cursor { Cursor }
+import ../state/workspace
 
 pub view Words(line: Line, brackets: [Bracket]) {
   var is_dragging = false
@@ -27,8 +28,8 @@ pub view Words(line: Line, brackets: [Bracket]) {
   var held_height = 0.0
 
   fn choose(word: Size, extends: Bool) {
-    anchor = if extends { workspace.cursor.selection.anchor } else { word }
-    workspace.select_by_pointer(Selection { anchor, head: word })
+    anchor = if extends { cursor.current.selection.anchor } else { word }
+    cursor.select_by_pointer(Selection { anchor, head: word })
   }
 
   fn press(word: Size, event: PointerEvent) {
@@ -39,9 +40,9 @@ pub view Words(line: Line, brackets: [Bracket]) {
 
   // Dragging a finger scrolls the page, so a phrase is chosen by tapping each of its ends.
   fn tap(word: Size) {
-    extends = @first_tap == workspace.cursor
+    extends = @first_tap == cursor.current
     choose(word, extends)
-    @first_tap = if extends { none } else { workspace.cursor }
+    @first_tap = if extends { none } else { cursor.current }
   }
 
   task end_drag {
@@ -83,7 +84,7 @@ pub view Words(line: Line, brackets: [Bracket]) {
     }
   }
 
-  selected = workspace.cursor.selection.span()
+  selected = cursor.current.selection.span()
 
   <div
     class="words"
