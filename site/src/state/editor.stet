@@ -111,8 +111,7 @@ pub fn correct(entered: Str) {
   var project = workspace.project
   corrected = project.correct(@place, @selected, entered)
   if project == workspace.project { return }
-  workspace.commit(project, reworded: Selection.over(corrected))
-  cursor.select(Selection.over(corrected))
+  workspace.commit_and_select(project, Selection.over(corrected))
   say("Corrected {was} to {quoted(corrected)}.")
 }
 
