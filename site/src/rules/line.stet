@@ -1,5 +1,6 @@
 // A text, exactly as it was pasted, and where its words are.
 import unicode
+import ./sentence_text { has_words, is_gap }
 import ./span { Span }
 
 // `start` and `end` count bytes. Two words are taken to be the same if they're `folded` alike.
@@ -62,12 +63,6 @@ pub fn Line.has_space_after(self, at: Size) -> Bool {
 // in what can't be seen.
 pub fn Line.key(self, span: Span) -> Text {
   @words[span.from..span.to].map(word => word.folded).join(" ")
-}
-
-pub fn has_words(text: Str) -> Bool {
-  claim if result { not text.is_empty() }
-
-  not unicode.trim_where(text, c => is_gap(c) or unicode.is_default_ignorable(c)).is_empty()
 }
 
 // English pairs I with i, while Turkish pairs I with ı and İ with i, so all four have to be alike.
@@ -158,8 +153,4 @@ fn is_written_without_spaces(c: Char) -> Bool {
 // Unicode gives these to no one script. The commonest is the long vowel, as in "ソニー".
 fn is_shared_japanese_letter(c: Char) -> Bool {
   c is 'ー' | 'ｰ' | 'ﾞ' | 'ﾟ' | '〆' | '〼' | '〱'..='〵'
-}
-
-pub fn is_gap(c: Char) -> Bool {
-  c is '\u{200b}' | '\u{feff}' or unicode.category(c).label is "Zs" | "Zl" | "Zp" | "Cc"
 }

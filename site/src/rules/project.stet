@@ -1,13 +1,9 @@
 // All of the analyst's work: her labels and her sentences.
-import unicode
 import ./labels { Label, LabelId, Labels }
-import ./line { is_gap }
 import ./rewording { Rewording, is_replaced }
 import ./sentence { Decision, Mark, Sentence, follows, follows_correction }
+import ./sentence_text { ends_line, has_line_ending, max_words, trimmed }
 import ./span { Span }
-
-// A much longer sentence freezes the page. Work that was saved before this limit may exceed it.
-pub const max_words = 2000
 
 pub type Project {
   pub readonly labels: Labels,
@@ -40,8 +36,6 @@ pub fn Project.without_sentences(self) -> Project {
 
   Project { labels: @labels, sentences: [] }
 }
-
-pub fn ends_line(c: Char) -> Bool { c is '\n' | '\r' | '\u{2028}' | '\u{2029}' }
 
 pub fn Project.decide(edit self, at: Size, decision: Decision) {
   require at < @sentences.size
@@ -130,7 +124,7 @@ pub fn Project.correct(edit self, at: Size, selected: Span, entered: Str) -> Spa
   }
 
   // An export with either of these wouldn't come back as the same file.
-  if typed.char_list().any(ends_line) { fail CorrectionRefusal.line_ending }
+  if has_line_ending(typed) { fail CorrectionRefusal.line_ending }
   if @sentences.find_where(it => it.line.text == change.after.text) is some(twin) {
     fail CorrectionRefusal.repeats(twin)
   }
@@ -138,8 +132,6 @@ pub fn Project.correct(edit self, at: Size, selected: Span, entered: Str) -> Spa
   @sentences[at] = Frozen.of(sentence.reworded(change))
   change.corrected
 }
-
-fn trimmed(text: Str) -> Str { unicode.trim_where(text, is_gap) }
 
 pub fn Project.put_label(edit self, label: Label) {
   claim identical(@sentences, old @sentences)

@@ -1,8 +1,8 @@
 // Reads a paste, whose lines are plain sentences or records like those of the positions export.
 import json
 import unicode
-import ./line { Line, has_words, is_gap }
-import ./project { ends_line, max_words }
+import ./line { Line }
+import ./sentence_text { ends_line, has_line_ending, has_words, is_too_long, trimmed }
 
 // An entity as it was given, which may or may not fit its text.
 pub data Given { start: Int, end: Int, label: Text, text: Text? = none }
@@ -79,12 +79,10 @@ fn read_line(line: Str) -> Content {
   if is_too_long(line) { :refused(:too_long) } else { :plain(line) }
 }
 
+// This has README.md's number and not `max_words`, so that a slip in the constant fails the proof.
 spec fn is_within_limit(text: Str) -> Bool {
   if Line.new(text) returns line { line.words.size <= 2000 }
 }
-
-// Every word has a byte, so a short text's words needn't be found, which keeps typing quick.
-fn is_too_long(text: Str) -> Bool { text.size > max_words and Line(text).words.size > max_words }
 
 // JSON needn't escape Unicode's separators, and cutting a record or a list of them at one would
 // make a sentence of its tail.
@@ -103,25 +101,25 @@ fn lines_of(pasted: Str) -> List<Text> {
 }
 
 fn begins_record(line: Str) -> Bool {
-  rest = unicode.trim_where(line, is_gap).strip_prefix("\{") else return false
-  unicode.trim_where(rest, is_gap).starts_with("\"")
+  rest = trimmed(line).strip_prefix("\{") else return false
+  trimmed(rest).starts_with("\"")
 }
 
 fn begins_list(line: Str) -> Bool {
-  begins_record(unicode.trim_where(line, is_gap).strip_prefix("[") else return false)
+  begins_record(trimmed(line).strip_prefix("[") else return false)
 }
 
 // A repeated name or deep nesting mustn't cost the record, if it's in a field that's ignored.
 fn parsed(line: Str) -> json.Doc? {
   options = json.Options { allow_duplicates: true, keep_deeper_raw: true }
-  json.parse_with(unicode.trim_where(line, is_gap), options) catch _ { none }
+  json.parse_with(trimmed(line), options) catch _ { none }
 }
 
 fn read_record(line: Str) -> Content {
   doc = parsed(line) else return :refused(:not_json)
   text = text_field(doc.root(), "text") else return :refused(:no_text)
   if not has_words(text) { return :refused(:no_words) }
-  if text.char_list().any(ends_line) { return :refused(:line_ending) }
+  if has_line_ending(text) { return :refused(:line_ending) }
   if is_too_long(text) { return :refused(:too_long) }
   if doc.root().get("entities") is none { return :record(Record { text, entities: none }) }
   items = field(doc.root(), "entities")?.as_list() else return :refused(:no_list)

@@ -2,7 +2,8 @@
 //
 // What's typed can run into the word beside it, or change how that's split. So phrases are followed
 // by their bytes, and not by counting words.
-import ./line { Line, has_words }
+import ./line { Line }
+import ./sentence_text { has_words }
 import ./span { Span }
 
 pub type Rewording {

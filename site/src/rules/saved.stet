@@ -2,9 +2,10 @@
 // bytes and not by their words, so that a label stays on its text when words are split another way.
 import json { Json }
 import ./labels { Label, LabelId }
-import ./line { Line, has_words }
+import ./line { Line }
 import ./project { Project }
 import ./sentence { Decision, Mark, Sentence }
+import ./sentence_text { has_words }
 import ./span { Span }
 
 pub data Saved { labels: List<Label>, sentences: List<SavedSentence> }

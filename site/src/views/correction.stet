@@ -3,7 +3,8 @@
 import browser
 import widgets/dialog
 import widgets/toasts
-import ../rules/project { CorrectionRefusal, max_words }
+import ../rules/project { CorrectionRefusal }
+import ../rules/sentence_text { limit_wording }
 import ../state/editor
 import ../state/screens
 import ../state/workspace
@@ -62,6 +63,6 @@ fn explained(refusal: CorrectionRefusal) -> Text {
     :runs_into(mark) => "This would join two words, so the label on {editor.quoted(mark.span)} would begin or end inside one. Take it off first."
     :repeats(twin) =>
       "Sentence {twin + 1} already has exactly that text. You could delete one of the two."
-    :too_long => "This would make the sentence too long. It can have at most {max_words.with_commas()} words, counting punctuation."
+    :too_long => "This would make the sentence too long. It can have {limit_wording}."
   }
 }

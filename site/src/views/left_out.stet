@@ -4,9 +4,9 @@ import extra/data_table
 import ../rules/fitting { Misfit }
 import ../rules/intake { Placed, Reason }
 import ../rules/preview { Omission, Preview }
-import ../rules/project { max_words }
 import ../rules/records { Refusal }
 import ../rules/sentence { Obstacle }
+import ../rules/sentence_text { limit_wording }
 import ../state/importing
 
 data Entry { id: Text, line: Int, what: Text, reason: Text }
@@ -75,7 +75,7 @@ table refusal_text(why: Refusal) -> Text {
   :no_words    => "Its text has no words."
   :line_ending => "Its text has a line ending."
   :record_list => "It’s a list of records. Put one record on each line."
-  :too_long    => "It’s too long. A sentence can have at most {max_words.with_commas()} words, counting punctuation."
+  :too_long    => "It’s too long. A sentence can have {limit_wording}."
 }
 
 fn reason_text(why: Reason, preview: Preview) -> Text {
