@@ -50,9 +50,9 @@ fn entity_of(line: Line, span: Span, label: Str, unit: Unit) -> Entity {
   claim result.text == line.text[line.words[span.from].start..line.words[span.to - 1].end]
   claim picks_out(line.text, result, unit)
 
-  before = line.text[..line.words[span.from].start]
+  before = line.text[..line.start_of(span)]
   phrase = line.phrase(span)
-  proof encodes_in_pieces(line.text, before.size, line.words[span.to - 1].end)
+  proof encodes_in_pieces(line.text, before.size, line.end_of(span))
   start = unit.length_of(before)
   Entity { start, end: start + unit.length_of(phrase), label, text: phrase }
 }

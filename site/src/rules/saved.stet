@@ -90,9 +90,7 @@ fn is_between_words(bytes: ByteRange, line: Line) -> Bool {
     and line.words.all(word => word.end <= start or end <= word.start)
 }
 
-fn bytes_of(span: Span, line: Line) -> ByteRange {
-  (line.words[span.from].start, line.words[span.to - 1].end)
-}
+fn bytes_of(span: Span, line: Line) -> ByteRange { (line.start_of(span), line.end_of(span)) }
 
 fn span_of(bytes: ByteRange, line: Line) -> Span? {
   (start, end) = (current_edge(bytes.0, line), current_edge(bytes.1, line))
