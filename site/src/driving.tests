@@ -45,6 +45,9 @@ pub fn correct(tab: BrowserTab, entered: Str) {
 
 pub fn refusal(tab: BrowserTab) -> Text { tab.texts(css("dialog [role=alert]")).join("") }
 
+// One of the open sentence's words, as a target.
+pub fn word(text: Str) -> Text { css(".word .text", text: text) }
+
 pub fn selected(tab: BrowserTab) -> Text { tab.texts(css(".word.selected .text")).join(" ") }
 
 // The names on the open sentence's brackets, in the order of the words that they begin at.

@@ -1,7 +1,7 @@
 // Narrow screens, and long phrases on them.
 import test_tabs { BrowserTab, css, open_tab }
 import ./driving {
-  add_sentences, correct, fits_across, open_consistency, open_screen, paste, press_keys,
+  add_sentences, correct, fits_across, open_consistency, open_screen, paste, press_keys, word,
 }
 import ./rules/helpers { record }
 
@@ -26,7 +26,7 @@ test "every screen fits a phone" {
 test "a long web address fits a phone, once corrected and once labelled" {
   tab = open_tab("/")
   tab.resize(390, 844)
-  tab.click(css(".word .text", text: "storm"))
+  tab.click(word("storm"))
   correct(tab, address)
   expect_fits_on_every_screen(tab)
   tab.press("2")

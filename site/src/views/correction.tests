@@ -2,7 +2,7 @@ import random
 import test_tabs { BrowserTab, css, open_tab }
 import ../driving {
   add_sentences, brackets, correct, exported, fits_across, notice, open_consistency,
-  open_touch_screen, press_keys, refusal, saved, selected, sentences,
+  open_touch_screen, press_keys, refusal, saved, selected, sentences, word,
 }
 
 with test_tabs
@@ -107,7 +107,7 @@ test "a declined phrase stays declined, and is still compared" {
 
 test "on a phone, the button opens a field that's in view, with its refusal and Cancel" {
   tab = open_touch_screen(390, 800)
-  tab.tap(css(".word .text", text: "storm"))
+  tab.tap(word("storm"))
   tab.tap("Correct")
   expect tab.value(field) == "storm"
   tab.type(field, " ")

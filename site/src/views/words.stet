@@ -6,16 +6,13 @@
 import browser
 import ../rules/brackets { Bracket, Strip, WordStrip, pieces_under, place_name, room_to_add }
 import ../rules/line { Line }
-import ../rules/selection { Selection }
 import ../rules/span { Span }
-import ../state/cursor { Cursor }
+import ../state/cursor
 import ../state/workspace
+import ./word_pointer { word_pointer }
 
 pub view Words(line: Line, brackets: [Bracket]) {
-  var is_dragging = false
-
-  // Where a first tap left the cursor, while a second may still finish its phrase.
-  var first_tap: Cursor? = none
+  live pointer = word_pointer(line, brackets)
 
   // These are measured from the screen, in pixels. A word's padding makes room for a name.
   var frame: HTMLElement? = none
@@ -26,37 +23,6 @@ pub view Words(line: Line, brackets: [Bracket]) {
 
   // Without its paddings the text may be shorter, which would pull back a screen that's scrolled.
   var held_height = 0.0
-
-  fn choose(word: Size, extends: Bool) {
-    anchor = if extends { cursor.current.selection.anchor } else { word }
-    cursor.select_by_pointer(Selection { anchor, head: word })
-  }
-
-  fn press(word: Size, event: PointerEvent) {
-    if event.touch or event.button != 0 { return }
-    choose(word, event.shift)
-    @is_dragging = true
-  }
-
-  // Dragging a finger scrolls the page, so a phrase is chosen by tapping each of its ends.
-  fn tap(word: Size) {
-    extends = @first_tap == cursor.current
-    choose(word, extends)
-    @first_tap = if extends { none } else { cursor.current }
-  }
-
-  task end_drag {
-    run while @is_dragging
-
-    await Window.wait_for(["pointerup", "pointercancel", "blur"])
-    @is_dragging = false
-  }
-
-  task start_afresh {
-    restart on line, brackets
-
-    (@is_dragging, @first_tap) = (false, none)
-  }
 
   task measure {
     run while @frame is some(frame)
@@ -103,9 +69,9 @@ pub view Words(line: Line, brackets: [Bracket]) {
           class="word"
           class.selected={selected.has(at)}
           class.ends-selection={selected.to == at + 1}
-          on.pointerdown={press(at, event)}
-          on.pointerenter={if @is_dragging { choose(at, true) }}
-          on.pointerup={if event.touch { tap(at) }}
+          on.pointerdown={@pointer.press(at, event)}
+          on.pointerenter={@pointer.enter(at)}
+          on.pointerup={@pointer.release(at, event)}
         >
           <span class="padded" style.padding-inline-end="{@paddings.get(at) else 0.0}px">
             <span class="text">{line.word(at)}</span>
