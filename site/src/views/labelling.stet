@@ -1,8 +1,5 @@
 // The screen where sentences are labelled.
-import browser
 import icons { Icon }
-import page
-import ../state/cursor
 import ../state/importing
 import ../state/workspace
 import ./elsewhere { Elsewhere }
@@ -17,40 +14,11 @@ pub view LabelScreen() {
       <div class="bench">
         if importing.is_sample { <SampleNote/> }
         <Stage/>
-        <KeepSelectionInSight/>
         <Elsewhere/>
       </div>
       <SentenceList/>
     </main>
   }
-}
-
-view KeepSelectionInSight() {
-  task scroll_to_selection {
-    restart on cursor.reveal_count
-
-    // By then the focus has moved, and the words have made room for their brackets' names.
-    _ = await Window.next_frame()
-    selection = cursor.current.selection
-    (anchor, head) = ("#word-{selection.anchor}", "#word-{selection.head}")
-    if is_in_sight("{anchor} .text") and is_in_sight("{head} .text") { return }
-
-    // Each of these scrolls as little as it can, so where they can't all fit, the later ones win.
-    // A word's box has its brackets too.
-    for part in [".stage", anchor, head, "{anchor} .text", "{head} .text"] {
-      document.query_selector(part)?.scroll_into_view(block: :nearest)
-    }
-  }
-}
-
-// In one column it's the screen that scrolls, and in two it's the bench.
-fn is_in_sight(selector: Str) -> Bool {
-  box = page.rect(selector) else return false
-  [".screen", ".bench"].all(
-    it => page.rect(it) is some(frame)
-      and frame.y <= box.y
-      and box.y + box.height <= frame.y + frame.height
-  )
 }
 
 view SampleNote() {

@@ -18,6 +18,8 @@ pub helper word_layout(line: Line, brackets: [Bracket]) {
   // Without its paddings the text may be shorter, which would pull back a screen that's scrolled.
   pub var held_height = 0.0
 
+  pub live is_measuring = measure.running
+
   // The element has to hold a `.padded` for each word, in order, and each name under its `name_id`.
   pub fn follow(element: HTMLElement) {
     (@frame, @line_width) = (element, element.get_bounding_client_rect().width)

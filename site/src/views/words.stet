@@ -10,10 +10,12 @@ import ../state/cursor
 import ../state/workspace
 import ./word_layout { name_id, word_layout }
 import ./word_pointer { word_pointer }
+import ./word_scrolling { word_id, word_scrolling }
 
 pub view Words(line: Line, brackets: [Bracket]) {
   live pointer = word_pointer(line, brackets)
   live layout = word_layout(line, brackets)
+  live scrolling = word_scrolling(@layout)
 
   selected = cursor.current.selection.span()
 
@@ -27,7 +29,7 @@ pub view Words(line: Line, brackets: [Bracket]) {
     <div class="lines">
       for at in 0..line.words.size {
         <span
-          id="word-{at}"
+          id={word_id(at)}
           class="word"
           class.selected={selected.has(at)}
           class.ends-selection={selected.to == at + 1}

@@ -1,14 +1,14 @@
 // Whether she can see the selection, with no scrolling by hand.
 import random
 import test_tabs { BrowserTab, css, wait }
-import ./driving { add_sentences, open_touch_screen, press_keys, selected, store_project }
-import ./rules/helpers { mark, place, project_of }
-import ./rules/labels { Label }
+import ../driving { add_sentences, open_touch_screen, press_keys, selected, store_project }
+import ../rules/helpers { mark, place, project_of }
+import ../rules/labels { Label }
 
 with test_tabs
 
 // Whether all of the target is inside the window, under the header and clear of its column's edges.
-fn is_in_sight(tab: BrowserTab, target: Str, column: Str = css(".bench")) -> Bool {
+fn can_see(tab: BrowserTab, target: Str, column: Str = css(".bench")) -> Bool {
   wait(50ms)
   frames = [tab.bounding_box(css(".screen")), tab.bounding_box(column)]
   tab.bounding_boxes(target).all(
@@ -17,7 +17,7 @@ fn is_in_sight(tab: BrowserTab, target: Str, column: Str = css(".bench")) -> Boo
 }
 
 fn shows_selected(tab: BrowserTab, words: Str) -> Bool {
-  selected(tab) == words and is_in_sight(tab, css(".selected .text"))
+  selected(tab) == words and can_see(tab, css(".selected .text"))
 }
 
 fn is_at_top(tab: BrowserTab) -> Bool {
@@ -26,7 +26,7 @@ fn is_at_top(tab: BrowserTab) -> Bool {
 
 test "on a phone, the sample opens at its top, and each sentence that's opened is in sight" {
   tab = open_touch_screen(390, 844)
-  expect shows_selected(tab, "Zoë Martín") and is_in_sight(tab, css(".bench > .muted .link"))
+  expect shows_selected(tab, "Zoë Martín") and can_see(tab, css(".bench > .muted .link"))
   tab.tap("Done, next")
   expect shows_selected(tab, "Pixel 9")
   tab.scroll_by(css(".stage"), 0.0, 2000.0)
@@ -53,7 +53,7 @@ test "the list follows the open sentence, and doesn't push it out of sight" {
   expect shows_selected(tab, "Order41")
   (row, list) = (css("#sentences [aria-current=true]"), css("#sentences"))
   if width == 800 { tab.scroll_by(css(".stage"), 0.0, 2000.0) }
-  expect is_in_sight(tab, row, column: list) and tab.texts(row)[0].starts_with("41")
+  expect can_see(tab, row, column: list) and tab.texts(row)[0].starts_with("41")
 }
 
 const clause = "The quick brown fox jumped over a lazy dog near Paris, which was lovely"
@@ -110,11 +110,11 @@ test "wherever she has scrolled to, a key leaves the selection in sight, or else
     (first, last) = (boxes[0], boxes[boxes.size - 1])
     room = min(tab.bounding_box(css(".screen")).height, tab.bounding_box(css(".bench")).height)
     if last.y + last.height - first.y <= room {
-      expect is_in_sight(tab, css(".selected .text"))
+      expect can_see(tab, css(".selected .text"))
     } else {
       moved = ends.filter(end => not before.has(end))
       expect (if moved.is_empty() { ends } else { moved }).any(
-        end => is_in_sight(tab, css("#{end} .text"))
+        end => can_see(tab, css("#{end} .text"))
       )
     }
   }
