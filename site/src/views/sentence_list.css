@@ -31,6 +31,7 @@ li button[aria-current="true"] { background: var(--paper); border-color: var(--m
 .waiting { border: 1px dashed; border-radius: 1rem; line-height: 1.2rem }
 .tick { color: var(--muted-foreground) }
 
+/* This has to agree with two_columns_from_rem in sentence_list.stet. */
 @media (width < 52rem) {
   ol { max-height: 60dvh }
 }

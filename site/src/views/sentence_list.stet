@@ -9,6 +9,10 @@ import ../state/search
 import ../state/workspace
 import ./excerpt { Excerpt }
 
+// From this width the list has a column of its own. The media queries in labelling.css and
+// sentence_list.css have to agree.
+const two_columns_from_rem = 52
+
 pub view SentenceList() {
   live total = workspace.project.sentences.size
   live read_count = workspace.project.sentences.count(it => it.is_read)
@@ -20,7 +24,7 @@ pub view SentenceList() {
     // that, and `scroll_to_row` does if the list has no scrolling of its own.
     await next_draw()
     list = document.query_selector("#sentences") else return
-    if Window.matches_media("(width >= 52rem)") {
+    if Window.matches_media("(width >= {two_columns_from_rem}rem)") {
       Window.reveal_row("sentences", "{editor.place}")
     } else if list.scroll_height > list.client_height {
       Window.scroll_to_row("sentences", "{editor.place}", 0.0)

@@ -11,6 +11,17 @@ test "the list counts what's read, and each sentence's proposals" {
   expect tab.texts(css("#sentences [aria-current=true] .place")) == ["8"]
 }
 
+test "the style sheets give the list its own column at just the width that its scrolling expects" {
+  tab = open_tab("/")
+  has_two_columns = each(true, false)
+  tab.resize(16 * two_columns_from_rem - if has_two_columns { 0 } else { 1 }, 800)
+  (list, bench) = (tab.bounding_box(css("#sentences")), tab.bounding_box(css(".bench")))
+  expect (list.x + list.width <= bench.x) == has_two_columns
+
+  // In one column, the list is held to three fifths of the window.
+  expect (list.height > 480) == has_two_columns
+}
+
 test "typing a search labels nothing, and Enter opens the first sentence found" {
   tab = open_tab("/")
   tab.press_in("Find a sentence", "2")
