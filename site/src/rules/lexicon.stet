@@ -160,7 +160,7 @@ spec fn Lexicon.includes(self, other: Lexicon) -> Bool {
     and (every keys in other.nestings { @nestings.has(keys) })
 }
 
-pub spec fn is_labelled(project: Project, key: Text) -> Bool {
+spec fn is_labelled(project: Project, key: Text) -> Bool {
   any sentence in project.sentences {
     any mark in sentence.marks { sentence.line.key(mark.span) == key }
   }

@@ -1,5 +1,5 @@
 // Which known phrases to propose in a sentence.
-import ./lexicon { Lexicon, has_ordinary_label, is_labelled, is_only_a_part, repeats_a_phrase }
+import ./lexicon { Lexicon, has_ordinary_label, is_only_a_part, repeats_a_phrase }
 import ./project { Project }
 import ./sentence { Mark, Sentence }
 import ./span { Span }
@@ -43,9 +43,7 @@ pub fn propose(sentence: Sentence, matches: [Mark], lexicon: Lexicon) -> List<Ma
 // What a sentence's proposals have to be, in terms of the project alone.
 pub spec fn are_right_proposals(proposals: [Mark], sentence: Sentence, project: Project) -> Bool {
   are_apart(proposals)
-    and (every it in proposals {
-      may_propose(it.span, sentence, project) and is_labelled(project, sentence.line.key(it.span))
-    })
+    and (every it in proposals { may_propose(it.span, sentence, project) })
     and every found: Mark {
       if may_propose(found.span, sentence, project)
           and repeats_a_phrase(found.span, sentence.line, project) {

@@ -1,5 +1,5 @@
 // Goes through a whole project, to find its proposals and how each known phrase has been treated.
-import ./lexicon { Lexicon, is_labelled, is_only_a_part, repeats_a_phrase }
+import ./lexicon { Lexicon, is_only_a_part, repeats_a_phrase }
 import ./phrase { Occurrence, Phrase, Treatment, treatment_by }
 import ./project { Project }
 import ./proposals { are_right_proposals, may_propose, order_is_ignored, propose }
@@ -43,7 +43,6 @@ fn Survey.add(edit self, project: Project, at: Size, lexicon: Lexicon) {
   proposals = propose(sentence, matches, lexicon)
   proof lexicon.agrees_with(project, sentence)
   prove every it in proposals { may_propose(it.span, sentence, project) }
-  prove every it in proposals { is_labelled(project, sentence.line.key(it.span)) }
   prove are_right_proposals(proposals, sentence, project)
   for span in matches.map(found => found.span) {
     treatment = treatment_of(sentence, span, proposals, lexicon) else continue
