@@ -31,13 +31,8 @@ pub fn propose(sentence: Sentence, matches: [Mark], lexicon: Lexicon) -> List<Ma
 
   claim are_apart(result)
 
-  // A phrase that's only labelled on purpose drops out first, so that it's in no other's way.
-  longest_first(
-    matches.filter(
-      found => is_open(sentence, found.span, lexicon)
-        and lexicon.is_ordinary(sentence.line.key(found.span))
-    )
-  )
+  // A phrase that can't be proposed drops out first, so that it's in no other's way.
+  longest_first(matches.filter(found => is_open(sentence, found.span, lexicon)))
 }
 
 // What a sentence's proposals have to be, in terms of the project alone.
@@ -61,13 +56,15 @@ pub spec fn may_propose(span: Span, sentence: Sentence, project: Project) -> Boo
     and has_ordinary_label(project, sentence.line.key(span))
 }
 
-// Whether the analyst has yet to decide about these words.
+// Whether these words are still open for a proposal: the analyst has yet to decide about them, and
+// their phrase has a label somewhere that isn't on purpose.
 fn is_open(sentence: Sentence, span: Span, lexicon: Lexicon) -> Bool {
   not sentence.is_read
     and sentence.can_mark(span)
     and sentence.label_of(span) is none
     and not sentence.declined.has(span)
     and not lexicon.is_mere_part(sentence, span)
+    and lexicon.is_ordinary(sentence.line.key(span))
 }
 
 // Length wins over position, so a short phrase can't block a longer one by beginning before it.
