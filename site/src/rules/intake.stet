@@ -7,7 +7,7 @@ import ./records { Given, PastedLine }
 import ./sentence { Mark, Obstacle, Sentence, follows }
 import ./span { Span }
 
-// `sentence` is a place in the project's list.
+// `sentence` is an index in the project's list.
 pub data Placed { sentence: Size, mark: Mark }
 
 pub type Reason = malformed | misfit(Misfit) | unnamed(Unnamed) | blocked(Placed, Obstacle)
@@ -39,15 +39,15 @@ pub fn Intake.new(base: Project, lines: [PastedLine], choices: Choices) -> Intak
   }
 
   var project = base, outcomes = List<List<Outcome>>()
-  var places = Map<Text, Size>()
+  var indexes = Map<Text, Size>()
   for at, sentence in reverse base.sentences {
-    invariant are_places_in(places, base)
+    invariant are_indexes_in(indexes, base)
 
-    places[sentence.line.text] = at
+    indexes[sentence.line.text] = at
   }
 
   for count, line in lines {
-    invariant keeps(base, project) and are_places_in(places, project)
+    invariant keeps(base, project) and are_indexes_in(indexes, project)
     invariant outcomes.size == count
     invariant every at, done in lines[..count] {
       accounts_for(outcomes[at], done, project, choices.unit)
@@ -64,15 +64,15 @@ pub fn Intake.new(base: Project, lines: [PastedLine], choices: Choices) -> Intak
       continue
     }
 
-    if not places.has(text) {
-      places[text] = project.sentences.size
+    if not indexes.has(text) {
+      indexes[text] = project.sentences.size
       project.add_sentence(text)
       if line.has_entity_list() and choices.marks_read {
-        project.decide(places[text], :set_read(true))
+        project.decide(indexes[text], :set_read(true))
       }
     }
 
-    outcomes.push(bring_all(edit project, places[text], line.entities(), choices))
+    outcomes.push(bring_all(edit project, indexes[text], line.entities(), choices))
   }
 
   Intake { project, outcomes }
@@ -211,8 +211,8 @@ spec fn is_true_of(
   }
 }
 
-spec fn are_places_in(places: Map<Text, Size>, project: Project) -> Bool {
-  every text, at in places {
+spec fn are_indexes_in(indexes: Map<Text, Size>, project: Project) -> Bool {
+  every text, at in indexes {
     at < project.sentences.size and project.sentences[at].line.text == text
   }
 }

@@ -6,7 +6,7 @@ import ./span { Span }
 
 pub type Treatment =
   | labelled(LabelId)
-  // Some of its words have a label, which begins or ends in another place.
+  // Some of its words have a label, which begins or ends somewhere else.
   | other_edges
   | unlabelled
   | proposed(LabelId)
@@ -18,7 +18,7 @@ pub fn treatment_by(marks: [Mark], span: Span) -> Treatment {
   if is_split { :other_edges } else { :unlabelled }
 }
 
-// `sentence` is a place in the project's list.
+// `sentence` is an index in the project's list.
 pub data Occurrence { sentence: Size, span: Span, treatment: Treatment, is_exception: Bool = false }
 
 // `text` is the phrase as it's first written.

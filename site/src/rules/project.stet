@@ -63,7 +63,7 @@ pub type CorrectionRefusal =
   | splits(Mark)
   // The label would begin or end inside a word.
   | runs_into(Mark)
-  // The sentence at this place has that text already.
+  // The sentence at this index has that text already.
   | repeats(Size)
   | too_long
 

@@ -1,7 +1,7 @@
-// A run of whole words, counted by their places in a sentence. Selections, labelled phrases and
+// A run of whole words, counted by their indexes in a sentence. Selections, labelled phrases and
 // proposals are all spans, so none of them can begin or end in the middle of a word.
 
-// `to` is the place just after the last word.
+// `to` is the index just after the last word.
 pub data Span { from: Size, to: Size } where from < to
 
 pub fn Span.length(self) -> Size { @to - @from }

@@ -12,12 +12,12 @@ pub data Notice { text: Text, is_refusal: Bool }
 // The latest notice, with the cursor and the sentence as they were when it was given.
 var said: (Notice, Cursor, Sentence)? = none
 
-pub live place = cursor.current.sentence
+pub live sentence_index = cursor.current.sentence
 pub live selected = cursor.current.selection.span()
 
 // Nothing draws or edits the blank sentence, which stands in while the project is empty.
-pub live sentence = workspace.project.sentences.get(@place)?.value else Sentence("")
-pub live proposals: List<Mark> = workspace.survey.proposals.get(@place) else []
+pub live sentence = workspace.project.sentences.get(@sentence_index)?.value else Sentence("")
+pub live proposals: List<Mark> = workspace.survey.proposals.get(@sentence_index) else []
 pub live brackets = lay_out(@sentence.marks, @proposals)
 
 // The shortest labelled or proposed phrase that holds the selection.
@@ -92,9 +92,9 @@ pub fn remove_phrase() {
 }
 
 pub fn finish_sentence() {
-  (number, passed_over) = (@place + 1, @proposals.size)
+  (number, passed_over) = (@sentence_index + 1, @proposals.size)
   set_read(true)
-  next = workspace.project.next_unread(@place)
+  next = workspace.project.next_unread(@sentence_index)
     else return say("Every sentence has been read. Check Consistency, and then export.")
 
   cursor.open(next)
@@ -109,18 +109,18 @@ pub fn finish_sentence() {
 pub fn correct(entered: Str) {
   was = quoted(@selected)
   var project = workspace.project
-  corrected = project.correct(@place, @selected, entered)
+  corrected = project.correct(@sentence_index, @selected, entered)
   if project == workspace.project { return }
   workspace.commit_and_select(project, Selection.over(corrected))
   say("Corrected {was} to {quoted(corrected)}.")
 }
 
 pub fn delete_sentence() {
-  deleted = @place
+  deleted = @sentence_index
   var project = workspace.project
   project.remove_sentence(deleted)
   workspace.commit(project)
-  cursor.open(@place)
+  cursor.open(@sentence_index)
   say("Deleted sentence {deleted + 1}. Undo brings it back.")
 }
 
@@ -128,7 +128,7 @@ pub fn set_read(is_read: Bool) { decide([:set_read(is_read)]) }
 
 fn decide(decisions: [Decision]) {
   var project = workspace.project
-  for decision in decisions { project.decide(@place, decision) }
+  for decision in decisions { project.decide(@sentence_index, decision) }
   workspace.commit(project)
 }
 

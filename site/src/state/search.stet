@@ -7,7 +7,7 @@ import ./workspace
 
 pub var text = ""
 
-// Their places in the project, in order. With no search, that's all of them.
+// Their indexes in the project, in order. With no search, that's all of them.
 pub live found = List
   .filled_by(workspace.project.sentences.size, at => at)
   .filter(
@@ -25,9 +25,9 @@ task end_search {
 pub fn set_text(typed: Str) { @text = typed }
 
 pub fn open_next() {
-  if @found.first_where(at => at > editor.place) is some(next) { cursor.open(next) }
+  if @found.first_where(at => at > editor.sentence_index) is some(next) { cursor.open(next) }
 }
 
 pub fn open_previous() {
-  if @found.last_where(at => at < editor.place) is some(previous) { cursor.open(previous) }
+  if @found.last_where(at => at < editor.sentence_index) is some(previous) { cursor.open(previous) }
 }

@@ -101,8 +101,8 @@ view Contexts(occurrences: [Occurrence]) {
 view Context(occurrence: Occurrence) {
   span = occurrence.span
   sentence = workspace.project.sentences[occurrence.sentence].value
-  is_open =
-    screens.current == :label and (editor.place, editor.selected) == (occurrence.sentence, span)
+  is_open = screens.current == :label
+    and (editor.sentence_index, editor.selected) == (occurrence.sentence, span)
 
   <li>
     <button

@@ -9,7 +9,8 @@ import ./concordance { Concordance, describe }
 pub view Elsewhere() {
   <div class="warnings" aria-live="polite">
     for phrase in workspace.inconsistent {
-      here = phrase.occurrences.filter(it => it.sentence == editor.place and it.is_compared())
+      here =
+        phrase.occurrences.filter(it => it.sentence == editor.sentence_index and it.is_compared())
       for occurrence in here key occurrence.span.from {
         <Warning phrase={phrase} here={occurrence}/>
       }

@@ -18,16 +18,16 @@ pub view SentenceList() {
   live read_count = workspace.project.sentences.count(it => it.is_read)
 
   task follow_open_sentence {
-    restart on editor.place
+    restart on editor.sentence_index
 
     // In one column, scrolling the screen would leave the sentence behind. `reveal_row` always does
     // that, and `scroll_to_row` does if the list has no scrolling of its own.
     await next_draw()
     list = document.query_selector("#sentences") else return
     if Window.matches_media("(width >= {two_columns_from_rem}rem)") {
-      Window.reveal_row("sentences", "{editor.place}")
+      Window.reveal_row("sentences", "{editor.sentence_index}")
     } else if list.scroll_height > list.client_height {
-      Window.scroll_to_row("sentences", "{editor.place}", 0.0)
+      Window.scroll_to_row("sentences", "{editor.sentence_index}", 0.0)
     }
   }
 
@@ -71,7 +71,12 @@ view Row(at: Int) {
   waiting = workspace.survey.proposals[at].size
 
   <li>
-    <button class="plain" tabindex="-1" aria-current={at == editor.place} on.click={open(at)}>
+    <button
+      class="plain"
+      tabindex="-1"
+      aria-current={at == editor.sentence_index}
+      on.click={open(at)}
+    >
       <span class="place">"{at + 1}"</span>
       <span class="sentence" dir="auto">
         <Excerpt sentence={sentence.value} from={0} to={sentence.line.words.size}/>

@@ -10,7 +10,7 @@ import ./words { Words }
 pub view Stage() {
   <section class="sheet stage" aria-label="Open sentence">
     <header class="row">
-      <h2>"Sentence {editor.place + 1} of {workspace.project.sentences.size}"</h2>
+      <h2>"Sentence {editor.sentence_index + 1} of {workspace.project.sentences.size}"</h2>
       <label class="end">
         <input
           type="checkbox"

@@ -12,7 +12,7 @@ with test_tabs
 const arabic = "اشتريت Pixel 9 Pro من New York 3.5 أمس"
 const english = "I met דוד לוי in תל אביב today"
 
-// The places of the open sentence's words, as they're drawn from left to right.
+// The indexes of the open sentence's words, as they're drawn from left to right.
 fn drawn_order(tab: BrowserTab) -> List<Int> {
   boxes = tab.bounding_boxes(css(".word .text"))
   List.filled_by(boxes.size, at => Int(at)).sorted_by(at => boxes[at].x)
