@@ -52,11 +52,11 @@ pub fn Phrase.groups(self) -> List<Group> {
 pub fn Group.is_compared(self) -> Bool { @occurrences.all(it => it.is_compared()) }
 
 // `blocked` counts the places where the label would have partly overlapped another.
-pub data Outcome { changed: Int = 0, blocked: Int = 0 }
+pub data PlaceCounts { changed: Int = 0, blocked: Int = 0 }
 
 // Gives the phrase this label, or none, wherever it's compared. Exceptions stay as they are, and
 // proposals go on waiting to be accepted.
-pub fn Phrase.treat_alike(self, edit project: Project, label: LabelId?) -> Outcome {
+pub fn Phrase.treat_alike(self, edit project: Project, label: LabelId?) -> PlaceCounts {
   claim @spares_the_rest(old project, project, label)
 
   // No place is skipped, so long as the label is one of the project's.
@@ -65,7 +65,7 @@ pub fn Phrase.treat_alike(self, edit project: Project, label: LabelId?) -> Outco
     every place in @occurrences { place.is_settled(project, label) }
   }
 
-  var outcome = Outcome {}
+  var counts = PlaceCounts {}
   for done, it in @occurrences {
     invariant @spares_the_rest(old project, project, label)
     invariant identical(project.labels, (old project).labels)
@@ -78,18 +78,18 @@ pub fn Phrase.treat_alike(self, edit project: Project, label: LabelId?) -> Outco
     }
 
     if not project.sentences[it.sentence].can_mark(it.span) {
-      outcome.blocked += 1
+      counts.blocked += 1
       continue
     }
 
-    outcome.changed += 1
+    counts.changed += 1
     match label {
       some(id) => project.decide(it.sentence, :mark(Mark { span: it.span, label: id }))
       none => project.decide(it.sentence, :decline(it.span))
     }
   }
 
-  outcome
+  counts
 }
 
 // A compared place has the label, unless that would partly overlap another. With no label to give,

@@ -1,7 +1,7 @@
 import ./helpers {
   GeneratedSentence, generated_project, mark, person, place, product, project_of, words,
 }
-import ./phrase { Outcome }
+import ./phrase { PlaceCounts }
 
 fn phrase_in(project: Project, key: Str) -> Phrase {
   Survey(project).phrases.get(key) else panic("the phrase isn't known")
@@ -53,7 +53,7 @@ test "treating a phrase alike spares exceptions, proposals and the labels that i
 
   project.decide(3, :set_exception(words(0, 2), true))
   phrase = phrase_in(project, "ada king")
-  expect phrase.treat_alike(edit project, person) == Outcome { changed: 1, blocked: 1 }
+  expect phrase.treat_alike(edit project, person) == PlaceCounts { changed: 1, blocked: 1 }
   expect treatments(project, "ada king")
     == [:labelled(person), :labelled(person), :other_edges, :labelled(product), :proposed(person)]
 }

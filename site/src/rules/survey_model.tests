@@ -163,7 +163,7 @@ test "once a phrase is settled, the model finds no compared place that was skipp
   (before, label) = (generated_project(generated), chosen.map(it => it + 1))
   for phrase in Survey(before).inconsistent() {
     var after = copy before
-    outcome = phrase.treat_alike(edit after, label)
+    counts = phrase.treat_alike(edit after, label)
     model = Model(after)
     proposed = model.proposed()
     first = phrase.occurrences[0]
@@ -174,7 +174,7 @@ test "once a phrase is settled, the model finds no compared place that was skipp
     }
 
     places = Model(before).known.filter(it => it.text == text)
-    expect outcome.changed
+    expect counts.changed
       == places.count(it => it.label != run_at(after, it.sentence, it.from, it.to).label)
   }
 }

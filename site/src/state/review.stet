@@ -7,15 +7,15 @@ import ./workspace
 
 pub fn treat_alike(phrase: Phrase, label: LabelId?) {
   var project = workspace.project
-  outcome = phrase.treat_alike(edit project, label)
+  counts = phrase.treat_alike(edit project, label)
   workspace.commit(project)
 
-  done = "Changed “{phrase.text}” in {outcome.changed.with_noun("place", "places")}."
-  if outcome.blocked == 0 {
+  done = "Changed “{phrase.text}” in {counts.changed.with_noun("place", "places")}."
+  if counts.blocked == 0 {
     toasts.show(done, kind: :success)
   } else {
     toasts.show(
-      "{done} Left {outcome.blocked} that would partly overlap another label.",
+      "{done} Left {counts.blocked} that would partly overlap another label.",
       kind: :warning,
       duration: 10s,
     )
