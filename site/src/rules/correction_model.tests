@@ -80,8 +80,8 @@ fn model_sentence(sentence: Sentence, selected: Span, typed: Str, texts: [Text])
     made.decide(:decline(model_place(span, selected, line, made.line) else continue))
   }
 
-  for span in sentence.exceptions {
-    made.decide(:set_exception(model_place(span, selected, line, made.line) else continue, true))
+  for span in sentence.on_purpose {
+    made.decide(:set_on_purpose(model_place(span, selected, line, made.line) else continue, true))
   }
 
   made

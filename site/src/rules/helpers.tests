@@ -39,13 +39,13 @@ pub table GeneratedWord | text: Str {
 pub type Small = Int where 0 <= it <= 2
 pub type WordIndex = Int where 0 <= it <= 5
 
-// A run of words is labelled, or else declined or passed over, and may be made an exception.
+// A run of words is labelled, or else declined or passed over, and may be on purpose.
 pub data GeneratedDecision {
   from: WordIndex,
   extra_words: Small,
   label: Small?,
   is_declined: Bool,
-  is_exception: Bool,
+  is_on_purpose: Bool,
 }
 
 pub data GeneratedSentence {
@@ -66,7 +66,7 @@ pub fn generated_project(generated: [GeneratedSentence]) -> Project {
       // Neither the page nor a backup can name words beyond the end for these.
       if span.to > sentence.words.size { continue }
       if made.label is none and made.is_declined { project.decide(at, :decline(span)) }
-      if made.is_exception { project.decide(at, :set_exception(span, true)) }
+      if made.is_on_purpose { project.decide(at, :set_on_purpose(span, true)) }
     }
   }
 

@@ -177,7 +177,7 @@ spec fn only_gains(before: Sentence, after: Sentence) -> Bool {
     and after.is_read == before.is_read
     and (every mark in before.marks { after.marks.has(mark) })
     and (every span: Span { after.declined.has(span) == before.declined.has(span) })
-    and (every span: Span { after.exceptions.has(span) == before.exceptions.has(span) })
+    and (every span: Span { after.on_purpose.has(span) == before.on_purpose.has(span) })
 }
 
 spec fn accounts_for(outcomes: [Outcome], line: PastedLine, project: Project, unit: Unit) -> Bool {

@@ -77,8 +77,8 @@ fn model_outcome(edit sentence: Sentence, edit names: List<Text>, span: Span?, n
   if sentence.marks.has(mark) { return "already there" }
   var tried = sentence
   tried.decide(:mark(mark))
-  if (tried.marks, tried.declined, tried.exceptions)
-      != (sentence.marks + [mark], sentence.declined, sentence.exceptions) {
+  if (tried.marks, tried.declined, tried.on_purpose)
+      != (sentence.marks + [mark], sentence.declined, sentence.on_purpose) {
     return "left out"
   }
 

@@ -44,7 +44,7 @@ fn Lexicon.learn(edit self, sentence: Sentence, mark: Mark) {
   claim every key, _ in @votes { (old @votes).has(key) or key == sentence.line.key(mark.span) }
   claim every key in @ordinary {
     (old @ordinary).has(key)
-      or (key == sentence.line.key(mark.span) and not sentence.exceptions.has(mark.span))
+      or (key == sentence.line.key(mark.span) and not sentence.on_purpose.has(mark.span))
   }
 
   claim every keys in @nestings {
@@ -53,8 +53,8 @@ fn Lexicon.learn(edit self, sentence: Sentence, mark: Mark) {
 
   key = sentence.line.key(mark.span)
 
-  // An exception says nothing about how the phrase is usually meant.
-  vote = if sentence.exceptions.has(mark.span) { 0 } else { 1 }
+  // A label that's on purpose says nothing about how the phrase is usually meant.
+  vote = if sentence.on_purpose.has(mark.span) { 0 } else { 1 }
   @votes.get_or_insert(key, Map()).get_or_insert(mark.label, 0) += vote
   if vote > 0 { @ordinary.add(key) }
   @lengths.get_or_insert(sentence.line.words[mark.span.from].folded, [])
@@ -133,7 +133,7 @@ spec fn Lexicon.has_only(self, project: Project) -> Bool {
 
 spec fn Lexicon.has_learned(self, sentence: Sentence, mark: Mark) -> Bool {
   @knows(sentence.line, mark.span)
-    and (sentence.exceptions.has(mark.span) or @ordinary.has(sentence.line.key(mark.span)))
+    and (sentence.on_purpose.has(mark.span) or @ordinary.has(sentence.line.key(mark.span)))
     and every outer in sentence.marks {
       if outer.span.surrounds(mark.span) {
         @nestings.has((sentence.line.key(outer.span), sentence.line.key(mark.span)))
@@ -170,7 +170,7 @@ spec fn is_labelled(project: Project, key: Text) -> Bool {
 pub spec fn has_ordinary_label(project: Project, key: Text) -> Bool {
   any sentence in project.sentences {
     any mark in sentence.marks {
-      sentence.line.key(mark.span) == key and not sentence.exceptions.has(mark.span)
+      sentence.line.key(mark.span) == key and not sentence.on_purpose.has(mark.span)
     }
   }
 }

@@ -16,10 +16,10 @@ test "a search finds what comparing every run of words would" (generated: [Gener
   }
 }
 
-test "a phrase gets its most common label, leaving out exceptions, or the first in a tie" {
+test "a phrase gets its most common label, leaving out those on purpose, or the first in a tie" {
   var project = project_of(["Jordan", "Jordan!", "Jordan?"])
   for at, label in [place, person, person] { project.decide(at, :mark(mark(0, 1, label))) }
   expect Lexicon(project).matches(Line("Jordanian JORDAN")) == [mark(1, 2, person)]
-  project.decide(2, :set_exception(words(0, 1), true))
+  project.decide(2, :set_on_purpose(words(0, 1), true))
   expect Lexicon(project).matches(Line("Jordan")) == [mark(0, 1, place)]
 }

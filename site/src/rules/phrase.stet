@@ -19,16 +19,23 @@ pub fn treatment_by(marks: [Mark], span: Span) -> Treatment {
 }
 
 // `sentence` is an index in the project's list.
-pub data Occurrence { sentence: Size, span: Span, treatment: Treatment, is_exception: Bool = false }
+pub data Occurrence {
+  sentence: Size,
+  span: Span,
+  treatment: Treatment,
+  is_on_purpose: Bool = false,
+}
 
 // `text` is the phrase as it's first written.
 pub data Phrase { key id: Text, text: Text, occurrences: List<Occurrence> = [] }
 
 // The occurrences of a phrase that were treated alike.
-pub data Group { treatment: Treatment, is_exception: Bool, occurrences: List<Occurrence> }
+pub data Group { treatment: Treatment, is_on_purpose: Bool, occurrences: List<Occurrence> }
 
-// A proposal hasn't been decided, and an exception is meant to differ.
-pub fn Occurrence.is_compared(self) -> Bool { not @is_exception and @treatment is not :proposed(_) }
+// A proposal hasn't been decided, and what's on purpose is meant to differ.
+pub fn Occurrence.is_compared(self) -> Bool {
+  not @is_on_purpose and @treatment is not :proposed(_)
+}
 
 pub fn Phrase.is_inconsistent(self) -> Bool {
   claim result == any a in @occurrences {
@@ -43,9 +50,9 @@ pub fn Phrase.is_inconsistent(self) -> Bool {
 
 // The groups that are compared come first, with the largest at the top.
 pub fn Phrase.groups(self) -> List<Group> {
-  alike = @occurrences.group_by(it => (it.treatment, it.is_exception))
+  alike = @occurrences.group_by(it => (it.treatment, it.is_on_purpose))
   groups =
-    alike.map((way, occurrences) => Group { treatment: way.0, is_exception: way.1, occurrences })
+    alike.map((way, occurrences) => Group { treatment: way.0, is_on_purpose: way.1, occurrences })
   groups.sorted_by(group => (not group.is_compared(), -group.occurrences.size))
 }
 
@@ -54,8 +61,8 @@ pub fn Group.is_compared(self) -> Bool { @occurrences.all(it => it.is_compared()
 // `blocked` counts the places where the label would have partly overlapped another.
 pub data PlaceCounts { changed: Int = 0, blocked: Int = 0 }
 
-// Gives the phrase this label, or none, wherever it's compared. Exceptions stay as they are, and
-// proposals go on waiting to be accepted.
+// Gives the phrase this label, or none, wherever it's compared. What's on purpose stays as it is,
+// and proposals go on waiting to be accepted.
 pub fn Phrase.treat_alike(self, edit project: Project, label: LabelId?) -> PlaceCounts {
   claim @spares_the_rest(old project, project, label)
 
@@ -95,7 +102,7 @@ pub fn Phrase.treat_alike(self, edit project: Project, label: LabelId?) -> Place
 // A compared place has the label, unless that would partly overlap another. With no label to give,
 // it has none, whatever is around it.
 spec fn Occurrence.is_settled(self, project: Project, label: LabelId?) -> Bool {
-  if @is_exception or @treatment is :proposed(_) { return true }
+  if @is_on_purpose or @treatment is :proposed(_) { return true }
   sentence = project.sentences.get(@sentence) else return false
   match label {
     some(id) => sentence.marks.has(Mark { span: @span, label: id }) or not sentence.can_mark(@span)

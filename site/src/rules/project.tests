@@ -28,8 +28,8 @@ test "a correction carries labels and decisions, and forgets a decision that it 
     :decline(words(1, 3)),
     :decline(words(2, 4)),
     :decline(words(5, 7)),
-    :set_exception(words(3, 4), true),
-    :set_exception(words(6, 7), true),
+    :set_on_purpose(words(3, 4), true),
+    :set_on_purpose(words(6, 7), true),
     :set_read(true),
   ] {
     project.decide(1, decision)
@@ -40,7 +40,7 @@ test "a correction carries labels and decisions, and forgets a decision that it 
     == ["first", "Ada saw a very old hat in Rome", "last"]
   sentence = project.sentences[1]
   expect sentence.marks == [mark(0, 1, person), mark(2, 6, product), mark(7, 8, place)]
-  expect sentence.declined == [words(2, 5), words(6, 8)] and sentence.exceptions == [words(7, 8)]
+  expect sentence.declined == [words(2, 5), words(6, 8)] and sentence.on_purpose == [words(7, 8)]
   expect sentence.is_read
 }
 

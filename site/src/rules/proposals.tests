@@ -47,7 +47,7 @@ test "a phrase is proposed inside a longer one only if it has been labelled ther
 
 test "a phrase that's only labelled on purpose gives way, until it has an ordinary label" {
   var project = newspapers()
-  project.decide(2, :set_exception(words(0, 3), true))
+  project.decide(2, :set_on_purpose(words(0, 3), true))
   expect proposals_in(project, 0) == [mark(0, 2, product)]
   project.add_sentence("new york times")
   project.decide(4, :mark(mark(0, 3, place)))

@@ -15,6 +15,7 @@ pub data SavedSentence {
   text: Text,
   marks: List<(ByteRange, LabelId)> = [],
   declined: List<ByteRange> = [],
+  // The phrases that are on purpose. Saves and backups have always had this name.
   exceptions: List<ByteRange> = [],
   is_read: Bool = false,
 }
@@ -34,7 +35,7 @@ fn saved_form(sentence: Sentence) -> SavedSentence {
     text: line.text,
     marks: sentence.marks.map(mark => (bytes_of(mark.span, line), mark.label)),
     declined: sentence.declined.map(span => bytes_of(span, line)),
-    exceptions: sentence.exceptions.map(span => bytes_of(span, line)),
+    exceptions: sentence.on_purpose.map(span => bytes_of(span, line)),
     is_read: sentence.is_read,
   }
 }
@@ -78,7 +79,7 @@ fn SavedSentence.decisions(self, line: Line) -> List<Decision>? {
 
   for bytes in @exceptions {
     if is_between_words(bytes, line) { continue }
-    made.push(:set_exception(try span_of(bytes, line), true))
+    made.push(:set_on_purpose(try span_of(bytes, line), true))
   }
 
   made

@@ -4,7 +4,7 @@ import ./helpers { GeneratedSentence, generated_project, person, project_of, tex
 test "a project comes back as it was saved" (generated: [GeneratedSentence; 2]) {
   var project = generated_project(generated)
   project.decide(0, :decline(words(1, 3)))
-  project.decide(0, :set_exception(words(1, 3), true))
+  project.decide(0, :set_on_purpose(words(1, 3), true))
   expect restored_from(json.encode(Saved.of(project))) == project
 }
 

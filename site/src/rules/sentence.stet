@@ -15,7 +15,7 @@ pub type Sentence {
   // The phrases that she has turned down or taken the label off, which aren't proposed again.
   pub readonly declined: List<Span> = [],
   // The phrases that she means to treat differently here, as with a Jordan who isn't the country.
-  pub readonly exceptions: List<Span> = [],
+  pub readonly on_purpose: List<Span> = [],
   pub readonly is_read: Bool = false,
 }
   claim every mark in @marks { mark.span.to <= @line.words.size }
@@ -32,7 +32,7 @@ pub type Sentence {
 pub type Decision =
   | mark(Mark)
   | decline(Span)
-  | set_exception(Span, Bool)
+  | set_on_purpose(Span, Bool)
   | set_read(Bool)
   | drop_label(LabelId)
 
@@ -42,7 +42,7 @@ pub type Meeting = free | already_there | blocked(Obstacle)
 
 pub fn Sentence.new(text: Str) -> Sentence {
   claim result.line.text == text and result.marks.is_empty() and not result.is_read
-  claim result.declined.is_empty() and result.exceptions.is_empty()
+  claim result.declined.is_empty() and result.on_purpose.is_empty()
 
   Sentence { line: Line(text) }
 }
@@ -72,16 +72,16 @@ pub fn Sentence.meet(self, mark: Mark) -> Meeting {
   claim (result is :free)
     == (not @declined.has(mark.span)
       and (every it in @marks { it.span != mark.span and not it.span.crosses(mark.span) })
-      and (every span in @exceptions { is_treated_alike(span, @marks, @marks + [mark]) }))
+      and (every span in @on_purpose { is_treated_alike(span, @marks, @marks + [mark]) }))
 
   if @marks.has(mark) { return :already_there }
   if @crossed_by(mark.span) is some(other) { return :blocked(:overlap(other)) }
   if @label_of(mark.span) is some(other) { return :blocked(:other_label(other)) }
   if @declined.has(mark.span) { return :blocked(:declined) }
 
-  // An exception ends when its phrase is treated another way, as by labelling a part of it.
+  // A phrase stops being on purpose when it's treated another way, as by labelling a part of it.
   after = @marks + [mark]
-  changed = @exceptions.first_where(span => treatment_by(after, span) != treatment_by(@marks, span))
+  changed = @on_purpose.first_where(span => treatment_by(after, span) != treatment_by(@marks, span))
   if changed is some(span) { :blocked(:on_purpose(span)) } else { :free }
 }
 
@@ -92,7 +92,7 @@ pub spec fn follows(before: Sentence, decision: Decision, after: Sentence) -> Bo
   identical(after.line, before.line)
     and labels_follow(before, decision, after)
     and declined_follow(before, decision, after)
-    and exceptions_follow(before, decision, after)
+    and on_purpose_follows(before, decision, after)
     and after.is_read == if decision is :set_read(is_read) { is_read } else { before.is_read }
 }
 
@@ -112,7 +112,7 @@ spec fn takes_off(decision: Decision, mark: Mark) -> Bool {
     :mark(other) => other.span == mark.span and other.label != mark.label
     :decline(span) => span == mark.span
     :drop_label(label) => label == mark.label
-    :set_exception(_, _) | :set_read(_) => false
+    :set_on_purpose(_, _) | :set_read(_) => false
   }
 }
 
@@ -127,13 +127,13 @@ spec fn declined_follow(before: Sentence, decision: Decision, after: Sentence) -
 
 // A phrase is on purpose from when she says so, until she takes that back, declines it or treats it
 // another way.
-spec fn exceptions_follow(before: Sentence, decision: Decision, after: Sentence) -> Bool {
+spec fn on_purpose_follows(before: Sentence, decision: Decision, after: Sentence) -> Bool {
   every span: Span {
-    after.exceptions.has(span)
-      == if decision is :set_exception(named, is_wanted) and named == span {
+    after.on_purpose.has(span)
+      == if decision is :set_on_purpose(named, is_wanted) and named == span {
         is_wanted
       } else {
-        before.exceptions.has(span)
+        before.on_purpose.has(span)
           and decision != :decline(span)
           and is_treated_alike(span, before.marks, after.marks)
       }
@@ -157,31 +157,31 @@ pub fn Sentence.decide(edit self, decision: Decision) {
   claim follows(old self, decision, self)
 
   // A phrase that differs on purpose is compared again once it loses that label.
-  claim every mark in old @marks { @marks.has(mark) or not @exceptions.has(mark.span) }
+  claim every mark in old @marks { @marks.has(mark) or not @on_purpose.has(mark.span) }
 
   earlier_marks = copy @marks
   match decision {
     :mark(mark) => @add(mark)
     :decline(span) => @decline(span)
-    :set_exception(span, true) => @exceptions.push_unique(span)
-    :set_exception(span, false) => @exceptions.retain(other => other != span)
+    :set_on_purpose(span, true) => @on_purpose.push_unique(span)
+    :set_on_purpose(span, false) => @on_purpose.retain(other => other != span)
     :set_read(is_read) => @is_read = is_read
     :drop_label(label) => @marks.retain(mark => mark.label != label)
   }
 
-  @end_outdated_exceptions(earlier_marks)
+  @end_outdated_on_purpose(earlier_marks)
 }
 
-// An exception was made for the way that a phrase was treated, so it goes when that changes.
-fn Sentence.end_outdated_exceptions(edit self, earlier_marks: [Mark]) {
-  claim identical(self, Sentence { ..old self, exceptions: @exceptions })
+// It's the way that a phrase was treated that's on purpose, so that ends when the way changes.
+fn Sentence.end_outdated_on_purpose(edit self, earlier_marks: [Mark]) {
+  claim identical(self, Sentence { ..old self, on_purpose: @on_purpose })
   claim every span: Span {
-    @exceptions.has(span)
-      == ((old @exceptions).has(span) and is_treated_alike(span, earlier_marks, @marks))
+    @on_purpose.has(span)
+      == ((old @on_purpose).has(span) and is_treated_alike(span, earlier_marks, @marks))
   }
 
-  @exceptions =
-    @exceptions.filter(span => treatment_by(@marks, span) == treatment_by(earlier_marks, span))
+  @on_purpose =
+    @on_purpose.filter(span => treatment_by(@marks, span) == treatment_by(earlier_marks, span))
 }
 
 fn Sentence.add(edit self, mark: Mark) {
@@ -205,7 +205,7 @@ fn Sentence.decline(edit self, span: Span) {
 fn Sentence.forget(edit self, span: Span) {
   @marks.retain(mark => mark.span != span)
   @declined.retain(other => other != span)
-  @exceptions.retain(other => other != span)
+  @on_purpose.retain(other => other != span)
 }
 
 // What a correction does to all that she has decided about a sentence.
@@ -234,7 +234,7 @@ pub spec fn follows_correction(
       }
     })
     and (every moved: Span {
-      after.exceptions.has(moved) == any span in before.exceptions {
+      after.on_purpose.has(moved) == any span in before.on_purpose {
         is_carried(span, moved, before.line, selected, after.line, corrected)
       }
     })
@@ -254,7 +254,7 @@ pub fn Sentence.reworded(self, change: Rewording) -> Sentence {
       span: change.carry(mark.span) else panic("a label has nowhere to go"),
     }),
     declined: @declined.filter_map(span => change.carry(span)),
-    exceptions: @exceptions.filter_map(span => change.carry(span)),
+    on_purpose: @on_purpose.filter_map(span => change.carry(span)),
     is_read: @is_read,
   }
 }

@@ -17,22 +17,22 @@ test "a partial overlap is refused, from either side" {
   expect sentence.marks == [mark(1, 3, place)]
 }
 
-test "an exception lasts until the phrase is given another label" {
+test "a phrase stays on purpose until it's given another label" {
   var sentence = Sentence("Jordan")
   sentence.decide(:mark(mark(0, 1, place)))
-  sentence.decide(:set_exception(words(0, 1), true))
+  sentence.decide(:set_on_purpose(words(0, 1), true))
   sentence.decide(:mark(mark(0, 1, place)))
-  expect sentence.exceptions == [words(0, 1)]
+  expect sentence.on_purpose == [words(0, 1)]
   sentence.decide(:mark(mark(0, 1, person)))
-  expect sentence.marks == [mark(0, 1, person)] and sentence.exceptions.is_empty()
+  expect sentence.marks == [mark(0, 1, person)] and sentence.on_purpose.is_empty()
 }
 
 test "a label from elsewhere gives way to what's there, but may nest" {
   var sentence = Sentence("The New York Times Square shop")
   sentence.decide(:mark(mark(1, 4, product)))
-  sentence.decide(:set_exception(words(1, 4), true))
+  sentence.decide(:set_on_purpose(words(1, 4), true))
   sentence.decide(:decline(words(4, 5)))
-  sentence.decide(:set_exception(words(5, 6), true))
+  sentence.decide(:set_on_purpose(words(5, 6), true))
   (offered, meeting) = each(
     (mark(1, 4, product), Meeting.already_there),
     (mark(1, 4, place), Meeting.blocked(:other_label(product))),
@@ -48,7 +48,7 @@ test "a label from elsewhere gives way to what's there, but may nest" {
 
 test "a label from elsewhere can't split a phrase that's unlabelled on purpose" {
   var sentence = Sentence("The New York Times")
-  sentence.decide(:set_exception(words(1, 3), true))
+  sentence.decide(:set_on_purpose(words(1, 3), true))
   for offered in [mark(2, 3, place), mark(2, 4, product)] {
     expect sentence.meet(offered) == :blocked(:on_purpose(words(1, 3)))
   }

@@ -48,8 +48,8 @@ fn Survey.add(edit self, project: Project, at: Size, lexicon: Lexicon) {
     treatment = treatment_of(sentence, span, proposals, lexicon) else continue
     id = sentence.line.key(span)
     edit phrase = @phrases.get_or_insert(id, Phrase { id, text: sentence.line.phrase(span) })
-    is_exception = sentence.exceptions.has(span) and treatment is not :proposed(_)
-    phrase.occurrences.push(Occurrence { sentence: at, span, treatment, is_exception })
+    is_on_purpose = sentence.on_purpose.has(span) and treatment is not :proposed(_)
+    phrase.occurrences.push(Occurrence { sentence: at, span, treatment, is_on_purpose })
   }
 
   sorted = in_reading_order(proposals)

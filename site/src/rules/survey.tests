@@ -23,12 +23,12 @@ test "a missing label counts once the sentence is read, or the proposal is decli
   expect flagged(project) == ["Oslo"]
 }
 
-test "two labels disagree even within a sentence, until one is made an exception" {
+test "two labels disagree even within a sentence, until one is on purpose" {
   var project = project_of(["Jordan in Jordan"])
   project.decide(0, :mark(mark(0, 1, person)))
   project.decide(0, :mark(mark(2, 3, place)))
   expect flagged(project) == ["Jordan"]
-  project.decide(0, :set_exception(words(0, 1), true))
+  project.decide(0, :set_on_purpose(words(0, 1), true))
   expect flagged(project).is_empty()
 }
 
@@ -44,14 +44,14 @@ test "a part of a longer phrase is compared only if it's sometimes labelled ther
   expect treatments(project, "york") == [:labelled(place), :labelled(place), :unlabelled]
 }
 
-test "treating a phrase alike spares exceptions, proposals and the labels that it would cross" {
+test "treating a phrase alike spares what's on purpose or proposed, and labels that it would cross" {
   var project = project_of(["Ada King", "Ada King.", "Ada King Street", "Ada King!", "Ada King?"])
   for at, made in [mark(0, 2, person), mark(0, 2, place), mark(1, 3, place), mark(0, 2, product)] {
     project.decide(at, :mark(made))
     project.decide(at, :set_read(true))
   }
 
-  project.decide(3, :set_exception(words(0, 2), true))
+  project.decide(3, :set_on_purpose(words(0, 2), true))
   phrase = phrase_in(project, "ada king")
   expect phrase.treat_alike(edit project, person) == PlaceCounts { changed: 1, blocked: 1 }
   expect treatments(project, "ada king")
@@ -81,16 +81,16 @@ test "a phrase with an apostrophe disagrees with itself in another case" {
   expect flagged(project) == [listed]
 }
 
-test "an exception goes with its label, so the phrase is pointed out again" {
+test "a phrase that loses its label is no longer on purpose, and is pointed out again" {
   var project = project_of(["Jordan in Jordan", "Ada"])
   project.decide(0, :set_read(true))
   project.decide(0, :mark(mark(0, 1, person)))
   project.decide(0, :mark(mark(2, 3, place)))
   project.decide(1, :mark(mark(0, 1, product)))
-  for at in 0..2 { project.decide(at, :set_exception(words(0, 1), true)) }
+  for at in 0..2 { project.decide(at, :set_on_purpose(words(0, 1), true)) }
   project.remove_label(person)
   expect flagged(project) == ["Jordan"]
-  expect project.sentences[1].exceptions == [words(0, 1)]
+  expect project.sentences[1].on_purpose == [words(0, 1)]
 }
 
 test "a phrase that was partly labelled on purpose is pointed out once it has no label" {
@@ -98,7 +98,7 @@ test "a phrase that was partly labelled on purpose is pointed out once it has no
   project.decide(0, :mark(mark(0, 2, person)))
   project.decide(1, :mark(mark(0, 1, product)))
   project.decide(1, :set_read(true))
-  project.decide(1, :set_exception(words(0, 2), true))
+  project.decide(1, :set_on_purpose(words(0, 2), true))
   expect flagged(project).is_empty()
   project.decide(1, each(:decline(words(0, 1)), :drop_label(product)))
   expect flagged(project) == ["Ada King"]

@@ -15,7 +15,7 @@ data Run {
   label: LabelId?,
   is_read: Bool,
   is_declined: Bool,
-  is_exception: Bool,
+  is_on_purpose: Bool,
 }
 
 fn Run.length(self) -> Int { @to - @from }
@@ -58,13 +58,13 @@ fn run_at(project: Project, at: Size, from: Size, to: Size) -> Run {
     label: sentence.marks.first_where(it => it.span == words(from, to))?.label,
     is_read: sentence.is_read,
     is_declined: sentence.declined.has(words(from, to)),
-    is_exception: sentence.exceptions.has(words(from, to)),
+    is_on_purpose: sentence.on_purpose.has(words(from, to)),
   }
 }
 
 fn Model.usual_label(self, run: Run) -> LabelId {
   uses = @labelled.filter(it => it.text == run.text)
-  ranked = uses.sorted_by(use => -uses.count(it => it.label == use.label and not it.is_exception))
+  ranked = uses.sorted_by(use => -uses.count(it => it.label == use.label and not it.is_on_purpose))
   ranked[0].label else panic("a labelled run has no label")
 }
 
@@ -82,7 +82,7 @@ fn Model.crosses_a_label(self, run: Run) -> Bool {
 
 fn Model.may_propose(self, run: Run) -> Bool {
   is_decided = run.is_read or run.is_declined or run.label is not none
-  is_only_on_purpose = @labelled.filter(it => it.text == run.text).all(it => it.is_exception)
+  is_only_on_purpose = @labelled.filter(it => it.text == run.text).all(it => it.is_on_purpose)
   not is_decided and not is_only_on_purpose and not @crosses_a_label(run) and not @is_mere_part(run)
 }
 
@@ -113,17 +113,17 @@ fn Model.phrases(self) -> List<List<Occurrence>> {
   var phrases = Map<Text, List<Occurrence>>()
   for run in @known {
     treatment = @treatment(run, proposed) else continue
-    is_exception = run.is_exception and not proposed.has(run)
+    is_on_purpose = run.is_on_purpose and not proposed.has(run)
     span = words(run.from, run.to)
     phrases.get_or_insert(run.text, [])
-      .push(Occurrence { sentence: run.sentence, span, treatment, is_exception })
+      .push(Occurrence { sentence: run.sentence, span, treatment, is_on_purpose })
   }
 
   phrases.values()
 }
 
 fn disagree(occurrences: [Occurrence]) -> Bool {
-  compared = occurrences.filter(it => not it.is_exception and it.treatment is not :proposed(_))
+  compared = occurrences.filter(it => not it.is_on_purpose and it.treatment is not :proposed(_))
   Set.of(compared.map(it => it.treatment)).size > 1
 }
 
@@ -168,7 +168,7 @@ test "once a phrase is settled, the model finds no compared place that was skipp
     proposed = model.proposed()
     first = phrase.occurrences[0]
     text = run_at(before, first.sentence, first.span.from, first.span.to).text
-    for run in model.known.filter(it => it.text == text and not it.is_exception) {
+    for run in model.known.filter(it => it.text == text and not it.is_on_purpose) {
       if model.treatment(run, proposed) is none | some(:proposed(_)) { continue }
       expect run.label == label or (label is not none and model.crosses_a_label(run))
     }

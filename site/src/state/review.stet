@@ -22,10 +22,10 @@ pub fn treat_alike(phrase: Phrase, label: LabelId?) {
   }
 }
 
-pub fn set_exception(group: Group, is_exception: Bool) {
+pub fn set_on_purpose(group: Group, is_on_purpose: Bool) {
   var project = workspace.project
   for it in group.occurrences {
-    project.decide(it.sentence, :set_exception(it.span, is_exception))
+    project.decide(it.sentence, :set_on_purpose(it.span, is_on_purpose))
   }
 
   workspace.commit(project)

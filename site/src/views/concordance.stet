@@ -9,13 +9,13 @@ import ./excerpt { Excerpt }
 const rows_at_first = 5
 
 pub view Concordance(phrase: Phrase) {
-  for group in phrase.groups() key (group.treatment, group.is_exception) {
+  for group in phrase.groups() key (group.treatment, group.is_on_purpose) {
     <section class="group">
       <header class="row">
         <TreatmentBadge treatment={group.treatment}/>
         <span class="count muted">
           {group.occurrences.size.with_noun("time", "times")}
-          if group.is_exception { ", on purpose" }
+          if group.is_on_purpose { ", on purpose" }
         </span>
         <Choices phrase={phrase} group={group}/>
       </header>
@@ -55,8 +55,8 @@ view Choices(phrase: Phrase, group: Group) {
         about={about}
         on.choose={review.accept(group)}
       />
-    } else if group.is_exception {
-      <Choice title="Compare again" about={about} on.choose={review.set_exception(group, false)}/>
+    } else if group.is_on_purpose {
+      <Choice title="Compare again" about={about} on.choose={review.set_on_purpose(group, false)}/>
     } else if phrase.is_inconsistent() {
       if group.treatment is :labelled(id) {
         <Choice title="Use everywhere" about={about} on.choose={review.treat_alike(phrase, id)}/>
@@ -67,7 +67,7 @@ view Choices(phrase: Phrase, group: Group) {
           on.choose={review.treat_alike(phrase, none)}
         />
       }
-      <Choice title="On purpose" about={about} on.choose={review.set_exception(group, true)}/>
+      <Choice title="On purpose" about={about} on.choose={review.set_on_purpose(group, true)}/>
     }
   </span>
 }
