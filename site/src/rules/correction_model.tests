@@ -5,7 +5,6 @@ import ./export_file { ExportFile }
 import ./helpers { GeneratedSentence, Small, WordIndex, generated_project }
 import ./intake { Choices, Intake }
 import ./line { Line }
-import ./project { Project }
 import ./records { read_paste }
 import ./saved { Saved, restored_from }
 import ./sentence { Mark, Sentence }

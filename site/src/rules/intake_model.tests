@@ -5,7 +5,6 @@ import ./intake { Choices, Intake }
 import ./line { Line }
 import ./naming { Choice, other_names }
 import ./positions { Unit }
-import ./project { Project }
 import ./records { read_paste }
 import ./sentence { Mark, Sentence }
 import ./span { Span }

@@ -1,4 +1,4 @@
-import ./helpers { GeneratedSentence, generated_project, mark, person, place, project_of }
+import ./helpers { mark, person, place, project_of }
 
 test "positions count accents and emoji in the chosen unit" {
   // The astronaut is 3 code points, 5 UTF-16 units and 11 bytes. The diaeresis is 1, 1 and 2.

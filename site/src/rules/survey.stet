@@ -1,5 +1,5 @@
 // Goes through a whole project, to find its proposals and how each known phrase has been treated.
-import ./lexicon { Lexicon, is_only_a_part, repeats_a_phrase }
+import ./lexicon { Lexicon }
 import ./phrase { Occurrence, Phrase, Treatment, treatment_by }
 import ./project { Project }
 import ./proposals { are_right_proposals, may_propose, order_is_ignored, propose }

@@ -1,4 +1,4 @@
-import test_tabs { css, open_tab }
+import test_tabs { open_tab }
 import ../driving {
   add_sentences, brackets, notice, paste, press_keys, saved, selected, store_project,
 }
